@@ -8,7 +8,7 @@ test "a coordinate may have a sign, a letter, a degree sign or a decimal comma" 
 expect Axis.longitude.read("120.25W")?.text() == "-120.25"
 
 test "a coordinate that could be misread is refused" {
-  cell = each("", "-12.5 S", "N12.5S", "--1", "12.5 E", "12°30′", "1.25e1", "1,234.5")
+  cell = each("", "-12.5 S", "N12.5S", "--1", "12.5 E", "12°30'", "1.25e1", "1,234.5")
   expect Axis.latitude.read(cell) is none
 }
 
