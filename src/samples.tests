@@ -1,0 +1,52 @@
+// Makes collections for the other tests.
+import random
+import ./coordinate { Axis }
+import ./numeral { Numeral }
+import ./specimen { Specimen }
+
+// Reads "LATITUDE LONGITUDE", with a stated uncertainty after them or not.
+pub fn specimen(site: Str) -> Specimen {
+  words = site.words().list()
+  Specimen {
+    name: site,
+    latitude: Axis.latitude.read(words[0]) else panic("not a latitude"),
+    longitude: Axis.longitude.read(words[1]) else panic("not a longitude"),
+    stated: words.get(2).map(meters => Numeral.read(meters) else panic("not a number")),
+  }
+}
+
+pub fn specimens(sites: [Text]) -> List<Specimen> { sites.map(site => specimen(site)) }
+
+pub type Conversion = rounded | truncated
+
+// Random sites on a grid, in decimal degrees.
+pub fn gridded(
+  edit rng: random.Rng,
+  count: Int,
+  per_degree: Int,
+  places: Int,
+  conversion: Conversion = :rounded,
+) -> List<Text> {
+  var sites = List<Text>()
+  for _ in 0..count {
+    latitude = rng.between(-80 * per_degree, 80 * per_degree)
+    longitude = rng.between(-170 * per_degree, 170 * per_degree)
+    both = [latitude, longitude].map(line => decimal(line, per_degree, places, conversion))
+    sites.push(both.join(" "))
+  }
+
+  sites
+}
+
+// Random sites whose every digit was measured.
+pub fn measured(edit rng: random.Rng, count: Int, places: Int) -> List<Text> {
+  gridded(edit rng, count, Int(10).pow(places), places)
+}
+
+fn decimal(line: Int, per_degree: Int, places: Int, conversion: Conversion) -> Text {
+  scale = Int(10).pow(places)
+  rounding: Round = if conversion is :rounded { :half_up } else { :down }
+  units = line.abs().mul_div(scale, per_degree, rounding) else panic("too many places")
+  fraction = if places == 0 { "" } else { ".{(units % scale).zero_pad(places)}" }
+  "{if line < 0 { "-" } else { "" }}{units / scale}{fraction}"
+}

@@ -1,0 +1,24 @@
+// Asks which grids could have produced a collection's digits. sieve.py answers the port, and
+// survey.stet checks the answer.
+import ./grid { Grid, Line }
+
+pub data Spacing { grid: Grid, per_degree: Int }
+
+// Signed decimal degrees, with as many places as were typed.
+pub data Site { latitude: Text, longitude: Text }
+
+pub data Point { latitude: Line, longitude: Line }
+
+// The grid that a site seems to have come from, and the point on it that gives the site's digits.
+pub data Placement { grid: Grid, point: Point }
+
+// The odds for this grid, against coincidence, are at least ten to the power `odds_exponent`.
+pub data Verdict { grid: Grid, odds_exponent: Int }
+
+// There's one placement for each site, in the same order.
+pub data Proposal { verdict: Verdict?, placements: List<Placement?> }
+
+pub port Sieve {
+  // The spacings go from the coarsest to the finest.
+  sift(spacings: [Spacing], sites: [Site]) readonly within forever -> Proposal
+}
