@@ -3,7 +3,7 @@
 Coincidence means that a coordinate's decimals are as likely to be any digits as any others. Chances
 are exact fractions and odds are decimal logarithms, so every machine gives the same answer.
 """
-from collections import Counter
+from collections import Counter, defaultdict
 from decimal import Decimal
 from fractions import Fraction
 from functools import cache
@@ -17,6 +17,9 @@ MIN_ODDS_EXPONENT = 3
 
 # The share of a gridded collection's sites that are expected to miss the grid.
 MISS_RATE = Fraction(1, 10)
+
+# Of the sites that are given a grid of their own, the share that may be there by coincidence.
+FALSE_STRAY_RATE = Fraction(1, 100)
 
 
 class Digits(NamedTuple):
@@ -65,9 +68,17 @@ def endings(per_degree, places):
 
 
 @cache
-def chance(per_degree, places):
-    """Returns the chance that coordinates with these numbers of places all match by coincidence."""
-    return prod((Fraction(len(endings(per_degree, each)), 10**each) for each in places), start=Fraction(1))
+def chance(per_degree, places, given=None):
+    """Returns the chance that coordinates with these numbers of places all match by coincidence.
+
+    If they're already known to be on a finer grid, `given` is its lines per degree.
+    """
+    def share(each):
+        if given is None:
+            return Fraction(len(endings(per_degree, each)), 10**each)
+        return Fraction(len(endings(per_degree, each) & endings(given, each)), len(endings(given, each)))
+
+    return prod(map(share, places), start=Fraction(1))
 
 
 @cache
@@ -109,13 +120,46 @@ def best_grid(spacings, sites):
     return max(candidates, key=lambda candidate: candidate[1], default=(None, None))
 
 
+def strays(spacing, sites, given):
+    """Returns the sites whose match is too unlikely to turn up among this many, and their weight.
+
+    This is Benjamini and Hochberg's test: the more such matches there are, the weaker each may be.
+    """
+    by_chance = defaultdict(set)
+    for site in matches(sites, spacing):
+        by_chance[chance(spacing.per_degree, (site[0].places, site[1].places), given)].add(site)
+
+    accepted, found, weight = (set(), 0), set(), 0
+    for coincidence, group in sorted(by_chance.items()):
+        found = found | group
+        weight -= len(group) * log10(coincidence)
+        if coincidence * len(sites) <= FALSE_STRAY_RATE * len(found):
+            accepted = found, weight
+    return accepted
+
+
+def assign(spacings, sites, usual):
+    """Maps each site to `usual`, which may be None, unless it stands out on a coarser grid."""
+    given = usual.per_degree if usual else None
+    coarser = [spacing for spacing in spacings if usual is None or spacing.per_degree < given]
+    candidates = [(spacing, *strays(spacing, sites, given)) for spacing in coarser]
+    best, found, _ = max(candidates, key=lambda candidate: candidate[2], default=(None, None, 0))
+    if not found:
+        return dict.fromkeys(sites, usual)
+
+    others = [spacing for spacing in coarser if spacing is not best]
+    return assign(coarser, found, best) | assign(others, sites - found, usual)
+
+
 def placement(site, spacing):
-    point = matches([site], spacing).get(site) if spacing else None
-    return Placement(spacing.grid, Point(*point)) if point else None
+    return Placement(spacing.grid, Point(*matches([site], spacing)[site])) if spacing else None
 
 
 def sift(spacings, sites):
     typed = [(Digits.read(site.latitude), Digits.read(site.longitude)) for site in sites]
-    spacing, exponent = best_grid(spacings, set(typed))
+    distinct = set(typed)
+    spacing, exponent = best_grid(spacings, distinct)
+    on_grid = set(matches(distinct, spacing)) if spacing else set()
+    grids = assign(spacings, on_grid, spacing) | assign(spacings, distinct - on_grid, None)
     verdict = Verdict(spacing.grid, int(exponent)) if spacing else None
-    return Proposal(verdict, [placement(site, spacing) for site in typed])
+    return Proposal(verdict, [placement(site, grids[site]) for site in typed])

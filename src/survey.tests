@@ -62,6 +62,47 @@ test "of several lines that give the same digits, the nearest is proposed" {
     and (pair.latitude.line, pair.longitude.line) == (750, 2_706)
 }
 
+fn record_grids(sites: [Text]) -> List<Grid?> { survey(sites).findings.map(it => it.grid) }
+
+test "a lone match gets an original, and its collection gets no grid" {
+  var rng = random.new(5)
+  found = survey(measured(edit rng, each(0, 200), 6) + ["{beetle}"])
+  expect found.verdict is none and found.findings.filter_map(it => it.grid) == [Grid.minute]
+  expect found.findings.last()?.originals?.latitude.line == 740
+}
+
+test "a match that stands out among a few sites is a coincidence among many" {
+  var rng = random.new(6)
+  sites = measured(edit rng, 300, 4)
+  odd: List<Text> = ["12.3333 45.1167"]  // One site in 15,625 matches whole minutes like this.
+  expect record_grids(odd + sites[..20])[0] == :minute and record_grids(odd + sites)[0] is none
+}
+
+test "each part of a mixed collection gets its own grid" {
+  var rng = random.new(7)
+  parts: List<(Grid, Int)> = [(:minute, each(10, 100)), (:degree, each(10, 100)), (:second, 20)]
+  var sites = measured(edit rng, each(0, 500), 7)
+  var expected = List<Grid?>.filled(sites.size, none)
+  for (grid, count) in parts {
+    sites.append(gridded(edit rng, count, grid.per_degree, 7))
+    expected.grow_by(count, grid)
+  }
+
+  expect record_grids(sites) == expected
+}
+
+test "round values that turn up by chance stay on their collection's grid" {
+  var rng = random.new(8)
+  expect record_grids(gridded(edit rng, 2_000, 60, 6)).all(grid => grid == :minute)
+}
+
+test "the order of the records doesn't matter" (seed: u8) {
+  var rng = random.new(seed)
+  sites = gridded(edit rng, 4, 60, 3) + gridded(edit rng, 3, 12, 5) + measured(edit rng, 2, 4)
+  expect survey(sites.reversed()).verdict == survey(sites).verdict
+  expect record_grids(sites.reversed()) == record_grids(sites).reversed()
+}
+
 // `answer_next` stands in for Python, to give the answers that it never should.
 fn answer_in_minutes(points: [(Int, Int)]) {
   placements = points.map(((latitude, longitude)) => {
