@@ -34,6 +34,11 @@ class Digits(NamedTuple):
         places = -typed.as_tuple().exponent
         return cls(int(Fraction(typed) * 10**places), places)
 
+    def shortened(self, places):
+        if self.places <= places:
+            return self
+        return Digits(round(Fraction(self.units, 10 ** (self.places - places))), places)
+
     def line(self, per_degree):
         """Returns the nearest grid line that rounds or truncates to these digits, or None."""
         scale = 10**self.places
@@ -107,13 +112,25 @@ def odds_exponent(spacing, points, misses):
     )
 
 
-def best_grid(spacings, sites):
-    """Returns the likeliest grid that most sites are on and its odds' exponent, or a pair of Nones."""
+def has_two_points(sites, spacing):
+    seen = set()
+    for site in sites:
+        seen.update(matches([site], spacing).values())
+        if len(seen) > 1:
+            return True
+    return False
+
+
+def best_grid(spacings, sites, typed):
+    """Returns the likeliest grid that most sites are on and its odds' exponent, or a pair of Nones.
+
+    `sites` may have been shortened. Two points also have to match in all of the `typed` digits.
+    """
     candidates = []
     for spacing in spacings:
         points = matches(sites, spacing)
         misses = len(sites) - len(points)
-        if len(set(points.values())) > max(misses, 1):
+        if len(set(points.values())) > misses and has_two_points(typed, spacing):
             exponent = odds_exponent(spacing, points, misses)
             if exponent >= MIN_ODDS_EXPONENT:
                 candidates.append((spacing, exponent))
@@ -152,14 +169,24 @@ def assign(spacings, sites, usual):
 
 
 def placement(site, spacing):
-    return Placement(spacing.grid, Point(*matches([site], spacing)[site])) if spacing else None
+    if spacing is None:
+        return None
+    point = matches([site], spacing).get(site)
+    return Placement(spacing.grid, Point(*point) if point else None)
 
 
 def sift(spacings, sites):
     typed = [(Digits.read(site.latitude), Digits.read(site.longitude)) for site in sites]
-    distinct = set(typed)
-    spacing, exponent = best_grid(spacings, distinct)
+    meaningful = [
+        (latitude.shortened(site.meaningful_places), longitude.shortened(site.meaningful_places))
+        for site, (latitude, longitude) in zip(sites, typed)
+    ]
+    distinct = set(meaningful)
+    spacing, exponent = best_grid(spacings, distinct, typed)
+    if spacing is None and meaningful != typed:
+        # The padding may itself mark a grid, as it does for thousandths of a degree.
+        spacing, exponent = best_grid(spacings, set(typed), typed)
     on_grid = set(matches(distinct, spacing)) if spacing else set()
     grids = assign(spacings, on_grid, spacing) | assign(spacings, distinct - on_grid, None)
     verdict = Verdict(spacing.grid, int(exponent)) if spacing else None
-    return Proposal(verdict, [placement(site, grids[site]) for site in typed])
+    return Proposal(verdict, [placement(site, grids[short]) for site, short in zip(typed, meaningful)])

@@ -4,13 +4,15 @@ import ./grid { Grid, Line }
 
 pub data Spacing { grid: Grid, per_degree: Int }
 
-// Signed decimal degrees, with as many places as were typed.
-pub data Site { latitude: Text, longitude: Text }
+// Signed decimal degrees, with as many places as were typed. Only the first
+// `meaningful_places` are evidence.
+pub data Site { latitude: Text, longitude: Text, meaningful_places: Size }
 
 pub data Point { latitude: Line, longitude: Line }
 
 // The grid that a site seems to have come from, and the point on it that gives the site's digits.
-pub data Placement { grid: Grid, point: Point }
+// There's no such point if padding or noise has changed them.
+pub data Placement { grid: Grid, point: Point? }
 
 // The odds for this grid, against coincidence, are at least ten to the power `odds_exponent`.
 pub data Verdict { grid: Grid, odds_exponent: Int }

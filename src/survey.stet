@@ -2,6 +2,7 @@
 // grids, so its answer is checked here, and the claims say that no Survey can skip the check.
 import ./grid { Grid }
 import ./original { Original }
+import ./padding
 import ./sieve { Placement, Proposal, Sieve, Site, Spacing, Verdict }
 import ./specimen { Specimen }
 
@@ -9,6 +10,7 @@ pub data Originals { latitude: Original, longitude: Original }
 
 pub type Finding {
   pub readonly specimen: Specimen,
+  pub readonly meaningful_places: Size,
   pub readonly grid: Grid?,
   pub readonly originals: Originals?,
 }
@@ -54,12 +56,20 @@ pub fn Survey.of(specimens: [Specimen]) -> Survey {
   }
 
   spacings = Grid.all.map(grid => Spacing { grid, per_degree: grid.per_degree })
-  sites = specimens.map(it => Site { latitude: it.latitude.text(), longitude: it.longitude.text() })
+  places = padding.meaningful_places(specimens)
+  sites = List.filled_by(specimens.size, at => Site {
+    latitude: specimens[at].latitude.text(),
+    longitude: specimens[at].longitude.text(),
+    meaningful_places: places[at],
+  })
+
   :ok(Proposal { verdict, placements }) = Sieve.sift(spacings, sites) else fail NoAnswer {}
   if placements.size != specimens.size { fail WrongAnswer.wrong_count }
 
   var findings = List<Finding>()
-  for at, specimen in specimens { findings.push(Finding.checked(specimen, placements[at])) }
+  for at, specimen in specimens {
+    findings.push(Finding.checked(specimen, places[at], placements[at]))
+  }
 
   if verdict is some(chosen) and not has_two_matches(findings, chosen.grid) {
     fail WrongAnswer.lone_match
@@ -68,17 +78,17 @@ pub fn Survey.of(specimens: [Specimen]) -> Survey {
   Survey { verdict, findings }
 }
 
-fn Finding.checked(specimen: Specimen, placement: Placement?) -> Finding {
+fn Finding.checked(specimen: Specimen, meaningful_places: Size, placement: Placement?) -> Finding {
   claim if succeeds { result.specimen == specimen }
 
-  some(Placement { grid, point }) = placement
-    else return Finding { specimen, grid: none, originals: none }
+  some(Placement { grid, point: some(point) }) = placement
+    else return Finding { specimen, meaningful_places, grid: placement?.grid, originals: none }
 
   latitude =
     Original.checked(specimen.latitude, grid, point.latitude) else fail WrongAnswer.wrong_original
   longitude =
     Original.checked(specimen.longitude, grid, point.longitude) else fail WrongAnswer.wrong_original
-  Finding { specimen, grid, originals: Originals { latitude, longitude } }
+  Finding { specimen, meaningful_places, grid, originals: Originals { latitude, longitude } }
 }
 
 fn has_two_matches(findings: [Finding], grid: Grid) -> Bool {

@@ -103,6 +103,26 @@ test "the order of the records doesn't matter" (seed: u8) {
   expect record_grids(sites.reversed()) == record_grids(sites).reversed()
 }
 
+fn padded(sites: [Text]) -> List<Text> { sites.map(site => "{site.replace(" ", "00 ")}00") }
+
+test "padding doesn't hide a grid, or make one up" {
+  var rng = random.new(9)
+  places = each(3, 4, 6)
+  expect grid_of(padded(gridded(edit rng, 60, 60, places))) == :minute
+  expected: Grid? = if places == 3 { :thousandth } else { none }
+  expect record_grids(padded(measured(edit rng, 2_000, places))).all(grid => grid == expected)
+}
+
+test "digits that padding or noise has changed get a grid, but no original" {
+  changed = each("12.333333333333334 45.1", "12.299999999999999 45.1")
+  last = survey([beetle, weevil, changed]).findings[2]
+  expect last.grid == :minute and last.originals is none
+
+  found = survey(["12.333300 45.116700", "12.716700 45.883300"])
+  expect found.verdict is none
+  expect found.findings.all(it => it.grid == :minute and it.originals is none)
+}
+
 // `answer_next` stands in for Python, to give the answers that it never should.
 fn answer_in_minutes(points: [(Int, Int)]) {
   placements = points.map(((latitude, longitude)) => {

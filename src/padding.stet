@@ -1,0 +1,53 @@
+// Decides how many of a record's decimal places mean anything. Software adds two kinds that don't:
+// zeros to fill a column, as in 12.333300, and floating-point noise, as in 12.333333333333334.
+import ./numeral { Numeral }
+import ./specimen { Specimen }
+
+// A 64-bit float holds about 15 digits, and a longitude's whole degrees take three of them.
+const max_places = 12
+
+// Shorter values say nothing about padding, since the zeros of 12.250000 are evidence for a grid.
+const min_places = 3
+
+// Returns the number of meaningful places for each of a collection's records.
+pub fn meaningful_places(specimens: [Specimen]) -> List<Size> {
+  claim result.size == specimens.size
+
+  padded_after = padding_start(specimens)
+  specimens.map(specimen => {
+    typed = min(typed_places(specimen), max_places)
+    if padded_after is some(places) and is_padded(specimen, places) {
+      min(typed, places)
+    } else {
+      typed
+    }
+  })
+}
+
+// Returns the place after which most of the long records have only zeros.
+fn padding_start(specimens: [Specimen]) -> Size? {
+  long = specimens.filter(specimen => unpadded_places(specimen) >= min_places)
+  lengths = long.map(specimen => unpadded_places(specimen)).sorted()
+  places = try lengths.get(lengths.size / 2)
+  if 2 * long.count(specimen => is_padded(specimen, places)) > long.size { places } else { none }
+}
+
+fn is_padded(specimen: Specimen, places: Size) -> Bool {
+  unpadded_places(specimen) <= places < typed_places(specimen)
+}
+
+// The longer coordinate speaks for both, since the other may have lost its trailing zeros.
+fn typed_places(specimen: Specimen) -> Size {
+  max(specimen.latitude.places, specimen.longitude.places)
+}
+
+fn unpadded_places(specimen: Specimen) -> Size {
+  max(last_nonzero_place(specimen.latitude), last_nonzero_place(specimen.longitude))
+}
+
+fn last_nonzero_place(numeral: Numeral) -> Size {
+  text = numeral.text()
+  fraction = text.cut('.').1 else return 0
+  last = fraction.bytes.find_last_where(digit => digit != '0') else return 0
+  last + 1
+}
