@@ -37,6 +37,10 @@ pub fn Numeral.is_below(self, other: Numeral) -> Bool {
   @units.mul(other.scale()).compare(other.units.mul(@scale())) < 0
 }
 
+pub fn Numeral.to_float(self) -> F64 {
+  @units.divide_to_float(@scale()) else panic("it fits in a float")
+}
+
 pub fn Numeral.text(self) -> Text {
   sign = if @units.negative { "-" } else { "" }
   digits = @units.magnitude.decimal().pad_start(@places + 1, '0')

@@ -1,0 +1,103 @@
+// Turns a survey into what a curator can act on: which records stand apart, and how uncertain each
+// one is.
+import ./cell
+import ./grid { Grid }
+import ./numeral { Numeral, is_at_least }
+import ./original { Original }
+import ./sieve { Verdict }
+import ./survey { Finding, Survey }
+
+// How a record compares with the rest of its collection.
+pub type Standing =
+  | follows
+  | own_grid  // It's on a grid that isn't its collection's.
+  | off_grid  // It misses its collection's grid, and is on no other.
+  | short     // Its digits are far coarser than its neighbors'.
+
+// A record that lost a trailing zero is ten times coarser, so it has to be more than that.
+const short_factor = 10
+
+// `suggested` is in meters.
+pub type Entry {
+  pub readonly finding: Finding,
+  pub readonly standing: Standing,
+  pub readonly suggested: Numeral,
+}
+  // **Never reduced.** A suggestion is at least what the contributor stated.
+  claim if @finding.specimen.stated is some(stated) { is_at_least(@suggested, stated) }
+
+// `suggested` is the uncertainty of the collection's usual precision, in meters.
+pub data Advice { verdict: Verdict?, suggested: Numeral, entries: List<Entry> }
+
+pub fn Advice.of(survey: Survey) -> Advice {
+  require not survey.findings.is_empty()
+
+  // Every finding has its entry, in the same order.
+  claim result.verdict == survey.verdict and result.entries.size == survey.findings.size
+  claim every at, finding in survey.findings { result.entries[at].finding == finding }
+
+  usual = usual_per_degree(survey)
+  latitudes = survey.findings.map(finding => finding.specimen.latitude.to_float())
+  nearest_equator = latitudes.min_by(latitude => latitude.abs()) else panic("there's a record")
+  suggested = cell.diagonal(1.0 / F64(usual), nearest_equator)
+
+  entries = survey.findings.map(finding => {
+    Entry.new(finding, standing(finding, survey.verdict?.grid, usual), suggested)
+  })
+
+  Advice { verdict: survey.verdict, suggested, entries }
+}
+
+// The precision of the collection's grid, or else that of its middle record.
+fn usual_per_degree(survey: Survey) -> Int {
+  if survey.verdict is some(verdict) { return verdict.grid.per_degree }
+  precisions = survey.findings.map(finding => per_degree(finding)).sorted()
+  precisions[precisions.size / 2]
+}
+
+// A record is only as precise as the coarser of its grid and its digits.
+fn per_degree(finding: Finding) -> Int {
+  digits = Int(10).pow(finding.meaningful_places)
+  if finding.grid is some(grid) { min(grid.per_degree, digits) } else { digits }
+}
+
+fn standing(finding: Finding, collection_grid: Grid?, usual: Int) -> Standing {
+  if finding.grid is not none and finding.grid != collection_grid { return :own_grid }
+  if per_degree(finding) * short_factor < usual { return :short }
+  if finding.grid == collection_grid { :follows } else { :off_grid }
+}
+
+fn Entry.new(finding: Finding, standing: Standing, for_collection: Numeral) -> Entry {
+  claim result.finding == finding
+
+  needed = own_uncertainty(finding)
+  suggested = if finding.specimen.stated is some(stated) {
+    larger(stated, needed)
+  } else if standing is :off_grid {
+    // It may be a GPS reading, but with nobody's word for that, it may as well be a typing error.
+    larger(for_collection, needed)
+  } else {
+    needed
+  }
+
+  Entry { finding, standing, suggested }
+}
+
+// Returns `first` in a tie, so that a stated value keeps its spelling.
+fn larger(first: Numeral, second: Numeral) -> Numeral {
+  claim is_at_least(result, first) and is_at_least(result, second)
+  claim result == first or result == second
+
+  if first.is_below(second) { second } else { first }
+}
+
+// This is measured from the typed coordinate, so it includes the way from there to the original.
+fn own_uncertainty(finding: Finding) -> Numeral {
+  drift = finding.originals.map(pair => max(drift_of(pair.latitude), drift_of(pair.longitude)))
+  span = 1.0 / F64(per_degree(finding)) + (drift else 0.0)
+  cell.diagonal(span, finding.specimen.latitude.to_float())
+}
+
+fn drift_of(original: Original) -> F64 {
+  (F64(original.line) / F64(original.grid.per_degree) - original.typed.to_float()).abs()
+}

@@ -1,0 +1,73 @@
+import random
+import ./samples { gridded, measured, specimens }
+
+fn advice(sites: [Text]) -> Advice { Advice.of(Survey.of(specimens(sites))) }
+
+const in_minutes: List<Text> = ["2.333333 45.116667", "60.716667 45.883333", "3.05 45.266667"]
+
+// The standing and the suggestion of one more record among these.
+fn added(sites: [Text], site: Str) -> (Standing, Text) {
+  var all_sites = copy sites
+  all_sites.push(site)
+  entry = advice(all_sites).entries[sites.size]
+  (entry.standing, entry.suggested.text())
+}
+
+test "a collection's uncertainty is that of its widest cell" {
+  found = advice(in_minutes)
+  expect found.suggested.text() == "2700"
+  expect found.entries.map(entry => entry.suggested.text()) == ["2700", "2100", "2700"]
+  expect found.entries.all(entry => entry.standing == :follows)
+}
+
+test "a stated uncertainty is raised, or kept exactly" {
+  expect added(in_minutes, "2.35 45.133333 {each("0", "30", "2699.99")}") == (:follows, "2700")
+  stated = each("2700.0", "2700.01", "5000", "99999999999999999999999999")
+  expect added(in_minutes, "2.35 45.133333 {stated}") == (:follows, stated)
+}
+
+test "a record off the grid is trusted only if it states an uncertainty" {
+  expect added(in_minutes, "2.718281 45.141592") == (:off_grid, "2700")
+  expect added(in_minutes, "2.718281 45.141592 5") == (:off_grid, "5")
+}
+
+test "a coarser record gets a wider uncertainty than its neighbors" {
+  expect added(in_minutes, "2.000000 45.000000") == (:own_grid, "160000")
+  expect added(in_minutes, "2 45") == (:short, "160000")
+  expect added(in_minutes, "2.5 45.1") == (:follows, "16000")
+}
+
+test "without a grid, the usual digits decide" {
+  var rng = random.new(1)
+  sites = measured(edit rng, 20, 4)
+  expect advice(sites).suggested.text() == "16"
+  expect added(sites, "2.718 45.141") == (:follows, "160")
+  expect added(sites, "2.71 45.14") == (:short, "1600")
+  expect added(sites, "2.333333 45.116667") == (:own_grid, "2700")
+}
+
+test "the poles and the date line are no trouble" {
+  expect advice(["90 180", "-90 -180"]).suggested.text() == "120000"
+}
+
+// The great-circle distance, in meters, between two points in degrees.
+fn distance(a: (F64, F64), b: (F64, F64)) -> F64 {
+  north = ((b.0 - a.0).to_radians() / 2.0).sin()
+  east = ((b.1 - a.1).to_radians() / 2.0).sin()
+  haversine = north * north + a.0.to_radians().cos() * b.0.to_radians().cos() * east * east
+  2.0 * 6_378_137.0 * haversine.sqrt().asin()
+}
+
+test "wherever in its cell a specimen was found, the suggestion reaches it" {
+  grid = each(Grid.all)
+  var rng = random.new(2)
+  step = 1.0 / F64(grid.per_degree)
+  for entry in advice(gridded(edit rng, 60, grid.per_degree, each(4, 6), :truncated)).entries {
+    pair = entry.finding.originals else panic("it's on the grid")
+    typed = (pair.latitude.typed.to_float(), pair.longitude.typed.to_float())
+    for (north, east) in [(-1, -1), (-1, 1), (1, -1), (1, 1)] {
+      corner = (F64(pair.latitude.line + north) * step, F64(pair.longitude.line + east) * step)
+      expect distance(typed, corner) <= entry.suggested.to_float()
+    }
+  }
+}
