@@ -1,0 +1,48 @@
+const header = "collection,specimen,latitude,longitude,uncertainty_m\n"
+
+fn summary(text: Str) -> List<Text> {
+  var lines = List<Text>()
+  for collection, specimens in Archive.read(text).collections {
+    for it in specimens {
+      stated = it.stated?.text() else "-"
+      lines.push("{collection} {it.name} {it.latitude.text()} {it.longitude.text()} {stated}")
+    }
+  }
+
+  lines
+}
+
+test "records are grouped by collection, in order" {
+  expect summary(header + "B,1,1.50,2W,\nA,2,3,4,30 m\n B ,,5,6,12.5\n")
+    == ["B 1 1.50 -2 -", "B line 4 5 6 12.5", "A 2 3 4 30"]
+}
+
+test "a Darwin Core export is read, whatever its other columns" {
+  headings = "id,ID,CatalogNumber,collectionCode,decimalLongitude,decimalLatitude,"
+  text = "\u{feff}{headings}coordinateUncertaintyInMeters\r\n7,8,x,A,2.0,1.0,30\r\n"
+  expect summary(text.replace(",", each(",", "\t", ";"))) == ["A x 1.0 2.0 30"]
+}
+
+expect summary(header.replace(",", ";") + "A;x;1,50;2,25;12,5\n") == ["A x 1.50 2.25 12.5"]
+
+test "a row that can't be read is listed, and the others are kept" {
+  archive = Archive.read(header + ",a,1,2,\nA,b,,2,\nA,c,1,181,\nA,d,1,2,\n")
+  expect archive.collections.values().map(specimens => specimens.size) == [1]
+  expect archive.skipped.map(it => (it.line, it.problem))
+    == [(2, :no_collection), (3, :bad_latitude), (4, :bad_longitude)]
+}
+
+test "an uncertainty that could be misread is never taken as smaller or as blank" {
+  text = each(
+    header + "A,x,1,2,{each("2 km", "-5", "unknown", "1e4", "\"5,000\"", "5 000", "m")}\n",
+    header.replace(",", ";") + "A;x;1;2;5.000\n",
+  )
+
+  expect Archive.read(text).skipped == [Skipped { line: 2, problem: :bad_uncertainty }]
+}
+
+test "each column has to be there exactly once" {
+  expect Archive.read(header.replace("_m", "_km")) fails MissingColumn { column: :uncertainty_m }
+  expect Archive.read("") fails MissingColumn { column: :collection }
+  expect Archive.read("coordinateUncertaintyInMeters," + header) fails csv.ParseError { .. }
+}
