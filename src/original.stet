@@ -1,6 +1,7 @@
 // A proposed original coordinate. Only this module can make one, and it does so only if the
 // proposal gives back the digits that were submitted.
 import big
+import ./coordinate { Axis }
 import ./grid { Grid, Line }
 import ./numeral { Numeral }
 
@@ -34,6 +35,8 @@ pub fn Original.checked(typed: Numeral, grid: Grid, line: Line) -> Original? {
   if beyond.compare(big.Integer.from_int(grid.per_degree)) >= 0 { return none }
   Original { typed, grid, line }
 }
+
+pub fn Original.notation(self, axis: Axis) -> Text { @grid.notation(@line, axis) }
 
 proof fn rounding_window(dividend: Int, divisor: Int, digits: Int) {
   require dividend >= 0, divisor > 0

@@ -1,5 +1,3 @@
-import ./coordinate { Axis }
-
 fn is_original(typed: Str, grid: Grid, line: Line) -> Bool {
   Original.checked(Axis.longitude.read(typed) else panic("not a longitude"), grid, line) is not none
 }

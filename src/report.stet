@@ -1,0 +1,77 @@
+// Writes the advice for a person to read.
+import printf
+import unicode
+import ./advice { Advice, Entry }
+import ./coordinate { Axis }
+import ./sieve { Verdict }
+
+// Longer odds than ten to this power would be false precision of our own.
+const max_odds_exponent = 9
+
+pub fn section(collection: Str, advice: Advice) -> Text {
+  records = advice.entries.size.with_noun("record")
+  var text = "{printf.replace_control_chars(collection)}: {records}\n"
+  text.add("  Grid: {describe(advice.verdict)}\n")
+  text.add("  Suggested uncertainty, from precision alone: ")
+  text.add("at least {advice.suggested.text()} m{wider_note(advice)}\n")
+  text.add(listing("Records that follow their neighbors", advice, is_following: true))
+  text.add(listing("Records that stand apart", advice, is_following: false))
+  text
+}
+
+fn describe(verdict: Verdict?) -> Text {
+  some(Verdict { grid, odds_exponent }) =
+    verdict else return "none that the collection as a whole supports"
+
+  odds = Int(10).pow(min(odds_exponent, max_odds_exponent)).with_commas()
+  "{grid.title}, at odds of over {odds} to 1 against coincidence"
+}
+
+// Warns against applying the collection's figure to every record.
+fn wider_note(advice: Advice) -> Text {
+  wider = advice.entries.count(entry => advice.suggested.is_below(entry.suggested))
+  if wider == 0 { "" } else { ", and more for {wider.with_noun("record")}" }
+}
+
+fn listing(title: Str, advice: Advice, is_following: Bool) -> Text {
+  var rows: List<List<Text>> = [["specimen", "typed", "likely original", "stated m", "suggested m"]]
+  for entry in advice.entries {
+    if (entry.standing is :follows) == is_following { rows.push(row(entry)) }
+  }
+
+  if rows.size == 1 { return "" }
+  var text = "\n  {title}:\n"
+  for line in unicode.format_table(rows, [:left, :left, :left, :right, :right]).lines() {
+    text.add("    {line.trim_end()}\n")
+  }
+
+  text
+}
+
+fn row(entry: Entry) -> List<Text> {
+  specimen = entry.finding.specimen
+  original = entry.finding.originals.map(pair => {
+    "{pair.latitude.notation(Axis.latitude)} {pair.longitude.notation(Axis.longitude)}"
+  })
+
+  [
+    specimen.name,
+    "{specimen.latitude.text()} {specimen.longitude.text()}",
+    original else "-",
+    specimen.stated?.text() else "-",
+    entry.suggested.text(),
+    remark(entry),
+  ]
+}
+
+fn remark(entry: Entry) -> Text {
+  match entry.standing {
+    :off_grid => "off the collection's grid"
+    :short => "far fewer digits than its neighbors"
+    :follows | :own_grid => {
+      grid = entry.finding.grid else return ""
+      if entry.finding.originals is none { return "on {grid.title}, but for padding or noise" }
+      if entry.standing is :own_grid { "on {grid.title}" } else { "" }
+    }
+  }
+}
