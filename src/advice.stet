@@ -58,13 +58,13 @@ fn usual_per_degree(survey: Survey) -> Int {
 // A record is only as precise as the coarser of its grid and its digits.
 fn per_degree(finding: Finding) -> Int {
   digits = Int(10).pow(finding.meaningful_places)
-  if finding.grid is some(grid) { min(grid.per_degree, digits) } else { digits }
+  if finding.grid() is some(grid) { min(grid.per_degree, digits) } else { digits }
 }
 
 fn standing(finding: Finding, collection_grid: Grid?, usual: Int) -> Standing {
-  if finding.grid is not none and finding.grid != collection_grid { return :own_grid }
+  if finding.grid() is not none and finding.grid() != collection_grid { return :own_grid }
   if per_degree(finding) * short_factor < usual { return :short }
-  if finding.grid == collection_grid { :follows } else { :off_grid }
+  if finding.grid() == collection_grid { :follows } else { :off_grid }
 }
 
 fn Entry.new(finding: Finding, standing: Standing, for_collection: Numeral) -> Entry {

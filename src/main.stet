@@ -1,4 +1,4 @@
-// false-precision [FILE]
+// false-precision [--csv] [FILE]
 //
 // Reads a table of specimen records, and reports which coordinates are less precise than they look.
 import cli
@@ -8,13 +8,17 @@ import system
 import ./advice { Advice }
 import ./archive { Archive, MissingColumn }
 import ./report
+import ./sheet
 import ./survey { Survey, WrongAnswer }
 
 // Spots coordinates whose long decimals came from coarse degrees and minutes. FILE, or standard
 // input, is CSV with the columns collection, specimen, latitude, longitude and uncertainty_m.
-data Options { file: cli.FileOrDash? }
+data Options {
+  file: cli.FileOrDash?,
+  as_csv: Bool,  // write a row of CSV for each record, in place of the report
+}
 
-Options is cli.Cli { file as "FILE" }
+Options is cli.Cli { file as "FILE", as_csv as "--csv" }
 
 // Each holds the message for the user.
 type Failure = bad_input(Text) | unfinished(Text)
@@ -53,7 +57,8 @@ fn run(options: Options) -> u8 {
     io.print_error("false-precision: line {skipped.line} is skipped: {skipped.problem.message}")
   }
 
-  output = advise(archive).map(((name, advice)) => report.section(name, advice)).join("\n")
+  all_advice = advise(archive)
+  output = if options.as_csv { sheet.write(all_advice) } else { report.write(all_advice) }
   io.with_stdout(add => add(output)) catch e {
     fail Failure.unfinished("the output is incomplete: {e.text()}")
   }

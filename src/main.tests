@@ -22,6 +22,19 @@ test "the example's report, from a file or from standard input" with scenarios {
   })
 }
 
+test "--csv has a row for each record" with scenarios {
+  with_tool(() => {
+    input = header + "A,b,12.333333,45.116667,30\nB,=1,1.5,2.5,\nA,a,-2.716667,-5.883333,9000\n"
+    output = run_command("--csv", input: input).stdout
+    expect output.starts_with("\u{feff}collection,specimen,latitude,")
+    expect csv.rows(output, ',')[1..].map(cells => cells.join(",")) == [
+      "A,b,12.333333,45.116667,30,2700,follows,whole minutes,12°20'N,45°07'E,whole minutes,2700",
+      "A,a,-2.716667,-5.883333,9000,9000,follows,whole minutes,2°43'S,5°53'W,whole minutes,2700",
+      "B,'=1,1.5,2.5,,16000,follows,,,,,16000",
+    ]
+  })
+}
+
 test "a skipped row is named, and the rest are reported" with scenarios {
   with_tool(() => {
     expect run_command("", input: museum.utf8_lossy() + "Coastal survey,C-5,50.1,-3.1,2 km\n")

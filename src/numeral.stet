@@ -37,6 +37,13 @@ pub fn Numeral.is_below(self, other: Numeral) -> Bool {
   @units.mul(other.scale()).compare(other.units.mul(@scale())) < 0
 }
 
+// Rounds to at most this many places.
+pub fn Numeral.shortened(self, places: Size) -> Numeral {
+  if @places <= places { return self }
+  divisor = big.Integer.from_int(10).pow(@places - places)
+  Numeral { units: @units.div_rounded(divisor, :half_even) else panic("it isn't zero"), places }
+}
+
 pub fn Numeral.to_float(self) -> F64 {
   @units.divide_to_float(@scale()) else panic("it fits in a float")
 }

@@ -8,7 +8,11 @@ import ./sieve { Verdict }
 // Longer odds than ten to this power would be false precision of our own.
 const max_odds_exponent = 9
 
-pub fn section(collection: Str, advice: Advice) -> Text {
+pub fn write(all_advice: [(Text, Advice)]) -> Text {
+  all_advice.map(((collection, advice)) => section(collection, advice)).join("\n")
+}
+
+fn section(collection: Str, advice: Advice) -> Text {
   records = advice.entries.size.with_noun("record")
   var text = "{printf.replace_control_chars(collection)}: {records}\n"
   text.add("  Grid: {describe(advice.verdict)}\n")
@@ -69,7 +73,7 @@ fn remark(entry: Entry) -> Text {
     :off_grid => "off the collection's grid"
     :short => "far fewer digits than its neighbors"
     :follows | :own_grid => {
-      grid = entry.finding.grid else return ""
+      grid = entry.finding.grid() else return ""
       if entry.finding.originals is none { return "on {grid.title}, but for padding or noise" }
       if entry.standing is :own_grid { "on {grid.title}" } else { "" }
     }

@@ -112,25 +112,13 @@ def odds_exponent(spacing, points, misses):
     )
 
 
-def has_two_points(sites, spacing):
-    seen = set()
-    for site in sites:
-        seen.update(matches([site], spacing).values())
-        if len(seen) > 1:
-            return True
-    return False
-
-
-def best_grid(spacings, sites, typed):
-    """Returns the likeliest grid that most sites are on and its odds' exponent, or a pair of Nones.
-
-    `sites` may have been shortened. Two points also have to match in all of the `typed` digits.
-    """
+def best_grid(spacings, sites):
+    """Returns the likeliest grid that most sites are on and its odds' exponent, or a pair of Nones."""
     candidates = []
     for spacing in spacings:
         points = matches(sites, spacing)
         misses = len(sites) - len(points)
-        if len(set(points.values())) > misses and has_two_points(typed, spacing):
+        if len(set(points.values())) > max(misses, 1):
             exponent = odds_exponent(spacing, points, misses)
             if exponent >= MIN_ODDS_EXPONENT:
                 candidates.append((spacing, exponent))
@@ -169,10 +157,7 @@ def assign(spacings, sites, usual):
 
 
 def placement(site, spacing):
-    if spacing is None:
-        return None
-    point = matches([site], spacing).get(site)
-    return Placement(spacing.grid, Point(*point) if point else None)
+    return Placement(spacing.grid, Point(*matches([site], spacing)[site])) if spacing else None
 
 
 def sift(spacings, sites):
@@ -182,11 +167,11 @@ def sift(spacings, sites):
         for site, (latitude, longitude) in zip(sites, typed)
     ]
     distinct = set(meaningful)
-    spacing, exponent = best_grid(spacings, distinct, typed)
+    spacing, exponent = best_grid(spacings, distinct)
     if spacing is None and meaningful != typed:
         # The padding may itself mark a grid, as it does for thousandths of a degree.
-        spacing, exponent = best_grid(spacings, set(typed), typed)
+        spacing, exponent = best_grid(spacings, set(typed))
     on_grid = set(matches(distinct, spacing)) if spacing else set()
     grids = assign(spacings, on_grid, spacing) | assign(spacings, distinct - on_grid, None)
     verdict = Verdict(spacing.grid, int(exponent)) if spacing else None
-    return Proposal(verdict, [placement(site, grids[short]) for site, short in zip(typed, meaningful)])
+    return Proposal(verdict, [placement(site, grids[site]) for site in meaningful])

@@ -10,9 +10,9 @@ pub data Site { latitude: Text, longitude: Text, meaningful_places: Size }
 
 pub data Point { latitude: Line, longitude: Line }
 
-// The grid that a site seems to have come from, and the point on it that gives the site's digits.
-// There's no such point if padding or noise has changed them.
-pub data Placement { grid: Grid, point: Point? }
+// The grid that a site seems to have come from, and the point on it that gives the site's
+// meaningful digits.
+pub data Placement { grid: Grid, point: Point }
 
 // The odds for this grid, against coincidence, are at least ten to the power `odds_exponent`.
 pub data Verdict { grid: Grid, odds_exponent: Int }

@@ -1,9 +1,10 @@
 // What was found about one collection. Nothing can be proved about the Python that searches for
 // grids, so its answer is checked here, and the claims say that no Survey can skip the check.
 import ./grid { Grid }
-import ./original { Original }
+import ./numeral { Numeral }
+import ./original { Original, converts_to }
 import ./padding
-import ./sieve { Placement, Proposal, Sieve, Site, Spacing, Verdict }
+import ./sieve { Placement, Point, Proposal, Sieve, Site, Spacing, Verdict }
 import ./specimen { Specimen }
 
 pub data Originals { latitude: Original, longitude: Original }
@@ -11,27 +12,30 @@ pub data Originals { latitude: Original, longitude: Original }
 pub type Finding {
   pub readonly specimen: Specimen,
   pub readonly meaningful_places: Size,
-  pub readonly grid: Grid?,
-  pub readonly originals: Originals?,
+  pub readonly placement: Placement?,
+  pub readonly originals: Originals?,  // There are none if padding or noise changed the digits.
 }
-  // A record's originals are for its own digits, and on its own grid.
-  claim if @originals is some(pair) {
-    pair.latitude.typed == @specimen.latitude
-      and pair.longitude.typed == @specimen.longitude
-      and @grid == some(pair.latitude.grid)
-      and @grid == some(pair.longitude.grid)
+  // A record's point gives back its meaningful digits.
+  claim if @placement is some(Placement { grid, point }) {
+    converts_to(grid, point.latitude, @specimen.latitude.shortened(@meaningful_places))
+      and converts_to(grid, point.longitude, @specimen.longitude.shortened(@meaningful_places))
   }
+  // A record's originals are for all of its own digits.
+  claim if @originals is some(pair) {
+    pair.latitude.typed == @specimen.latitude and pair.longitude.typed == @specimen.longitude
+  }
+
+pub fn Finding.grid(self) -> Grid? { @placement?.grid }
 
 // Both records match the grid, and they differ both in their digits and in their points on it.
 pub spec fn are_separate_matches(a: Finding, b: Finding, grid: Grid) -> Bool {
-  a.grid == some(grid)
-    and b.grid == some(grid)
-    and a.originals is some(first)
-    and b.originals is some(second)
-    and (are_apart(first.latitude, second.latitude) or are_apart(first.longitude, second.longitude))
+  a.placement is some(first)
+    and b.placement is some(second)
+    and first.grid == grid
+    and second.grid == grid
+    and first.point != second.point
+    and (a.specimen.latitude != b.specimen.latitude or a.specimen.longitude != b.specimen.longitude)
 }
-
-spec fn are_apart(a: Original, b: Original) -> Bool { a.line != b.line and a.typed != b.typed }
 
 pub type Survey { pub readonly verdict: Verdict?, pub readonly findings: List<Finding> }
   // **Never one record alone.** A collection has a grid only if two separate sites match it.
@@ -81,14 +85,27 @@ pub fn Survey.of(specimens: [Specimen]) -> Survey {
 fn Finding.checked(specimen: Specimen, meaningful_places: Size, placement: Placement?) -> Finding {
   claim if succeeds { result.specimen == specimen }
 
-  some(Placement { grid, point: some(point) }) = placement
-    else return Finding { specimen, meaningful_places, grid: placement?.grid, originals: none }
+  some(Placement { grid, point }) = placement
+    else return Finding { specimen, meaningful_places, placement, originals: none }
 
-  latitude =
-    Original.checked(specimen.latitude, grid, point.latitude) else fail WrongAnswer.wrong_original
-  longitude =
-    Original.checked(specimen.longitude, grid, point.longitude) else fail WrongAnswer.wrong_original
-  Finding { specimen, meaningful_places, grid, originals: Originals { latitude, longitude } }
+  latitude = specimen.latitude.shortened(meaningful_places)
+  longitude = specimen.longitude.shortened(meaningful_places)
+  if Originals.checked(latitude, longitude, grid, point) is none { fail WrongAnswer.wrong_original }
+
+  originals = Originals.checked(specimen.latitude, specimen.longitude, grid, point)
+  Finding { specimen, meaningful_places, placement, originals }
+}
+
+fn Originals.checked(
+  latitude: Numeral,
+  longitude: Numeral,
+  grid: Grid,
+  point: Point,
+) -> Originals? {
+  Originals {
+    latitude: try Original.checked(latitude, grid, point.latitude),
+    longitude: try Original.checked(longitude, grid, point.longitude),
+  }
 }
 
 fn has_two_matches(findings: [Finding], grid: Grid) -> Bool {
@@ -98,16 +115,12 @@ fn has_two_matches(findings: [Finding], grid: Grid) -> Bool {
     }
   }
 
-  first = findings.first_where(it => it.originals_on(grid) is not none) else return false
-  anchor = first.originals_on(grid) else return false
-  findings.any(other => other.originals_on(grid) is some(pair) and anchor.is_apart_from(pair))
+  first = findings.first_where(finding => finding.grid() == grid) else return false
+  findings.any(other => other.grid() == grid and other.is_apart_from(first))
 }
 
-fn Finding.originals_on(self, grid: Grid) -> read Originals? {
-  if @grid == some(grid) and @originals is some(pair) { pair } else { none }
-}
-
-fn Originals.is_apart_from(self, other: Originals) -> Bool {
-  (@latitude.line != other.latitude.line and @latitude.typed != other.latitude.typed)
-    or (@longitude.line != other.longitude.line and @longitude.typed != other.longitude.typed)
+fn Finding.is_apart_from(self, other: Finding) -> Bool {
+  has_same_digits = @specimen.latitude == other.specimen.latitude
+    and @specimen.longitude == other.specimen.longitude
+  not has_same_digits and @placement?.point != other.placement?.point
 }

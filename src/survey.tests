@@ -1,6 +1,5 @@
 import random
 import ./samples { Conversion, gridded, measured, specimens }
-import ./sieve { Point }
 
 fn survey(sites: [Text]) -> Survey { Survey.of(specimens(sites)) }
 fn grid_of(sites: [Text]) -> Grid? { survey(sites).verdict?.grid }
@@ -62,12 +61,12 @@ test "of several lines that give the same digits, the nearest is proposed" {
     and (pair.latitude.line, pair.longitude.line) == (750, 2_706)
 }
 
-fn record_grids(sites: [Text]) -> List<Grid?> { survey(sites).findings.map(it => it.grid) }
+fn record_grids(sites: [Text]) -> List<Grid?> { survey(sites).findings.map(it => it.grid()) }
 
 test "a lone match gets an original, and its collection gets no grid" {
   var rng = random.new(5)
   found = survey(measured(edit rng, each(0, 200), 6) + ["{beetle}"])
-  expect found.verdict is none and found.findings.filter_map(it => it.grid) == [Grid.minute]
+  expect found.verdict is none and found.findings.filter_map(it => it.grid()) == [Grid.minute]
   expect found.findings.last()?.originals?.latitude.line == 740
 }
 
@@ -116,11 +115,11 @@ test "padding doesn't hide a grid, or make one up" {
 test "digits that padding or noise has changed get a grid, but no original" {
   changed = each("12.333333333333334 45.1", "12.299999999999999 45.1")
   last = survey([beetle, weevil, changed]).findings[2]
-  expect last.grid == :minute and last.originals is none
+  expect last.grid() == :minute and last.originals is none
 
   found = survey(["12.333300 45.116700", "12.716700 45.883300"])
-  expect found.verdict is none
-  expect found.findings.all(it => it.grid == :minute and it.originals is none)
+  expect found.verdict?.grid == :minute
+  expect found.findings.all(it => it.grid() == :minute and it.originals is none)
 }
 
 // `answer_next` stands in for Python, to give the answers that it never should.

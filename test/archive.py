@@ -1,0 +1,89 @@
+#!/usr/bin/env python3
+"""Runs the built program on a large made-up archive, and checks the rules on what it prints.
+
+It shares no code with the program. An argument sets the size of the largest collections.
+"""
+import csv
+import io
+import os
+import random
+import re
+import subprocess
+import sys
+from collections import defaultdict
+from decimal import ROUND_DOWN, ROUND_HALF_UP, Decimal, getcontext
+
+getcontext().prec = 80
+LARGE = int(sys.argv[1]) if len(sys.argv) > 1 else 10_000
+GRIDS = {
+    1: "whole degrees", 2: "half degrees", 4: "quarter degrees", 6: "tens of minutes",
+    10: "tenths of a degree", 12: "fives of minutes", 60: "whole minutes",
+    100: "hundredths of a degree", 120: "half minutes", 360: "tens of seconds",
+    600: "tenths of a minute", 1000: "thousandths of a degree", 3600: "whole seconds",
+}
+rng = random.Random(1)
+records, expected_grid = {}, {}
+
+
+def converter(places):
+    def convert(degrees):
+        rounding = rng.choice([ROUND_DOWN, ROUND_HALF_UP])
+        return f"{degrees.quantize(Decimal(1).scaleb(-places), rounding):f}"
+    return convert
+
+
+def add(collection, count, per_degree, convert, grid):
+    expected_grid[collection] = grid
+    for _ in range(count):
+        site = [convert(Decimal(rng.randint(-n * per_degree, n * per_degree)) / per_degree) for n in (90, 180)]
+        stated = rng.choice(["", "", "0", "12.5", "3036.25", "250000"])
+        records[f"s{len(records)}"] = (collection, *site, stated)
+
+
+for per_degree, title in GRIDS.items():
+    for places in (5, 6, 10, 30):
+        add(f"{title} to {places}", 40, per_degree, converter(places), title)
+    add(f"{title} as floats", 40, per_degree, lambda degrees: f"{float(degrees):.15f}", title)
+    add(f"{title} alone", 1, per_degree, converter(6), "")
+for number in range(1_000):
+    add(f"measured {number}", rng.randint(2, 20), 10**9, converter(rng.randint(2, 7)), "")
+add("large measured", LARGE, 10**9, converter(6), "")
+add("large minutes", LARGE, 60, converter(6), "whole minutes")
+add("large minutes", LARGE // 10, 10**9, converter(6), "whole minutes")
+
+with open("archive.csv", "w", newline="") as file:
+    writer = csv.writer(file)
+    writer.writerow(["specimen", "collection", "latitude", "longitude", "uncertainty_m"])
+    writer.writerows((name, *record) for name, record in records.items())
+
+output = subprocess.run([os.environ["PROGRAM"], "--csv", "archive.csv"], check=True, capture_output=True)
+rows = list(csv.DictReader(io.StringIO(output.stdout.decode("utf-8-sig"))))
+assert sorted(row["specimen"] for row in rows) == sorted(records)
+
+
+def gives_back(notation, typed):
+    parts = re.fullmatch(r"""([\d.]+)°(?:([\d.]+)')?(?:(\d+)")?([NSEW])""", notation)
+    degrees, minutes, seconds = (Decimal(part or 0) for part in parts.groups()[:3])
+    assert minutes < 60 and seconds < 60, notation
+    value = (degrees * 3600 + minutes * 60 + seconds) / (-3600 if parts[4] in "SW" else 3600)
+    return any(value.quantize(Decimal(typed), rounding) == Decimal(typed) for rounding in (ROUND_DOWN, ROUND_HALF_UP))
+
+
+sites, measured_strays = defaultdict(set), 0
+for row in rows:
+    collection, latitude, longitude, stated = records[row["specimen"]]
+    assert row["collection"] == collection and row["collection_grid"] == expected_grid[collection], row
+    assert Decimal(row["suggested_m"]) >= Decimal(stated or 0), row
+    original = row["original_latitude"], row["original_longitude"]
+    if any(original):
+        assert gives_back(original[0], latitude) and gives_back(original[1], longitude), row
+    else:
+        assert not row["grid"] or collection.endswith("floats") or latitude[-1] == longitude[-1] == "0", row
+    sites[collection, row["grid"]].add((latitude, longitude))
+    measured_strays += "measured" in collection and row["grid"] != ""
+
+assert all(len(sites[collection, grid]) >= 2 for collection, grid in expected_grid.items() if grid)
+
+# A coincidence may single out a record in about one collection in a hundred.
+assert measured_strays <= 20, measured_strays
+print(f"{len(rows)} records, of which {measured_strays} measured ones were given a grid of their own")
