@@ -1,6 +1,6 @@
 Harlow beetles: 6 records
   Grid: whole minutes, at odds of over 1,000,000,000 to 1 against coincidence
-  Suggested uncertainty, from precision alone: at least 2700 m, and more for 2 records
+  Suggested uncertainty, from precision alone: 2700 m, but more for 2 records
 
   Records that follow their neighbors:
     specimen  typed                likely original  stated m  suggested m
@@ -16,7 +16,7 @@ Harlow beetles: 6 records
 
 Coastal survey: 4 records
   Grid: none that the collection as a whole supports
-  Suggested uncertainty, from precision alone: at least 1 m, and more for 3 records
+  Suggested uncertainty, from precision alone: 1 m, but more for 3 records
 
   Records that follow their neighbors:
     specimen  typed                likely original  stated m  suggested m

@@ -48,11 +48,13 @@ pub fn Advice.of(survey: Survey) -> Advice {
   Advice { verdict: survey.verdict, suggested, entries }
 }
 
-// The precision of the collection's grid, or else that of its middle record.
+// The precision of the collection's grid, or else that of its middle record. A record on a grid of
+// its own has no say unless they all are, so that one site can't widen everyone's uncertainty.
 fn usual_per_degree(survey: Survey) -> Int {
   if survey.verdict is some(verdict) { return verdict.grid.per_degree }
-  precisions = survey.findings.map(finding => per_degree(finding)).sorted()
-  precisions[precisions.size / 2]
+  ordinary = survey.findings.filter_map(it => if it.grid() is none { per_degree(it) } else { none })
+  if not ordinary.is_empty() { return ordinary.sorted()[ordinary.size / 2] }
+  survey.findings.map(finding => per_degree(finding)).max() else panic("there's a record")
 }
 
 // A record is only as precise as the coarser of its grid and its digits.

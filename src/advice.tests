@@ -46,6 +46,12 @@ test "without a grid, the usual digits decide" {
   expect added(sites, "2.333333 45.116667") == (:own_grid, "2700")
 }
 
+test "one much-visited site doesn't set the uncertainty of the others" {
+  repeats = List<Text>.filled(5, "2.333333 45.116667")
+  expect advice(repeats + ["2.7187 45.1412"]).suggested.text() == "16"
+  expect advice(repeats).suggested.text() == "2700"
+}
+
 test "the poles and the date line are no trouble" {
   expect advice(["90 180", "-90 -180"]).suggested.text() == "120000"
 }

@@ -17,7 +17,7 @@ fn section(collection: Str, advice: Advice) -> Text {
   var text = "{printf.replace_control_chars(collection)}: {records}\n"
   text.add("  Grid: {describe(advice.verdict)}\n")
   text.add("  Suggested uncertainty, from precision alone: ")
-  text.add("at least {advice.suggested.text()} m{wider_note(advice)}\n")
+  text.add("{advice.suggested.text()} m{wider_note(advice)}\n")
   text.add(listing("Records that follow their neighbors", advice, is_following: true))
   text.add(listing("Records that stand apart", advice, is_following: false))
   text
@@ -34,7 +34,7 @@ fn describe(verdict: Verdict?) -> Text {
 // Warns against applying the collection's figure to every record.
 fn wider_note(advice: Advice) -> Text {
   wider = advice.entries.count(entry => advice.suggested.is_below(entry.suggested))
-  if wider == 0 { "" } else { ", and more for {wider.with_noun("record")}" }
+  if wider == 0 { "" } else { ", but more for {wider.with_noun("record")}" }
 }
 
 fn listing(title: Str, advice: Advice, is_following: Bool) -> Text {
