@@ -42,7 +42,8 @@ pub fn Advice.of(survey: Survey) -> Advice {
   suggested = cell.diagonal(1.0 / F64(usual), nearest_equator)
 
   entries = survey.findings.map(finding => {
-    Entry.new(finding, standing(finding, survey.verdict?.grid, usual), suggested)
+    standing = standing_of(finding, survey.verdict?.grid, usual)
+    Entry.new(finding, standing, needed_uncertainty(finding, standing, suggested))
   })
 
   Advice { verdict: survey.verdict, suggested, entries }
@@ -63,34 +64,33 @@ fn per_degree(finding: Finding) -> Int {
   if finding.grid() is some(grid) { min(grid.per_degree, digits) } else { digits }
 }
 
-fn standing(finding: Finding, collection_grid: Grid?, usual: Int) -> Standing {
+fn standing_of(finding: Finding, collection_grid: Grid?, usual: Int) -> Standing {
   if finding.grid() is not none and finding.grid() != collection_grid { return :own_grid }
   if per_degree(finding) * short_factor < usual { return :short }
   if finding.grid() == collection_grid { :follows } else { :off_grid }
 }
 
-fn Entry.new(finding: Finding, standing: Standing, for_collection: Numeral) -> Entry {
-  claim result.finding == finding
+// A stated uncertainty that's large enough is kept as it was written.
+fn Entry.new(finding: Finding, standing: Standing, needed: Numeral) -> Entry {
+  claim result.finding == finding and is_at_least(result.suggested, needed)
 
-  needed = own_uncertainty(finding)
-  suggested = if finding.specimen.stated is some(stated) {
-    larger(stated, needed)
-  } else if standing is :off_grid {
-    // It may be a GPS reading, but with nobody's word for that, it may as well be a typing error.
-    larger(for_collection, needed)
-  } else {
-    needed
-  }
-
-  Entry { finding, standing, suggested }
+  Entry { finding, standing, suggested: larger(finding.specimen.stated else needed, needed) }
 }
 
-// Returns `first` in a tie, so that a stated value keeps its spelling.
+// Returns `first` in a tie.
 fn larger(first: Numeral, second: Numeral) -> Numeral {
   claim is_at_least(result, first) and is_at_least(result, second)
   claim result == first or result == second
 
   if first.is_below(second) { second } else { first }
+}
+
+// A record that's off the grid may be a GPS reading. With nobody's word for that, it may as well be
+// a typing error, so it gets the collection's uncertainty.
+fn needed_uncertainty(finding: Finding, standing: Standing, for_collection: Numeral) -> Numeral {
+  own = own_uncertainty(finding)
+  is_doubtful = standing is :off_grid and finding.specimen.stated is none
+  if is_doubtful { larger(for_collection, own) } else { own }
 }
 
 // This is measured from the typed coordinate, so it includes the way from there to the original.
