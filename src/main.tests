@@ -35,6 +35,61 @@ test "--csv has a row for each record" with scenarios {
   })
 }
 
+// The rows that --csv prints for these records, which it has to accept.
+fn results(records: [Text]) -> List<Text> {
+  result = run_command("--csv", input: header + records.join("\n"))
+  expect (result.exit_code, result.stderr) == (0, "")
+  csv.rows(result.stdout, ',')[1..].map(cells => cells.join(","))
+}
+
+test "two sites in two notations get a grid each, and none for their collection" with scenarios {
+  with_tool(() => {
+    expect results([
+      "Coast,C-1,50.718264,-3.531907,8",
+      "Coast,C-2,50.702915,-3.488126,",
+      "Ferns,F-1,20.716667,-100.433333,",
+      "Ferns,F-2,17.000000,-99.000000,",
+    ])
+      == [
+        "Coast,C-1,50.718264,-3.531907,8,8,follows,,,,,1",
+        "Coast,C-2,50.702915,-3.488126,,1,follows,,,,,1",
+        "Ferns,F-1,20.716667,-100.433333,,2600,own_grid,whole minutes,20°43'N,100°26'W,,2600",
+        "Ferns,F-2,17.000000,-99.000000,,160000,own_grid,whole degrees,17°N,99°W,,2600",
+      ]
+
+    input = header + "Ferns,F-1,20.716667,-100.433333,\nFerns,F-2,17.000000,-99.000000,\n"
+    stdout = """
+      Ferns: 2 records
+        Grid: none that the collection as a whole supports
+        Suggested uncertainty, from precision alone: 2600 m, but more for 1 record
+
+        Records that stand apart:
+          specimen  typed                  likely original   stated m  suggested m
+          F-1       20.716667 -100.433333  20°43'N 100°26'W         -         2600  on whole minutes
+          F-2       17.000000 -99.000000   17°N 99°W                -       160000  on whole degrees
+
+      """
+    expect run_command("", input) == CommandResult { stdout }
+  })
+}
+
+test "repeating one of two such sites doesn't give their collection a grid" with scenarios {
+  with_tool(() => {
+    expect results([
+      "Ferns,F-1,20.716667,-100.433333,",
+      "Ferns,F-2,17.000000,-99.000000,",
+      "Ferns,F-3,20.716667,-100.433333,9000",
+      "Ferns,F-4,20.716667,-100.433333,",
+    ])
+      == [
+        "Ferns,F-1,20.716667,-100.433333,,2600,own_grid,whole minutes,20°43'N,100°26'W,,2600",
+        "Ferns,F-2,17.000000,-99.000000,,160000,own_grid,whole degrees,17°N,99°W,,2600",
+        "Ferns,F-3,20.716667,-100.433333,9000,9000,own_grid,whole minutes,20°43'N,100°26'W,,2600",
+        "Ferns,F-4,20.716667,-100.433333,,2600,own_grid,whole minutes,20°43'N,100°26'W,,2600",
+      ]
+  })
+}
+
 test "a skipped row is named, and the rest are reported" with scenarios {
   with_tool(() => {
     expect run_command("", input: museum.utf8_lossy() + "Coastal survey,C-5,50.1,-3.1,2 km\n")
