@@ -122,6 +122,39 @@ test "digits that padding or noise has changed get a grid, but no original" {
   expect found.findings.all(it => it.grid() == :minute and it.originals is none)
 }
 
+// Some sites that were written in one notation, and converted in one way.
+data Part { grid: Grid, count: Few, places: Places, conversion: Conversion, mishap: Mishap? }
+type Few = Int where 1 <= it <= 3
+type Places = Int where 0 <= it <= 15
+type Parts = List<Part> where it.size <= 4
+type Mishap = padded | repeated | retyped
+
+fn Part.sites(self, edit rng: random.Rng) -> List<Text> {
+  var again = copy rng
+  sites = gridded(edit rng, @count, @grid.per_degree, @places, @conversion)
+  match @mishap {
+    none => sites
+    some(:padded) => if @places == 0 { sites } else { padded(sites) }
+    some(:repeated) => sites + sites
+    some(:retyped) => sites + gridded(edit again, @count, @grid.per_degree, 6)
+  }
+}
+
+test "any mix of notations gets an answer" (parts: Parts, seed: u8) {
+  var rng = random.new(seed), sites = List<Text>()
+  for part in parts { sites.append(part.sites(edit rng)) }
+  expect survey(sites).findings.size == sites.size
+}
+
+test "a site in any notation, beside one or two in any other, gets an answer" {
+  var rng = random.new(10)
+  first = gridded(edit rng, each(1, 2), each(Grid.all).per_degree, 6)
+  for grid in Grid.all {
+    sites = first + gridded(edit rng, 1, grid.per_degree, 6)
+    expect survey(sites).findings.size == sites.size
+  }
+}
+
 // `answer_next` stands in for Python, to give the answers that it never should.
 fn answer_in_minutes(points: [(Int, Int)]) {
   placements = points.map(((latitude, longitude)) => {
