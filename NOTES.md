@@ -17,6 +17,7 @@
    repeated.
 4. Digits that match a grid by coincidence don't get my collection a grid.
 5. None of my records is silently left out, or reported under another's name.
+6. If my table can be read, I get a result for every collection, whatever digits its records have.
 
 ## Other rules
 - A record matches a grid only if its latitude and its longitude both do.

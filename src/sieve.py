@@ -156,6 +156,17 @@ def assign(spacings, sites, usual):
     return assign(coarser, found, best) | assign(others, sites - found, usual)
 
 
+def site_grids(spacings, sites, usual):
+    """Maps each site to its grid or to None, in a collection whose grid is `usual`."""
+    on_grid = set(matches(sites, usual)) if usual else set()
+    return assign(spacings, on_grid, usual) | assign(spacings, sites - on_grid, None)
+
+
+def points_on(spacing, grids):
+    """Returns the separate points of the sites that were given this grid."""
+    return set(matches([site for site, grid in grids.items() if grid is spacing], spacing).values())
+
+
 def placement(site, spacing):
     return Placement(spacing.grid, Point(*matches([site], spacing)[site])) if spacing else None
 
@@ -171,7 +182,9 @@ def sift(spacings, sites):
     if spacing is None and meaningful != typed:
         # The padding may itself mark a grid, as it does for thousandths of a degree.
         spacing, exponent = best_grid(spacings, set(typed))
-    on_grid = set(matches(distinct, spacing)) if spacing else set()
-    grids = assign(spacings, on_grid, spacing) | assign(spacings, distinct - on_grid, None)
+    grids = site_grids(spacings, distinct, spacing)
+    if spacing and len(points_on(spacing, grids)) < 2:
+        # The sites that stand apart can't vouch for the collection's grid.
+        spacing, grids = None, site_grids(spacings, distinct, None)
     verdict = Verdict(spacing.grid, int(exponent)) if spacing else None
     return Proposal(verdict, [placement(site, grids[site]) for site in meaningful])
