@@ -90,6 +90,74 @@ test "repeating one of two such sites doesn't give their collection a grid" with
   })
 }
 
+test "two sites in minutes outweigh one in seconds" with scenarios {
+  with_tool(() => {
+    expect results([
+      "Moths,M-1,-2.316667,-80.966667,",
+      "Moths,M-2,-1.183333,-79.716667,30",
+      "Moths,M-3,-0.385278,-78.123889,",
+    ])
+      == [
+        "Moths,M-1,-2.316667,-80.966667,,2700,follows,whole minutes,2°19'S,80°58'W,whole minutes,2700",
+        "Moths,M-2,-1.183333,-79.716667,30,2700,follows,whole minutes,1°11'S,79°43'W,whole minutes,2700",
+        "Moths,M-3,-0.385278,-78.123889,,44,own_grid,whole seconds,0°23'07\"S,78°07'26\"W,whole minutes,2700",
+      ]
+  })
+}
+
+test "three sites in minutes outweigh two in seconds" with scenarios {
+  with_tool(() => {
+    expect results([
+      "Bees,B-1,-3.333333,37.116667,",
+      "Bees,B-2,-3.416667,37.283333,",
+      "Bees,B-3,-2.983333,37.433333,5000",
+      "Bees,B-4,-3.271944,37.190278,",
+      "Bees,B-5,-3.128611,36.853056,10",
+    ])
+      == [
+        "Bees,B-1,-3.333333,37.116667,,2700,follows,whole minutes,3°20'S,37°07'E,whole minutes,2700",
+        "Bees,B-2,-3.416667,37.283333,,2700,follows,whole minutes,3°25'S,37°17'E,whole minutes,2700",
+        "Bees,B-3,-2.983333,37.433333,5000,5000,follows,whole minutes,2°59'S,37°26'E,whole minutes,2700",
+        "Bees,B-4,-3.271944,37.190278,,44,own_grid,whole seconds,3°16'19\"S,37°11'25\"E,whole minutes,2700",
+        "Bees,B-5,-3.128611,36.853056,10,44,own_grid,whole seconds,3°07'43\"S,36°51'11\"E,whole minutes,2700",
+      ]
+  })
+}
+
+test "two sites in degrees outweigh one in minutes" with scenarios {
+  with_tool(() => {
+    expect results([
+      "Snails,S-1,-30.000000,24.000000,",
+      "Snails,S-2,-32.000000,22.000000,200000",
+      "Snails,S-3,-33.516667,19.816667,",
+    ])
+      == [
+        "Snails,S-1,-30.000000,24.000000,,150000,follows,whole degrees,30°S,24°E,whole degrees,150000",
+        "Snails,S-2,-32.000000,22.000000,200000,200000,follows,whole degrees,32°S,22°E,whole degrees,150000",
+        "Snails,S-3,-33.516667,19.816667,,2500,own_grid,whole minutes,33°31'S,19°49'E,whole degrees,150000",
+      ]
+  })
+}
+
+test "a collection that's mostly in seconds stays on seconds" with scenarios {
+  with_tool(() => {
+    expect results([
+      "Frogs,R-1,10.271944,-84.190278,",
+      "Frogs,R-2,10.128611,-83.853056,",
+      "Frogs,R-3,9.385278,-83.123889,",
+      "Frogs,R-4,9.316667,-82.966667,",
+      "Frogs,R-5,10.183333,-84.716667,",
+    ])
+      == [
+        "Frogs,R-1,10.271944,-84.190278,,44,follows,whole seconds,10°16'19\"N,84°11'25\"W,whole seconds,44",
+        "Frogs,R-2,10.128611,-83.853056,,44,follows,whole seconds,10°07'43\"N,83°51'11\"W,whole seconds,44",
+        "Frogs,R-3,9.385278,-83.123889,,44,follows,whole seconds,9°23'07\"N,83°07'26\"W,whole seconds,44",
+        "Frogs,R-4,9.316667,-82.966667,,2700,own_grid,whole minutes,9°19'N,82°58'W,whole seconds,44",
+        "Frogs,R-5,10.183333,-84.716667,,2700,own_grid,whole minutes,10°11'N,84°43'W,whole seconds,44",
+      ]
+  })
+}
+
 test "a skipped row is named, and the rest are reported" with scenarios {
   with_tool(() => {
     expect run_command("", input: museum.utf8_lossy() + "Coastal survey,C-5,50.1,-3.1,2 km\n")
