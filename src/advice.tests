@@ -52,6 +52,47 @@ test "one much-visited site doesn't set the uncertainty of the others" {
   expect advice(repeats).suggested.text() == "2700"
 }
 
+test "the notation that most sites are in sets a collection's grid and uncertainty" {
+  (grid, near_equator, meters) = each(
+    (Grid.degree, "1.000000 45.000000", "160000"),
+    (Grid.minute, "1.116667 45.283333", "2700"),
+    (Grid.second, "1.128611 45.271944", "44"),
+  )
+
+  (most, rest) = each((2, 1), (3, 2), (60, 40), (51, 50))
+  var rng = random.new(3)
+  var sites = gridded(edit rng, most - 1, grid.per_degree, 6)
+  sites.push(near_equator)
+  for _ in 0..rest {
+    other = rng.choice([1, 60, 3_600, 1_000_000].filter(it => it != grid.per_degree))
+      else panic("there are three")
+    sites.append(gridded(edit rng, 1, other, 6))
+  }
+
+  found = advice(sites)
+  expect found.verdict?.grid == grid and found.suggested.text() == meters
+  expect found.entries.find_where(entry => entry.standing != :follows) == most
+  expect found.entries.count(entry => entry.standing == :follows) == most
+}
+
+type Count = Int where 1 <= it <= 8
+
+test "most sites never stand apart on one coarser grid" (
+  a: Grid,
+  in_a: Count,
+  b: Grid,
+  in_b: Count,
+  seed: u8,
+) {
+  var rng = random.new(seed)
+  sites = gridded(edit rng, in_a, a.per_degree, 9) + gridded(edit rng, in_b, b.per_degree, 9)
+  found = advice(sites)
+  chosen = found.verdict?.grid else return
+  for grid in Grid.all.filter(it => it.per_degree < chosen.per_degree) {
+    expect 2 * found.entries.count(entry => entry.finding.grid() == grid) <= sites.size
+  }
+}
+
 test "the poles and the date line are no trouble" {
   expect advice(["90 180", "-90 -180"]).suggested.text() == "120000"
 }
