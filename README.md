@@ -30,6 +30,8 @@ seconds, and counts how often random digits of the same length would match each.
 
 - **A collection gets a grid** if most of its sites match, at odds of 1,000 to 1 against coincidence
   even without its strongest match. A repeated site or grid line counts once.
+- **The likeliest such grid is taken,** unless more than half of the sites would then stand apart on
+  one coarser grid that passes the same test. Then the collection gets that one.
 - **It has no grid after all** if fewer than two separate sites are left on it, once those that stand
   apart are taken out. Its records may still get grids and originals of their own.
 - **A record stands apart** if it misses that grid (`off_grid`), has far fewer digits than its

@@ -112,17 +112,17 @@ def odds_exponent(spacing, points, misses):
     )
 
 
-def best_grid(spacings, sites):
-    """Returns the likeliest grid that most sites are on and its odds' exponent, or a pair of Nones."""
-    candidates = []
+def supported_grids(spacings, sites):
+    """Maps each grid that passes the test for a collection's grid to its odds' exponent."""
+    exponents = {}
     for spacing in spacings:
         points = matches(sites, spacing)
         misses = len(sites) - len(points)
         if len(set(points.values())) > max(misses, 1):
             exponent = odds_exponent(spacing, points, misses)
             if exponent >= MIN_ODDS_EXPONENT:
-                candidates.append((spacing, exponent))
-    return max(candidates, key=lambda candidate: candidate[1], default=(None, None))
+                exponents[spacing] = exponent
+    return exponents
 
 
 def strays(spacing, sites, given):
@@ -171,6 +171,33 @@ def placement(site, spacing):
     return Placement(spacing.grid, Point(*matches([site], spacing)[site])) if spacing else None
 
 
+def has_most_sites(spacing, grids):
+    """Returns whether more than half of the sites were given this grid.
+
+    Sites at one point count once, even if they were typed to different numbers of places.
+    """
+    points = matches(grids, spacing)
+    separate = {points.get(site) or placement(site, grid) or site for site, grid in grids.items()}
+    return 2 * len(points_on(spacing, grids)) > len(separate)
+
+
+def settle(spacings, sites, supported, usual):
+    """Returns the collection's grid or None, and each site's, starting from the grid `usual`."""
+    grids = site_grids(spacings, sites, usual)
+    if usual is None:
+        return None, grids
+
+    # A fine grid explains the sites on a coarser one too, so it can be likeliest with few of its own.
+    for spacing in supported:
+        if spacing.per_degree < usual.per_degree and has_most_sites(spacing, grids):
+            return settle(spacings, sites, supported, spacing)
+
+    # The sites that stand apart can't vouch for the collection's grid.
+    if len(points_on(usual, grids)) < 2:
+        return settle(spacings, sites, supported, None)
+    return usual, grids
+
+
 def sift(spacings, sites):
     typed = [(Digits.read(site.latitude), Digits.read(site.longitude)) for site in sites]
     meaningful = [
@@ -178,13 +205,11 @@ def sift(spacings, sites):
         for site, (latitude, longitude) in zip(sites, typed)
     ]
     distinct = set(meaningful)
-    spacing, exponent = best_grid(spacings, distinct)
-    if spacing is None and meaningful != typed:
+    supported = supported_grids(spacings, distinct)
+    if not supported and meaningful != typed:
         # The padding may itself mark a grid, as it does for thousandths of a degree.
-        spacing, exponent = best_grid(spacings, set(typed))
-    grids = site_grids(spacings, distinct, spacing)
-    if spacing and len(points_on(spacing, grids)) < 2:
-        # The sites that stand apart can't vouch for the collection's grid.
-        spacing, grids = None, site_grids(spacings, distinct, None)
-    verdict = Verdict(spacing.grid, int(exponent)) if spacing else None
+        supported = supported_grids(spacings, set(typed))
+    likeliest = max(supported, key=supported.get, default=None)
+    spacing, grids = settle(spacings, distinct, supported, likeliest)
+    verdict = Verdict(spacing.grid, int(supported[spacing])) if spacing else None
     return Proposal(verdict, [placement(site, grids[site]) for site in meaningful])

@@ -90,6 +90,42 @@ test "each part of a mixed collection gets its own grid" {
   expect record_grids(sites) == expected
 }
 
+const in_minutes: List<Text> = [beetle, weevil, "-2.983333 37.433333"]
+const in_seconds: List<Text> = ["-3.271944 37.190278", "-3.128611 36.853056"]
+const in_degrees: List<Text> = ["17.000000 -99.000000"]
+
+test "a coarser grid that most sites are on has its own odds" {
+  // Two sites count, at a little over 10⁸ to 1 each, and the two misses cost ten to one each.
+  expect survey(in_minutes + in_seconds).verdict == Verdict { grid: :minute, odds_exponent: 14 }
+}
+
+test "exactly half of the sites isn't enough for a coarser grid" {
+  expect grid_of(in_minutes[..2] + in_seconds) == :second
+
+  // Here most sites match whole minutes, but one of those stands apart on whole degrees.
+  expect grid_of(in_minutes + in_degrees + in_seconds) == :second
+}
+
+test "a repeated site counts once for a coarser grid, and once against it" {
+  again: List<Text> = [each(beetle, "12.33333333 45.11666667", "12.333333 45.116666")]
+  expect grid_of(in_minutes + again + in_degrees + in_seconds) == :second
+
+  once_more: List<Text> = [each("-3.271944 37.190278", "-3.27194444 37.19027778")]
+  expect grid_of(in_minutes + in_degrees + in_seconds[..1] + once_more) == :minute
+}
+
+test "a coarser grid still has to beat coincidence" {
+  // These share their lines, so there's no evidence left without the strongest match.
+  sites: List<Text> = ["12.333333 45.116667", "45.116667 12.333333", "-12.333333 45.116667"]
+  found = survey(sites + in_seconds)
+  expect found.verdict?.grid == :second and found.findings.count(it => it.grid() == :minute) == 3
+}
+
+test "padding doesn't hide the grid that most sites are on" {
+  expect grid_of(padded(in_minutes + in_seconds)) == :minute
+  expect grid_of(["12.500000 45.100000", "13.700000 46.300000", "14.331000 47.117000"]) == :tenth
+}
+
 test "round values that turn up by chance stay on their collection's grid" {
   var rng = random.new(8)
   expect record_grids(gridded(edit rng, 2_000, 60, 6)).all(grid => grid == :minute)
