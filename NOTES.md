@@ -1,13 +1,12 @@
 # Notes
 
 ## Open questions
-- **Who are a record's "neighbors"?** Taken as the other records of its collection, however far
-  away they were found.
-- **Which grids count?** The spec names degrees and minutes. Seconds, common parts of a degree or a
-  minute, and short decimals are tested too, so that they aren't mistaken for minutes.
-- **How large is an honest uncertainty?** Taken as the whole diagonal of a grid cell, since nobody
-  knows whether the collector rounded or truncated. It covers precision alone, and not the datum or
-  the extent of the locality, so it's a lower bound.
+- **What if most sites are coarser, but on no one grid?** A collection with 40 sites in minutes, 30
+  in degrees and 30 in seconds gets whole seconds and 44 m, since only a majority on one grid
+  replaces the likeliest. Each record still gets its own, wider uncertainty.
+- **Is a site that misses a grid one miss, if it's typed in two ways?** The test for a collection's
+  grid takes it as two, since it has no point on that grid to go by. In a close count, that can keep
+  a collection on its finer grid.
 
 ## Rules that must always hold
 1. Every original that's proposed for my record rounds or truncates back to exactly the digits that
@@ -20,12 +19,19 @@
 6. If my table can be read, I get a result for every collection, whatever digits its records have.
 
 ## Other rules
+- A record's neighbors are the rest of its collection, however far away they were found.
+- The 13 grids are degrees, minutes and seconds, common parts of a degree or a minute, and short
+  decimals (src/grid.stet).
+- A suggestion is a cell's whole diagonal, since nobody knows whether the collector rounded or truncated.
+- Exactly half of the sites isn't enough for a coarser grid to become the collection's. In that count,
+  records at one point of a grid are one site, however many places they were typed to.
 - A record matches a grid only if its latitude and its longitude both do.
 - Where several lines of a grid give the same digits, the nearest is proposed.
 - The longer of a record's two coordinates sets its precision, since trailing zeros get lost.
 - Places after the twelfth are floating-point noise. Trailing zeros after the third place or later
-  are padding, if most of the collection's long records have them. Neither is evidence, and a record
-  that they've changed gets a grid and an uncertainty, but no original (rule 1).
+  are padding, if most of the collection's long records have them. Both are set aside, unless no grid
+  passes the test without them. A record that they've changed may count toward a grid, and gets a
+  grid and an uncertainty, but no original (rule 1).
 - Minutes that were cut to two places and then padded, as in 12.330000, pass for hundredths.
 - A lone record may get an original and a wider uncertainty for itself, but no grid for its collection.
 - A collection's uncertainty is for its record nearest the equator. Without a grid, it goes by the

@@ -53,7 +53,9 @@ it's proved that:
 
 Those proofs are about the values between reading and printing. Reading the table, spotting padding
 and noise, and printing notations and reports are only tested. So are the choice of grid, the odds,
-which records stand apart, and whether a suggestion is large enough. test/archive.py checks the
-printed results for some 34,000 made-up records against Python's own decimal arithmetic.
+which records stand apart, whether a suggestion is large enough, and that Python's answer passes the
+check, so that every collection gets a result. test/archive.py checks the printed results for some
+34,000 made-up records against Python's own decimal arithmetic, and test/mixed.py runs 5,000
+collections in mixed notations.
 
 A run on 640,000 records takes about 45 seconds.
