@@ -1,9 +1,13 @@
 # Notes
 
 ## Open questions
-- **What if most sites are coarser, but on no one grid?** A collection with 40 sites in minutes, 30
-  in degrees and 30 in seconds gets whole seconds and 44 m, since only a majority on one grid
-  replaces the likeliest. Each record still gets its own, wider uncertainty.
+- **Should a very large mixed collection get its coarser grid too?** The test for a collection's grid
+  counts each grid line once but every miss, so enough misses outweigh any majority. At six places,
+  about 1,000 sites in minutes keep a collection off whole degrees, and about 40,000 in seconds keep
+  it off whole minutes, or fewer if it covers a small area. It then stays on the finer grid, since the
+  coarser has to pass that test. Each record still gets its own, wider uncertainty.
+- **What if most sites are coarser, but on no one grid?** Three sites in minutes, one in degrees and
+  two in seconds get whole seconds and 44 m, since only a majority on one grid replaces the likeliest.
 - **Is a site that misses a grid one miss, if it's typed in two ways?** The test for a collection's
   grid takes it as two, since it has no point on that grid to go by. In a close count, that can keep
   a collection on its finer grid.

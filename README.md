@@ -58,4 +58,4 @@ check, so that every collection gets a result. test/archive.py checks the printe
 34,000 made-up records against Python's own decimal arithmetic, and test/mixed.py runs 5,000
 collections in mixed notations.
 
-A run on 640,000 records takes about 45 seconds.
+A run on 640,000 records takes about a minute, or two if they're one collection in mixed notations.
