@@ -158,6 +158,113 @@ test "a collection that's mostly in seconds stays on seconds" with scenarios {
   })
 }
 
+test "five sites in minutes outweigh four measured ones nearby" with scenarios {
+  with_tool(() => {
+    expect results([
+      "Reserve,R-1,42.5167,-72.1833,",
+      "Reserve,R-2,42.5333,-72.1833,30",
+      "Reserve,R-3,42.5167,-72.1667,",
+      "Reserve,R-4,42.5333,-72.1667,",
+      "Reserve,R-5,42.5167,-72.2167,5000",
+      "Reserve,R-6,42.5291,-72.1904,20",
+      "Reserve,R-7,42.5238,-72.1751,",
+      "Reserve,R-8,42.5312,-72.2046,5",
+      "Reserve,R-9,42.5204,-72.1979,",
+    ])
+      == [
+        "Reserve,R-1,42.5167,-72.1833,,2400,follows,whole minutes,42°31'N,72°11'W,whole minutes,2400",
+        "Reserve,R-2,42.5333,-72.1833,30,2400,follows,whole minutes,42°32'N,72°11'W,whole minutes,2400",
+        "Reserve,R-3,42.5167,-72.1667,,2400,follows,whole minutes,42°31'N,72°10'W,whole minutes,2400",
+        "Reserve,R-4,42.5333,-72.1667,,2400,follows,whole minutes,42°32'N,72°10'W,whole minutes,2400",
+        "Reserve,R-5,42.5167,-72.2167,5000,5000,follows,whole minutes,42°31'N,72°13'W,whole minutes,2400",
+        "Reserve,R-6,42.5291,-72.1904,20,20,off_grid,,,,whole minutes,2400",
+        "Reserve,R-7,42.5238,-72.1751,,2400,off_grid,,,,whole minutes,2400",
+        "Reserve,R-8,42.5312,-72.2046,5,14,off_grid,,,,whole minutes,2400",
+        "Reserve,R-9,42.5204,-72.1979,,2400,off_grid,,,,whole minutes,2400",
+      ]
+  })
+}
+
+test "twelve sites in minutes outweigh nine in seconds nearby" with scenarios {
+  with_tool(() => {
+    expect results([
+      "Island,I-1,41.1667,-71.5333,",
+      "Island,I-2,41.1667,-71.5667,",
+      "Island,I-3,41.1667,-71.5833,",
+      "Island,I-4,41.1667,-71.6167,",
+      "Island,I-5,41.1833,-71.5333,",
+      "Island,I-6,41.1833,-71.5667,",
+      "Island,I-7,41.1833,-71.5833,",
+      "Island,I-8,41.1833,-71.6167,",
+      "Island,I-9,41.2167,-71.5333,",
+      "Island,I-10,41.2167,-71.5667,",
+      "Island,I-11,41.2167,-71.5833,",
+      "Island,I-12,41.2167,-71.6167,",
+      "Island,I-13,41.1739,-71.5894,",
+      "Island,I-14,41.2006,-71.5553,",
+      "Island,I-15,41.1731,-71.5428,",
+      "Island,I-16,41.1681,-71.5903,",
+      "Island,I-17,41.1708,-71.5647,",
+      "Island,I-18,41.2036,-71.6094,",
+      "Island,I-19,41.1922,-71.5725,",
+      "Island,I-20,41.1789,-71.5483,",
+      "Island,I-21,41.1853,-71.5636,",
+    ])
+      == [
+        "Island,I-1,41.1667,-71.5333,,2400,follows,whole minutes,41°10'N,71°32'W,whole minutes,2400",
+        "Island,I-2,41.1667,-71.5667,,2400,follows,whole minutes,41°10'N,71°34'W,whole minutes,2400",
+        "Island,I-3,41.1667,-71.5833,,2400,follows,whole minutes,41°10'N,71°35'W,whole minutes,2400",
+        "Island,I-4,41.1667,-71.6167,,2400,follows,whole minutes,41°10'N,71°37'W,whole minutes,2400",
+        "Island,I-5,41.1833,-71.5333,,2400,follows,whole minutes,41°11'N,71°32'W,whole minutes,2400",
+        "Island,I-6,41.1833,-71.5667,,2400,follows,whole minutes,41°11'N,71°34'W,whole minutes,2400",
+        "Island,I-7,41.1833,-71.5833,,2400,follows,whole minutes,41°11'N,71°35'W,whole minutes,2400",
+        "Island,I-8,41.1833,-71.6167,,2400,follows,whole minutes,41°11'N,71°37'W,whole minutes,2400",
+        "Island,I-9,41.2167,-71.5333,,2400,follows,whole minutes,41°13'N,71°32'W,whole minutes,2400",
+        "Island,I-10,41.2167,-71.5667,,2400,follows,whole minutes,41°13'N,71°34'W,whole minutes,2400",
+        "Island,I-11,41.2167,-71.5833,,2400,follows,whole minutes,41°13'N,71°35'W,whole minutes,2400",
+        "Island,I-12,41.2167,-71.6167,,2400,follows,whole minutes,41°13'N,71°37'W,whole minutes,2400",
+        "Island,I-13,41.1739,-71.5894,,2400,off_grid,,,,whole minutes,2400",
+        "Island,I-14,41.2006,-71.5553,,2400,off_grid,,,,whole minutes,2400",
+        "Island,I-15,41.1731,-71.5428,,2400,off_grid,,,,whole minutes,2400",
+        "Island,I-16,41.1681,-71.5903,,2400,off_grid,,,,whole minutes,2400",
+        "Island,I-17,41.1708,-71.5647,,2400,off_grid,,,,whole minutes,2400",
+        "Island,I-18,41.2036,-71.6094,,2400,off_grid,,,,whole minutes,2400",
+        "Island,I-19,41.1922,-71.5725,,2400,off_grid,,,,whole minutes,2400",
+        "Island,I-20,41.1789,-71.5483,,2400,off_grid,,,,whole minutes,2400",
+        "Island,I-21,41.1853,-71.5636,,2400,off_grid,,,,whole minutes,2400",
+      ]
+  })
+}
+
+test "repeats don't make half of the sites a majority" with scenarios {
+  with_tool(() => {
+    expect results([
+      "Reserve,R-1,42.5167,-72.1833,",
+      "Reserve,R-2,42.5333,-72.1833,30",
+      "Reserve,R-3,42.5167,-72.1667,",
+      "Reserve,R-4,42.5333,-72.1667,",
+      "Reserve,R-5,42.5291,-72.1904,20",
+      "Reserve,R-6,42.5238,-72.1751,",
+      "Reserve,R-7,42.5312,-72.2046,5",
+      "Reserve,R-8,42.5204,-72.1979,",
+      "Reserve,R-9,42.5167,-72.1833,",
+      "Reserve,R-10,42.5167,-72.1833,",
+    ])
+      == [
+        "Reserve,R-1,42.5167,-72.1833,,2400,own_grid,whole minutes,42°31'N,72°11'W,,14",
+        "Reserve,R-2,42.5333,-72.1833,30,2400,own_grid,whole minutes,42°32'N,72°11'W,,14",
+        "Reserve,R-3,42.5167,-72.1667,,2400,own_grid,whole minutes,42°31'N,72°10'W,,14",
+        "Reserve,R-4,42.5333,-72.1667,,2400,own_grid,whole minutes,42°32'N,72°10'W,,14",
+        "Reserve,R-5,42.5291,-72.1904,20,20,follows,,,,,14",
+        "Reserve,R-6,42.5238,-72.1751,,14,follows,,,,,14",
+        "Reserve,R-7,42.5312,-72.2046,5,14,follows,,,,,14",
+        "Reserve,R-8,42.5204,-72.1979,,14,follows,,,,,14",
+        "Reserve,R-9,42.5167,-72.1833,,2400,own_grid,whole minutes,42°31'N,72°11'W,,14",
+        "Reserve,R-10,42.5167,-72.1833,,2400,own_grid,whole minutes,42°31'N,72°11'W,,14",
+      ]
+  })
+}
+
 test "a skipped row is named, and the rest are reported" with scenarios {
   with_tool(() => {
     expect run_command("", input: museum.utf8_lossy() + "Coastal survey,C-5,50.1,-3.1,2 km\n")
