@@ -1,5 +1,5 @@
 import random
-import ./samples { gridded, measured, specimens }
+import ./samples { gridded, measured, regional, specimens }
 
 fn advice(sites: [Text]) -> Advice { Advice.of(Survey.of(specimens(sites))) }
 
@@ -90,6 +90,39 @@ test "most sites never stand apart on one coarser grid" (
   chosen = found.verdict?.grid else return
   for grid in Grid.all.filter(it => it.per_degree < chosen.per_degree) {
     expect 2 * found.entries.count(entry => entry.finding.grid() == grid) <= sites.size
+  }
+}
+
+test "a regional collection gets the grid that most of its sites are in" {
+  (most, rest, places) = each((2_700, 300, 4), (1_500, 500, 6), (301, 300, 6))
+  other = each(3_600, 1_000_000)
+  var rng = random.new(4)
+  sites = regional(edit rng, most, 60, places, side: 60)
+  found = advice(sites + regional(edit rng, rest, other, places, side: other))
+  expect found.verdict?.grid == :minute and found.suggested.text() == "2400"
+  expect found.entries[..most].all(entry => entry.standing == :follows)
+}
+
+type Side = Int where 2 <= it <= 6
+type Places = Int where 4 <= it <= 7
+
+test "other sites never outvote a majority that has a grid by itself" (
+  grid: Grid,
+  side: Side,
+  places: Places,
+  other: Grid?,
+  seed: u8,
+) {
+  var rng = random.new(seed)
+  most = regional(edit rng, side * side, grid.per_degree, places, side)
+  rest = gridded(edit rng, most.size - 1, other?.per_degree else 10_000_000, places)
+  sites = most + rest
+  found = advice(sites)
+  for apart_on in Grid.all {
+    apart = found.entries
+      .filter(entry => entry.standing == :own_grid and entry.finding.grid() == apart_on)
+      .map(entry => entry.finding.specimen.name)
+    expect 2 * apart.size <= sites.size or advice(apart).verdict?.grid != apart_on
   }
 }
 

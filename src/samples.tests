@@ -43,6 +43,25 @@ pub fn measured(edit rng: random.Rng, count: Int, places: Int) -> List<Text> {
   gridded(edit rng, count, Int(10).pow(places), places)
 }
 
+// Separate sites on a grid, in a square that begins at 42°N 72°W and is `side` lines across.
+pub fn regional(
+  edit rng: random.Rng,
+  count: Size,
+  per_degree: Int,
+  places: Int,
+  side: Int,
+) -> List<Text> {
+  require count <= side * side
+
+  var sites = Set<Text>()
+  while sites.size < count {
+    lines = [42 * per_degree + rng.below(side), -72 * per_degree - rng.below(side)]
+    sites.add(lines.map(line => decimal(line, per_degree, places, :rounded)).join(" "))
+  }
+
+  sites.keys()
+}
+
 fn decimal(line: Int, per_degree: Int, places: Int, conversion: Conversion) -> Text {
   scale = Int(10).pow(places)
   rounding: Round = if conversion is :rounded { :half_up } else { :down }
