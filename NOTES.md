@@ -1,16 +1,8 @@
 # Notes
 
 ## Open questions
-- **Should a very large mixed collection get its coarser grid too?** The test for a collection's grid
-  counts each grid line once but every miss, so enough misses outweigh any majority. At six places,
-  about 1,000 sites in minutes keep a collection off whole degrees, and about 40,000 in seconds keep
-  it off whole minutes, or fewer if it covers a small area. It then stays on the finer grid, since the
-  coarser has to pass that test. Each record still gets its own, wider uncertainty.
 - **What if most sites are coarser, but on no one grid?** Three sites in minutes, one in degrees and
   two in seconds get whole seconds and 44 m, since only a majority on one grid replaces the likeliest.
-- **Is a site that misses a grid one miss, if it's typed in two ways?** The test for a collection's
-  grid takes it as two, since it has no point on that grid to go by. In a close count, that can keep
-  a collection on its finer grid.
 
 ## Rules that must always hold
 1. Every original that's proposed for my record rounds or truncates back to exactly the digits that
@@ -20,15 +12,20 @@
    repeated.
 4. Digits that match a grid by coincidence don't get my collection a grid.
 5. None of my records is silently left out, or reported under another's name.
-6. If my table can be read, I get a result for every collection, whatever digits its records have.
+6. If my table can be read, I get a result for every collection, whatever digits its records have,
+   and the order of my rows doesn't change it.
 
 ## Other rules
 - A record's neighbors are the rest of its collection, however far away they were found.
 - The 13 grids are degrees, minutes and seconds, common parts of a degree or a minute, and short
   decimals (src/grid.stet).
 - A suggestion is a cell's whole diagonal, since nobody knows whether the collector rounded or truncated.
-- Exactly half of the sites isn't enough for a coarser grid to become the collection's. In that count,
-  records at one point of a grid are one site, however many places they were typed to.
+- Exactly half of the sites isn't enough for a grid that they stand apart on to become the
+  collection's. In that count, records at one point of a grid are one site, however many places they
+  were typed to.
+- Such a grid's odds are those of the whole collection if it passes the test on the whole collection.
+  Otherwise they're those of its majority alone.
+- A site that misses a grid and is typed in two ways is two misses.
 - A record matches a grid only if its latitude and its longitude both do.
 - Where several lines of a grid give the same digits, the nearest is proposed.
 - The longer of a record's two coordinates sets its precision, since trailing zeros get lost.

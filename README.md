@@ -32,6 +32,8 @@ seconds, and counts how often random digits of the same length would match each.
   even without its strongest match. A repeated site or grid line counts once.
 - **The likeliest such grid is taken,** unless more than half of the sites would then stand apart on
   one coarser grid that passes the same test. Then the collection gets that one.
+- **The other sites can't outvote such a majority.** It's enough that its sites pass the test by
+  themselves, whether the collection would otherwise have a finer grid or none.
 - **It has no grid after all** if fewer than two separate sites are left on it, once those that stand
   apart are taken out. Its records may still get grids and originals of their own.
 - **A record stands apart** if it misses that grid (`off_grid`), has far fewer digits than its

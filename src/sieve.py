@@ -127,6 +127,15 @@ def supported_grids(spacings, sites):
     return exponents
 
 
+def weigh(spacings, meanings):
+    """Returns the supported grids. `meanings` maps sites as they were typed to their meaningful digits."""
+    supported = supported_grids(spacings, set(meanings.values()))
+    if not supported and any(typed != site for typed, site in meanings.items()):
+        # The padding may itself mark a grid, as it does for thousandths of a degree.
+        return supported_grids(spacings, set(meanings))
+    return supported
+
+
 def strays(spacing, sites, given):
     """Returns the sites whose match is too unlikely to turn up among this many, and their weight.
 
@@ -145,10 +154,14 @@ def strays(spacing, sites, given):
     return accepted
 
 
+def coarser_than(usual, spacings):
+    return [spacing for spacing in spacings if usual is None or spacing.per_degree < usual.per_degree]
+
+
 def assign(spacings, sites, usual):
     """Maps each site to `usual`, which may be None, unless it stands out on a coarser grid."""
     given = usual.per_degree if usual else None
-    coarser = [spacing for spacing in spacings if usual is None or spacing.per_degree < given]
+    coarser = coarser_than(usual, spacings)
     candidates = [(spacing, *strays(spacing, sites, given)) for spacing in coarser]
     best, found, _ = max(candidates, key=lambda candidate: candidate[2], default=(None, None, 0))
     if not found:
@@ -178,26 +191,48 @@ def has_most_sites(spacing, grids):
 
     Sites at one point count once, even if they were typed to different numbers of places.
     """
-    points = matches(grids, spacing)
-    separate = {points.get(site) or placement(site, grid) or site for site, grid in grids.items()}
-    return 2 * len(points_on(spacing, grids)) > len(separate)
+    twice_its_own, separate = 2 * len(points_on(spacing, grids)), set()
+    for site, grid in grids.items():
+        if len(separate) >= twice_its_own:
+            break
+        separate.add(matches([site], spacing).get(site) or placement(site, grid) or site)
+    return len(separate) < twice_its_own
 
 
-def settle(spacings, sites, supported, usual):
-    """Returns the collection's grid or None, and each site's, starting from the grid `usual`."""
-    grids = site_grids(spacings, sites, usual)
-    if usual is None:
-        return None, grids
+def follow_majority(spacings, meanings, supported, usual, exponent):
+    """Moves from the grid `usual`, which may be None, to a coarser one while most sites stand apart on it.
 
-    # A fine grid explains the sites on a coarser one too, so it can be likeliest with few of its own.
-    for spacing in supported:
-        if spacing.per_degree < usual.per_degree and has_most_sites(spacing, grids):
-            return settle(spacings, sites, supported, spacing)
+    Returns the grid where that ends, its odds' exponent, and each site's grid.
+    """
+    grids = site_grids(spacings, set(meanings.values()), usual)
+    for spacing in coarser_than(usual, spacings):
+        if not has_most_sites(spacing, grids):
+            continue
 
-    # The sites that stand apart can't vouch for the collection's grid.
-    if len(points_on(usual, grids)) < 2:
-        return settle(spacings, sites, supported, None)
-    return usual, grids
+        # A fine grid explains the sites on a coarser one too, so it can be likeliest with few of its own.
+        if usual and spacing in supported:
+            return follow_majority(spacings, meanings, supported, spacing, supported[spacing])
+
+        # A line counts once but every miss counts, so the other sites could outweigh any majority.
+        alone = weigh(spacings, {typed: site for typed, site in meanings.items() if grids[site] is spacing})
+        if spacing in alone:
+            return follow_majority(spacings, meanings, supported, spacing, supported.get(spacing, alone[spacing]))
+    return usual, exponent, grids
+
+
+def settle(spacings, meanings):
+    """Returns the collection's verdict or None, and each site's grid."""
+    supported = weigh(spacings, meanings)
+    likeliest = max(supported, key=supported.get, default=None)
+    for start in (likeliest, None):
+        usual, exponent, grids = follow_majority(spacings, meanings, supported, start, supported.get(start))
+        if usual is None:
+            return None, grids
+
+        # The sites that stand apart can't vouch for the collection's grid.
+        if len(points_on(usual, grids)) >= 2:
+            return Verdict(usual.grid, int(exponent)), grids
+    return None, site_grids(spacings, set(meanings.values()), None)
 
 
 def sift(spacings, sites):
@@ -206,12 +241,5 @@ def sift(spacings, sites):
         (latitude.shortened(site.meaningful_places), longitude.shortened(site.meaningful_places))
         for site, (latitude, longitude) in zip(sites, typed)
     ]
-    distinct = set(meaningful)
-    supported = supported_grids(spacings, distinct)
-    if not supported and meaningful != typed:
-        # The padding may itself mark a grid, as it does for thousandths of a degree.
-        supported = supported_grids(spacings, set(typed))
-    likeliest = max(supported, key=supported.get, default=None)
-    spacing, grids = settle(spacings, distinct, supported, likeliest)
-    verdict = Verdict(spacing.grid, int(supported[spacing])) if spacing else None
+    verdict, grids = settle(spacings, dict(zip(typed, meaningful)))
     return Proposal(verdict, [placement(site, grids[site]) for site in meaningful])

@@ -121,6 +121,36 @@ test "a coarser grid still has to beat coincidence" {
   expect found.verdict?.grid == :second and found.findings.count(it => it.grid() == :minute) == 3
 }
 
+const reserve: List<Text> = [
+  "42.5167 -72.1833",
+  "42.5333 -72.1833",
+  "42.5167 -72.1667",
+  "42.5333 -72.1667",
+  "42.5167 -72.2167",
+]
+
+const near_reserve: List<Text> = [
+  "42.5291 -72.1904",
+  "42.5238 -72.1751",
+  "42.5312 -72.2046",
+  "42.5204 -72.1979",
+]
+
+test "a majority has its own odds only where its grid fails the test on all of the sites" {
+  // Three lines count, at a little over 100 to 1 each, and each miss costs ten to one.
+  expect [0, 1, 2, 3, 4].map(misses => survey(reserve + near_reserve[..misses]).verdict)
+    == [6, 5, 4, 3, 6].map(odds_exponent => some(Verdict { grid: :minute, odds_exponent }))
+}
+
+test "padding doesn't hide a majority that's weighed by itself" {
+  expect survey(padded(reserve + near_reserve)).verdict == survey(reserve).verdict
+}
+
+test "retyping a site doesn't make half of the sites a majority" {
+  again: List<Text> = [each("42.516667 -72.183333", "42.5166 -72.1833", "42.52 -72.18")]
+  expect grid_of(reserve[..4] + again + near_reserve) is none
+}
+
 test "padding doesn't hide the grid that most sites are on" {
   expect grid_of(padded(in_minutes + in_seconds)) == :minute
   expect grid_of(["12.500000 45.100000", "13.700000 46.300000", "14.331000 47.117000"]) == :tenth
