@@ -126,6 +126,27 @@ test "other sites never outvote a majority that has a grid by itself" (
   }
 }
 
+// Some sites in one notation, or measured ones, each of which has `visits` records.
+data Part { grid: Grid?, count: Count, places: AnyPlaces, visits: Count }
+type AnyPlaces = Int where 0 <= it <= 9
+type Parts = List<Part> where 1 <= it.size <= 4
+
+test "a collection's uncertainty is never below what most of its sites need" (
+  parts: Parts,
+  seed: u8,
+) {
+  var rng = random.new(seed), records = List<Text>()
+  for part in parts {
+    for site in gridded(edit rng, part.count, part.grid?.per_degree else 1_000_003, part.places) {
+      records.grow_by(part.visits, "{site} 0")  // A record that states 0 m gets its own figure.
+    }
+  }
+
+  found = advice(records)
+  needs = Map.of(found.entries, entry => (entry.finding.specimen.name, entry.suggested)).values()
+  expect 2 * needs.count(need => found.suggested.is_below(need)) <= needs.size
+}
+
 test "the poles and the date line are no trouble" {
   expect advice(["90 180", "-90 -180"]).suggested.text() == "120000"
 }
