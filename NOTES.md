@@ -1,8 +1,9 @@
 # Notes
 
 ## Open questions
-- **What if most sites are coarser, but on no one grid?** Three sites in minutes, one in degrees and
-  two in seconds get whole seconds and 44 m, since only a majority on one grid replaces the likeliest.
+- **Is a site that's typed in two ways one site, if a record of it is on no grid?** For a collection's
+  uncertainty it's taken as two, as it's two misses in the test for a grid, since that record has no
+  point to go by. So `42.5291` and `42.52910` are two sites, which can tip a close count either way.
 
 ## Rules that must always hold
 1. Every original that's proposed for my record rounds or truncates back to exactly the digits that
@@ -14,6 +15,7 @@
 5. None of my records is silently left out, or reported under another's name.
 6. If my table can be read, I get a result for every collection, whatever digits its records have,
    and the order of my rows doesn't change it.
+7. My collection's uncertainty is never below what more than half of its sites need.
 
 ## Other rules
 - A record's neighbors are the rest of its collection, however far away they were found.
@@ -37,7 +39,12 @@
 - A lone record may get an original and a wider uncertainty for itself, but no grid for its collection.
 - A collection's uncertainty is for its record nearest the equator. Without a grid, it goes by the
   digits of its middle record. Each record's own is for its own latitude, so it may be smaller.
-- A record that's off its collection's grid and states no uncertainty gets the collection's.
+- That's raised if most sites need more (rule 7). What a site needs is what its grid and digits call
+  for, whatever was stated. The raise changes no grid and no record's standing.
+- In that count, records are one site if they're given the same point, on whichever grids, or if
+  they're on no grid and have the same digits. A site counts by the smallest of its records' figures.
+- A record that's off its collection's grid and states no uncertainty gets the collection's, after
+  any raise.
 - A row is skipped if it has no collection, or a coordinate or uncertainty that can't be read. That
   includes an uncertainty that may be in thousands: `5,000`, or `5.000` between semicolons.
 - A record with no name is called by its line number.

@@ -42,6 +42,8 @@ seconds, and counts how often random digits of the same length would match each.
 - **The suggested uncertainty** is the diagonal of a grid cell, or of the last digit's, rounded up to
   two figures. A larger stated one is kept. It covers precision alone, so add to it for the datum and
   the size of the locality.
+- **A collection's uncertainty** is that of its grid or its usual digits, or else the largest figure
+  that more than half of its sites need, if that's more.
 
 ## What's proved
 Python's answer is checked on every run, and one that fails stops the run. Whatever Python answers,
@@ -51,6 +53,9 @@ it's proved that:
 - A collection has a grid only if two records, with different digits and at different points, match
   it. They match in the digits that are left when padding and floating-point noise are set aside.
 - A record's suggested uncertainty is never below its stated one.
+- A collection's uncertainty is never below the figure that more than half of its sites reach, where
+  a site counts once, by the smallest of its records' figures. Working out a record's figure, and
+  which records are one site, are only tested.
 - Each record that's passed to the analysis gets one result, in the same order.
 
 Those proofs are about the values between reading and printing. Reading the table, spotting padding

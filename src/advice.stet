@@ -2,6 +2,7 @@
 // one is.
 import ./cell
 import ./grid { Grid }
+import ./need { Need, Site }
 import ./numeral { Numeral, is_at_least }
 import ./original { Original }
 import ./sieve { Verdict }
@@ -26,7 +27,7 @@ pub type Entry {
   // **Never reduced.** A suggestion is at least what the contributor stated.
   claim if @finding.specimen.stated is some(stated) { is_at_least(@suggested, stated) }
 
-// `suggested` is the uncertainty of the collection's usual precision, in meters.
+// `suggested` is in meters. It's for the collection's usual precision, unless most sites need more.
 pub data Advice { verdict: Verdict?, suggested: Numeral, entries: List<Entry> }
 
 pub fn Advice.of(survey: Survey) -> Advice {
@@ -36,17 +37,30 @@ pub fn Advice.of(survey: Survey) -> Advice {
   claim result.verdict == survey.verdict and result.entries.size == survey.findings.size
   claim every at, finding in survey.findings { result.entries[at].finding == finding }
 
+  // **Enough for most.** At most half of the sites need more than the collection's uncertainty.
+  spec sites = need.by_site(own_needs(survey)).values()
+  claim result.suggested.places == 0
+    and 2 * sites.count(meters => meters > result.suggested.units.value()) <= sites.size
+
   usual = usual_per_degree(survey)
   latitudes = survey.findings.map(finding => finding.specimen.latitude.to_float())
   nearest_equator = latitudes.min_by(latitude => latitude.abs()) else panic("there's a record")
-  suggested = cell.diagonal(1.0 / F64(usual), nearest_equator)
+  needs = own_needs(survey)
+  for_most = need.reached_by_most(need.by_site(needs).values())
+  suggested = max(cell.diagonal(1.0 / F64(usual), nearest_equator), for_most)
 
-  entries = survey.findings.map(finding => {
+  entries = List.filled_by(needs.size, at => {
+    finding = survey.findings[at]
     standing = standing_of(finding, survey.verdict?.grid, usual)
-    Entry.new(finding, standing, needed_uncertainty(finding, standing, suggested))
+    needed = needed_uncertainty(finding, standing, needs[at].meters, suggested)
+    Entry.new(finding, standing, Numeral.whole(needed))
   })
 
-  Advice { verdict: survey.verdict, suggested, entries }
+  Advice { verdict: survey.verdict, suggested: Numeral.whole(suggested), entries }
+}
+
+fn own_needs(survey: Survey) -> List<Need> {
+  survey.findings.map(finding => Need { site: Site.of(finding), meters: own_uncertainty(finding) })
 }
 
 // The precision of the collection's grid, or else that of its middle record. A record on a grid of
@@ -87,14 +101,13 @@ fn larger(first: Numeral, second: Numeral) -> Numeral {
 
 // A record that's off the grid may be a GPS reading. With nobody's word for that, it may as well be
 // a typing error, so it gets the collection's uncertainty.
-fn needed_uncertainty(finding: Finding, standing: Standing, for_collection: Numeral) -> Numeral {
-  own = own_uncertainty(finding)
+fn needed_uncertainty(finding: Finding, standing: Standing, own: Int, for_collection: Int) -> Int {
   is_doubtful = standing is :off_grid and finding.specimen.stated is none
-  if is_doubtful { larger(for_collection, own) } else { own }
+  if is_doubtful { max(for_collection, own) } else { own }
 }
 
 // This is measured from the typed coordinate, so it includes the way from there to the original.
-fn own_uncertainty(finding: Finding) -> Numeral {
+fn own_uncertainty(finding: Finding) -> Int {
   drift = finding.originals.map(pair => max(drift_of(pair.latitude), drift_of(pair.longitude)))
   span = 1.0 / F64(per_degree(finding)) + (drift else 0.0)
   cell.diagonal(span, finding.specimen.latitude.to_float())

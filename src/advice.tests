@@ -147,6 +147,45 @@ test "a collection's uncertainty is never below what most of its sites need" (
   expect 2 * needs.count(need => found.suggested.is_below(need)) <= needs.size
 }
 
+// Three of these sites need 2700 m or more, and two need 44 m. The collection is on whole seconds.
+const wasps: List<Text> = [
+  "-3.333333 37.116667",
+  "-3.416667 37.283333",
+  "-3.000000 37.000000",
+  "-3.271944 37.190278",
+  "-3.128611 36.853056",
+]
+
+const third_in_seconds: List<Text> = ["-3.385278 37.123889"]
+
+test "exactly half of the sites doesn't raise a collection's uncertainty, nor does a stated one" {
+  expect advice(wasps).suggested.text() == "2700"
+  expect advice(wasps + third_in_seconds).suggested.text() == "44"
+  expect advice(wasps.map(site => "{site} 9000")).suggested.text() == "2700"
+}
+
+test "a repeated site counts once toward a collection's uncertainty, and once against it" {
+  coarse = each("-3.333333 37.116667", "-3.333333 37.116666", "-3.33333333 37.11666667", "-3 37")
+  expect advice(wasps + third_in_seconds + List<Text>.filled(3, coarse)).suggested.text() == "44"
+
+  fine = each("-3.271944 37.190278", "-3.27194444 37.19027778", "-3.2719 37.1903")
+  expect advice(wasps + List<Text>.filled(3, fine)).suggested.text() == "2700"
+}
+
+test "a repeated site counts by the smallest of its figures" {
+  // The sites that are typed to one place need 16000 m, and the others 2700 m.
+  sites: List<Text> = ["2.333333 45.116667", "2.716667 45.883333", "2.5 45.1", "2.3 45.9"]
+  expect advice(sites + ["2.1 45.2"]).suggested.text() == "16000"
+  expect advice(sites + ["2.1 45.2", "2.100 45.200"]).suggested.text() == "2700"
+}
+
+test "a record off the grid gets the raised figure only if it states none" {
+  sites = wasps + ["-2.983333 37.433333"]
+  expect advice(sites + ["-3.271846 37.190352"]).verdict?.grid == :second
+  expect added(sites, "-3.271846 37.190352") == (:off_grid, "2700")
+  expect added(sites, "-3.271846 37.190352 5") == (:off_grid, "5")
+}
+
 test "the poles and the date line are no trouble" {
   expect advice(["90 180", "-90 -180"]).suggested.text() == "120000"
 }
