@@ -1,43 +1,74 @@
 #!/usr/bin/env python3
 """Runs the built program on thousands of mostly small collections in mixed notations.
 
-Each has to get a result, and a grid only if two of its sites are on it.
+Each has to get a result, whatever the order of its rows, a grid only if two of its sites are on it,
+and an uncertainty that's enough for at least half of its sites.
 """
 import csv
 import io
 import os
 import random
+import re
 import subprocess
 from collections import defaultdict
 from decimal import ROUND_DOWN, ROUND_HALF_UP, Decimal
+from fractions import Fraction
 
 PER_DEGREE = [1, 2, 4, 6, 10, 12, 60, 100, 120, 360, 600, 1000, 3600, 10**9]
 rng = random.Random(1)
 
 
-def part():
-    """Returns some sites that were written in one notation, and converted in one way."""
+def part(side):
+    """Returns some sites that were written in one notation, and converted in one way.
+
+    They're in a square that's `side` lines across, or anywhere if that's None.
+    """
     per_degree = rng.choice(PER_DEGREE)
     last_place = Decimal(1).scaleb(-rng.choice([1, 2, 3, 4, 5, 6, 6, 6, 6, 8, 15]))
     rounding, padding = rng.choice([ROUND_DOWN, ROUND_HALF_UP]), rng.choice(["", "", "", "000"])
 
     def coordinate(limit):
-        degrees = Decimal(rng.randint(-limit * per_degree, limit * per_degree)) / per_degree
+        if side:
+            degrees = limit // 2 + Decimal(rng.randrange(side)) / per_degree
+        else:
+            degrees = Decimal(rng.randint(-limit * per_degree, limit * per_degree)) / per_degree
         return f"{degrees.quantize(last_place, rounding):f}{padding}"
 
     sites = [(coordinate(90), coordinate(180)) for _ in range(rng.choice([1, 1, 1, 2, 2, 3, 5, 12]))]
     return sites + sites[:1] * rng.choice([0, 0, 0, 3])
 
 
-records = [(f"c{number}", *site) for number in range(5_000) for _ in range(rng.randint(2, 3)) for site in part()]
-with open("mixed.csv", "w", newline="") as file:
-    writer = csv.writer(file)
-    writer.writerow(["specimen", "collection", "latitude", "longitude", "uncertainty_m"])
-    writer.writerows((f"s{number}", *record, "") for number, record in enumerate(records))
+def run(records):
+    """Every record states 0 m, so that it gets its own figure and never its collection's."""
+    with open("mixed.csv", "w", newline="") as file:
+        writer = csv.writer(file)
+        writer.writerow(["specimen", "collection", "latitude", "longitude", "uncertainty_m"])
+        writer.writerows((*record, "0") for record in records)
 
-output = subprocess.run([os.environ["PROGRAM"], "--csv", "mixed.csv"], check=True, stdout=subprocess.PIPE)
-rows = list(csv.DictReader(io.StringIO(output.stdout.decode("utf-8-sig"))))
-assert [row["collection"] for row in rows] == [record[0] for record in records]
+    output = subprocess.run([os.environ["PROGRAM"], "--csv", "mixed.csv"], check=True, stdout=subprocess.PIPE)
+    return list(csv.DictReader(io.StringIO(output.stdout.decode("utf-8-sig"))))
+
+
+def angle(notation):
+    parts = re.fullmatch(r"""([\d.]+)°(?:([\d.]+)')?(?:(\d+)")?([NSEW])""", notation)
+    degrees, minutes, seconds = (Fraction(part or 0) for part in parts.groups()[:3])
+    return (degrees + minutes / 60 + seconds / 3600) * (-1 if parts[4] in "SW" else 1)
+
+
+def site_of(row):
+    if row["original_latitude"]:
+        return angle(row["original_latitude"]), angle(row["original_longitude"])
+    return row["latitude"], row["longitude"]
+
+
+sites = [(f"c{number}", *site) for number in range(5_000) for _ in range(rng.randint(2, 3)) for site in part(None)]
+sites += [(f"r{number}", *site) for number in range(1_000) for _ in range(2) for site in part(rng.choice([3, 9]))]
+records = [(f"s{number}", *site) for number, site in enumerate(sites)]
+rows = run(records)
+assert [row["collection"] for row in rows] == [site[0] for site in sites]
+
+shuffled = run(rng.sample(records, len(records)))
+assert {row["specimen"]: row for row in shuffled} == {row["specimen"]: row for row in rows}
 
 collections = defaultdict(list)
 for row in rows:
@@ -46,5 +77,13 @@ for row in rows:
 for members in collections.values():
     if grid := members[0]["collection_grid"]:
         assert len({(row["latitude"], row["longitude"]) for row in members if row["grid"] == grid}) >= 2, members
+
+    # Where digits may be padding or noise, what's printed doesn't show which records are one site.
+    if all(len(row["latitude"].partition(".")[2]) <= 12 and not row["latitude"].endswith("000") for row in members):
+        figures = defaultdict(list)
+        for row in members:
+            figures[site_of(row)].append(int(row["suggested_m"]))
+        short = sum(min(site) > int(members[0]["collection_suggested_m"]) for site in figures.values())
+        assert 2 * short <= len(figures), members
 
 print(f"{len(rows)} records in {len(collections)} mixed collections")
