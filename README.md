@@ -65,4 +65,5 @@ check, so that every collection gets a result. test/archive.py checks the printe
 34,000 made-up records against Python's own decimal arithmetic, and test/mixed.py runs 6,000
 collections in mixed notations, with their rows in two orders.
 
-A run on 640,000 records takes about a minute, or two if they're one collection in mixed notations.
+A run on 640,000 records takes a minute or two, or up to four if they're one collection in mixed
+notations.
