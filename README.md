@@ -60,9 +60,9 @@ it's proved that:
 
 Those proofs are about the values between reading and printing. Reading the table, spotting padding
 and noise, and printing notations and reports are only tested. So are the choice of grid, the odds,
-which records stand apart, whether a suggestion is large enough, and that Python's answer passes the
-check, so that every collection gets a result. test/archive.py checks the printed results for some
-34,000 made-up records against Python's own decimal arithmetic, and test/mixed.py runs 6,000
+which records stand apart, whether a record's figure is large enough, and that Python's answer passes
+the check, so that every collection gets a result. test/archive.py checks the printed results for
+some 34,000 made-up records against Python's own decimal arithmetic, and test/mixed.py runs 6,000
 collections in mixed notations, with their rows in two orders.
 
 A run on 640,000 records takes a minute or two, or up to four if they're one collection in mixed
