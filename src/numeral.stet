@@ -6,12 +6,38 @@ import system
 // Its value is `units` divided by ten to the power `places`.
 pub data Numeral { units: big.Integer, places: Size }
 
+// What a text says to someone who reads it, which the claims compare with a Numeral.
+pub spec data Reading { units: Int, places: Int }
+
+pub spec fn Numeral.reading(self) -> Reading { Reading { units: @units.value(), places: @places } }
+
+// This is none unless the text is digits with at most one point.
+pub spec fn unsigned_reading(text: [u8]) -> Reading? {
+  point = text.find('.') else text.size
+  fraction = text[min(point + 1, text.size)..]
+  digits = text[..point] + fraction
+  if digits.size == 0 or any c in digits { not '0' <= c <= '9' } { return none }
+  Reading { units: value_of_digits(digits, 10), places: fraction.size }
+}
+
+pub spec fn signed_reading(text: [u8]) -> Reading? {
+  if text.first() != '-' { return unsigned_reading(text) }
+  unsigned = try unsigned_reading(text[1..])
+  Reading { ..unsigned, units: -unsigned.units }
+}
+
 pub fn Numeral.whole(number: Int) -> Numeral {
   Numeral { units: big.Integer.from_int(number), places: 0 }
 }
 
 // Reads digits with at most one point, and no sign.
 pub fn Numeral.read(text: Str) -> Numeral? {
+  // **Read as typed.** Every plain number is read, with its own value and places.
+  claim match result {
+    some(numeral) => unsigned_reading(text) == numeral.reading()
+    none => unsigned_reading(text) is none
+  }
+
   (whole, after_point) = text.cut('.')
   fraction = after_point else ""
   units = try big.Nat.parse_decimal("{whole}{fraction}", max_digits: system.no_limit)
@@ -49,8 +75,37 @@ pub fn Numeral.to_float(self) -> F64 {
 }
 
 pub fn Numeral.text(self) -> Text {
+  // **Printed as read.** The text has exactly this value and these places.
+  claim signed_reading(result) == @reading()
+
   sign = if @units.negative { "-" } else { "" }
   digits = @units.magnitude.decimal().pad_start(@places + 1, '0')
   point = digits.size - @places
+  proof padded_digits(@units.magnitude.value(), @places + 1)
+  proof point_reads_back(digits, point)
   if @places == 0 { "{sign}{digits}" } else { "{sign}{digits[..point]}.{digits[point..]}" }
+}
+
+proof fn padded_digits(number: Int, width: Int) {
+  require number >= 0
+
+  spec digits = decimal(number).pad_start(width, '0')
+  claim digits.size >= width and value_of_digits(digits, 10) == number
+  claim every c in digits { '0' <= c <= '9' }
+
+  decimal_back(number)
+  leading_zeros(width - decimal(number).char_count(), decimal(number))
+}
+
+proof fn leading_zeros(count: Int, digits: [u8]) {
+  claim value_of_digits(repeated_byte('0', count) + digits, 10) == value_of_digits(digits, 10)
+}
+
+proof fn point_reads_back(digits: [u8], point: Int) {
+  require 0 < point <= digits.size, every c in digits { '0' <= c <= '9' }
+
+  spec units = value_of_digits(digits, 10)
+  claim unsigned_reading(digits) == Reading { units, places: 0 }
+  claim unsigned_reading(digits[..point] + "." + digits[point..])
+    == Reading { units, places: digits.size - point }
 }
