@@ -2,7 +2,7 @@
 import csv
 import unicode
 import ./coordinate { Axis }
-import ./numeral { Numeral }
+import ./numeral { Numeral, shows }
 import ./specimen { Specimen }
 
 // The uncertainty is required too, so that a misspelled heading can't hide what was stated.
@@ -74,9 +74,20 @@ fn cell(row: csv.Reader, column: Column) -> Text {
 
 // Reading 5,000 as five meters would reduce it, so what may be grouped in thousands is refused.
 fn read_stated(text: Str, groups_with_points: Bool) -> Numeral? {
+  // **Read as typed.** Only a blank cell states nothing, and any other keeps all of its digits.
+  claim if succeeds { (result is none) == text.is_empty() }
+  claim if succeeds and result is some(meters) { shows(text.replace(",", "."), meters.reading()) }
+
+  // A mark that may group thousands is never taken for a decimal point.
+  claim if succeeds and result?.places == 3 { not text.has(',') and not groups_with_points }
+
   if text.is_empty() { return none }
-  digits = text.trim_suffix("m").trim()
-  meters = Numeral.read(digits.replace(",", ".")) else fail Problem.bad_uncertainty
-  if meters.places == 3 and (groups_with_points or digits.has(',')) { fail Problem.bad_uncertainty }
+  with_point = text.replace(",", ".")
+  without_unit = with_point.trim_suffix("m")
+  meters = Numeral.read(without_unit.trim()) else fail Problem.bad_uncertainty
+  if meters.places == 3 and (groups_with_points or text.has(',')) { fail Problem.bad_uncertainty }
+  proof numeral.shows_itself(without_unit.trim(), meters.reading())
+  proof numeral.shows_trimmed(without_unit, meters.reading())
+  proof numeral.shows_inside(with_point, 0, without_unit.size, meters.reading())
   meters
 }

@@ -17,3 +17,22 @@ test "a coordinate has to be on the globe" {
   expect Axis.latitude.read(each("90.00000000000000000001", "-91")) is none
   expect Axis.longitude.read("-180.1") is none
 }
+
+test "a letter gives the sign on its own axis, and is refused on the other" (
+  units: u16,
+  places: Few,
+) {
+  digits = Numeral { units: big.Integer.from_int(Int(units)), places: places + 3 }
+  (axis, letter, degrees) = each(
+    (Axis.latitude, "N", digits),
+    (Axis.latitude, "S", digits.negated()),
+    (Axis.longitude, "E", digits),
+    (Axis.longitude, "W", digits.negated()),
+  )
+
+  cell = each("{digits.text()}{letter}", "{letter} {digits.text()}°")
+  expect Axis.all.map(it => it.read(cell))
+    == Axis.all.map(it => if it == axis { some(degrees) } else { none })
+}
+
+type Few = Int where 0 <= it <= 20

@@ -1,5 +1,7 @@
 // A decimal number exactly as it was typed. 12.50 and 12.5 differ here, since the number of places
 // says how precise a value claims to be.
+part proofs/numeral
+
 import big
 import system
 
@@ -25,6 +27,21 @@ pub spec fn signed_reading(text: [u8]) -> Reading? {
   unsigned = try unsigned_reading(text[1..])
   Reading { ..unsigned, units: -unsigned.units }
 }
+
+// The text is this number, perhaps between some marks that have no digit or point.
+pub spec fn shows(text: [u8], number: Reading) -> Bool {
+  any start in 0..=text.size {
+    any end in start..=text.size { shows_between(text, start, end, number) }
+  }
+}
+
+spec fn shows_between(text: [u8], start: Int, end: Int, number: Reading) -> Bool {
+  0 <= start <= end <= text.size
+    and unsigned_reading(text[start..end]) == number
+    and every at, c in text { start <= at < end or is_mark(c) }
+}
+
+pub spec fn is_mark(c: u8) -> Bool { c is not '0'..='9' | '.' }
 
 pub fn Numeral.whole(number: Int) -> Numeral {
   Numeral { units: big.Integer.from_int(number), places: 0 }
@@ -84,28 +101,4 @@ pub fn Numeral.text(self) -> Text {
   proof padded_digits(@units.magnitude.value(), @places + 1)
   proof point_reads_back(digits, point)
   if @places == 0 { "{sign}{digits}" } else { "{sign}{digits[..point]}.{digits[point..]}" }
-}
-
-proof fn padded_digits(number: Int, width: Int) {
-  require number >= 0
-
-  spec digits = decimal(number).pad_start(width, '0')
-  claim digits.size >= width and value_of_digits(digits, 10) == number
-  claim every c in digits { '0' <= c <= '9' }
-
-  decimal_back(number)
-  leading_zeros(width - decimal(number).char_count(), decimal(number))
-}
-
-proof fn leading_zeros(count: Int, digits: [u8]) {
-  claim value_of_digits(repeated_byte('0', count) + digits, 10) == value_of_digits(digits, 10)
-}
-
-proof fn point_reads_back(digits: [u8], point: Int) {
-  require 0 < point <= digits.size, every c in digits { '0' <= c <= '9' }
-
-  spec units = value_of_digits(digits, 10)
-  claim unsigned_reading(digits) == Reading { units, places: 0 }
-  claim unsigned_reading(digits[..point] + "." + digits[point..])
-    == Reading { units, places: digits.size - point }
 }

@@ -1,0 +1,59 @@
+// Lemmas about reading and printing digits.
+part of numeral
+
+pub proof fn shows_itself(text: [u8], number: Reading) {
+  require unsigned_reading(text) == number
+
+  claim shows(text, number)
+
+  prove shows_between(text, 0, text.size, number)
+}
+
+// A text shows whatever is left when marks are cut from its ends.
+pub proof fn shows_inside(text: [u8], from: Int, to: Int, number: Reading) {
+  require 0 <= from <= to <= text.size, shows(text[from..to], number)
+  require every at, c in text { from <= at < to or is_mark(c) }
+
+  claim shows(text, number)
+
+  prove every start in 0..=to - from {
+    every end in start..=to - from {
+      if shows_between(text[from..to], start, end, number) {
+        shows_between(text, from + start, from + end, number)
+      }
+    }
+  }
+}
+
+pub proof fn shows_trimmed(text: [u8], number: Reading) {
+  require shows(text.trim(), number)
+
+  claim shows(text, number)
+
+  from = spaces_from(text, 0)
+  shows_inside(text, from, from + text.trim().size, number)
+}
+
+proof fn padded_digits(number: Int, width: Int) {
+  require number >= 0
+
+  spec digits = decimal(number).pad_start(width, '0')
+  claim digits.size >= width and value_of_digits(digits, 10) == number
+  claim every c in digits { '0' <= c <= '9' }
+
+  decimal_back(number)
+  leading_zeros(width - decimal(number).char_count(), decimal(number))
+}
+
+proof fn leading_zeros(count: Int, digits: [u8]) {
+  claim value_of_digits(repeated_byte('0', count) + digits, 10) == value_of_digits(digits, 10)
+}
+
+proof fn point_reads_back(digits: [u8], point: Int) {
+  require 0 < point <= digits.size, every c in digits { '0' <= c <= '9' }
+
+  spec units = value_of_digits(digits, 10)
+  claim unsigned_reading(digits) == Reading { units, places: 0 }
+  claim unsigned_reading(digits[..point] + "." + digits[point..])
+    == Reading { units, places: digits.size - point }
+}
