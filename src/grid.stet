@@ -1,4 +1,5 @@
 // The grids that a coordinate may first have been written on.
+import ./angle { angle_of, ticks_per_degree }
 import ./coordinate { Axis }
 
 // The smallest part that a notation shows, and how many of them make a degree.
@@ -46,8 +47,11 @@ fn Grid.split(self, line: Line) -> (Int, Int) {
 
 // Writes a line as the collector would have, as in 12°20'N.
 pub fn Grid.notation(self, line: Line, axis: Axis) -> Text {
+  // **Printed as checked.** The notation reads as exactly this line.
+  claim angle_of(result, axis) is some(ticks) and ticks * @per_degree == line * ticks_per_degree
+
   (degrees, rest) = @split(line)
-  angle = match @unit {
+  unsigned = match @unit {
     :degree => "{degrees}°"
     :tenth => "{degrees}.{rest}°"
     :hundredth => "{degrees}.{rest.zero_pad(2)}°"
@@ -57,5 +61,18 @@ pub fn Grid.notation(self, line: Line, axis: Axis) -> Text {
     :second => "{degrees}°{(rest / 60).zero_pad(2)}'{(rest % 60).zero_pad(2)}\""
   }
 
-  "{angle}{if line < 0 { axis.negative } else { axis.positive }}"
+  prove angle.unsigned_angle(unsigned) is some(ticks)
+      and ticks * @unit.per_degree == (degrees * @unit.per_degree + rest) * ticks_per_degree by {
+    match @unit {
+      :degree => angle.whole_degrees_read(degrees)
+      :tenth => angle.decimal_degrees_read(degrees, rest, 1)
+      :hundredth => angle.decimal_degrees_read(degrees, rest, 2)
+      :thousandth => angle.decimal_degrees_read(degrees, rest, 3)
+      :minute => angle.minutes_read(degrees, rest)
+      :minute_tenth => angle.decimal_minutes_read(degrees, rest / 10, rest % 10)
+      :second => angle.seconds_read(degrees, rest / 60, rest % 60)
+    }
+  }
+
+  "{unsigned}{if line < 0 { axis.negative } else { axis.positive }}"
 }

@@ -57,3 +57,36 @@ proof fn point_reads_back(digits: [u8], point: Int) {
   claim unsigned_reading(digits[..point] + "." + digits[point..])
     == Reading { units, places: digits.size - point }
 }
+
+pub proof fn whole_reads_back(number: Int, width: Int) {
+  require number >= 0
+
+  spec digits = zero_padded(number, width)
+  claim unsigned_reading(digits) == Reading { units: number, places: 0 }
+  claim digits.size > 0 and value_of_digits(digits, 10) == number
+  claim every c in digits { '0' <= c <= '9' }
+
+  decimal_back(number)
+  leading_zeros(width - decimal(number).size, decimal(number))
+  point_reads_back(digits, digits.size)
+}
+
+pub proof fn fraction_reads_back(whole: Int, width: Int, fraction: Int, places: Int) {
+  require whole >= 0, 1 <= places <= 3, 0 <= fraction < Int(10).power(places)
+
+  spec before = zero_padded(whole, width)
+  spec after = zero_padded(fraction, places)
+  claim unsigned_reading(before + "." + after)
+    == Reading { units: whole * Int(10).power(places) + fraction, places }
+
+  prove after.size == places by { cases places }
+  whole_reads_back(whole, width)
+  whole_reads_back(fraction, places)
+  digits_join(before, after)
+  point_reads_back(before + after, before.size)
+}
+
+proof fn digits_join(high: [u8], low: [u8]) {
+  claim value_of_digits(high + low, 10)
+    == value_of_digits(high, 10) * Int(10).power(low.size) + value_of_digits(low, 10)
+}
