@@ -1,18 +1,32 @@
 // A proposed original coordinate. Only this module can make one, and it does so only if the
 // proposal gives back the digits that were submitted.
 import big
+import ./angle { angle_of, ticks_per_degree }
 import ./coordinate { Axis }
 import ./grid { Grid, Line }
-import ./numeral { Numeral }
+import ./numeral { Numeral, Reading }
 
-// Writing `line` in decimal degrees to as many places as `typed` has, by truncating or by rounding
-// a half away from zero, gives exactly `typed`. Any other way to round a half does one of those.
+// Writing `parts / per_degree` in decimal degrees to as many places as `typed` has, by truncating
+// or by rounding a half away from zero, gives exactly `typed`. Any other way to round a half does
+// one of those.
+spec fn is_written_as(parts: Int, per_degree: Int, typed: Reading) -> Bool {
+  if per_degree <= 0 { return false }
+  scaled = max(parts, -parts) * big.power(10, typed.places)
+  truncated = scaled / per_degree
+  rounded = (2 * scaled + per_degree) / (2 * per_degree)
+  sign = if parts < 0 { -1 } else { 1 }
+  typed.units == sign * truncated or typed.units == sign * rounded
+}
+
 pub spec fn converts_to(grid: Grid, line: Int, typed: Numeral) -> Bool {
-  scaled = max(line, -line) * big.power(10, typed.places)
-  truncated = scaled / grid.per_degree
-  rounded = (2 * scaled + grid.per_degree) / (2 * grid.per_degree)
-  sign = if line < 0 { -1 } else { 1 }
-  typed.units.value() == sign * truncated or typed.units.value() == sign * rounded
+  is_written_as(line, grid.per_degree, typed.reading())
+}
+
+// The same, of a notation as it's printed.
+pub spec fn gives_back(notation: [u8], axis: Axis, typed: Numeral) -> Bool {
+  opaque
+  angle_of(notation, axis) is some(ticks)
+    and is_written_as(ticks, ticks_per_degree, typed.reading())
 }
 
 pub type Original { pub readonly typed: Numeral, pub readonly grid: Grid, pub readonly line: Line }
@@ -36,11 +50,37 @@ pub fn Original.checked(typed: Numeral, grid: Grid, line: Line) -> Original? {
   Original { typed, grid, line }
 }
 
-pub fn Original.notation(self, axis: Axis) -> Text { @grid.notation(@line, axis) }
+pub fn Original.notation(self, axis: Axis) -> Text {
+  claim gives_back(result, axis, @typed)
+
+  spec factor = ticks_per_degree / @grid.per_degree
+  prove factor > 0 and factor * @grid.per_degree == ticks_per_degree by { cases @grid }
+  proof same_in_finer_parts(@line, @grid.per_degree, factor, @typed.reading())
+  text = @grid.notation(@line, axis)
+  prove angle_of(text, axis) == @line * factor by { cases @grid }
+  text
+}
 
 proof fn rounding_window(dividend: Int, divisor: Int, digits: Int) {
   require dividend >= 0, divisor > 0
 
   claim (digits == dividend / divisor or digits == (2 * dividend + divisor) / (2 * divisor))
     == (-divisor <= 2 * (dividend - digits * divisor) < 2 * divisor)
+}
+
+proof fn same_in_finer_parts(parts: Int, per_degree: Int, factor: Int, typed: Reading) {
+  require per_degree > 0, factor > 0, is_written_as(parts, per_degree, typed)
+
+  claim is_written_as(parts * factor, per_degree * factor, typed)
+
+  scaled = max(parts, -parts) * big.power(10, typed.places)
+  prove max(parts * factor, -(parts * factor)) * big.power(10, typed.places) == scaled * factor
+  factor_cancels(scaled, per_degree, factor)
+  factor_cancels(2 * scaled + per_degree, 2 * per_degree, factor)
+}
+
+proof fn factor_cancels(dividend: Int, divisor: Int, factor: Int) {
+  require dividend >= 0, divisor > 0, factor > 0
+
+  claim dividend * factor / (divisor * factor) == dividend / divisor
 }

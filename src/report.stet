@@ -3,7 +3,11 @@ import printf
 import unicode
 import ./advice { Advice, Entry }
 import ./coordinate { Axis }
+import ./numeral { signed_reading }
+import ./original { gives_back }
 import ./sieve { Verdict }
+import ./specimen { Specimen }
+import ./survey { Finding }
 
 // Longer odds than ten to this power would be false precision of our own.
 const max_odds_exponent = 9
@@ -53,19 +57,65 @@ fn listing(title: Str, advice: Advice, is_following: Bool) -> Text {
 }
 
 fn row(entry: Entry) -> List<Text> {
-  specimen = entry.finding.specimen
-  original = entry.finding.originals.map(pair => {
-    "{pair.latitude.notation(Axis.latitude)} {pair.longitude.notation(Axis.longitude)}"
-  })
+  // **Its own row.** A record is printed under its own name, with the values that were read.
+  spec record = entry.finding.specimen
+  claim result.size == 6 and result[0] == record.name
+  claim signed_reading(result[3]) == record.stated?.reading()
+  claim signed_reading(result[4]) == entry.suggested.reading()
+  claim shows_site(result[1], record)
 
+  // **Round trip, as printed.**
+  claim if entry.finding.originals is none {
+    result[2] == "-"
+  } else {
+    gives_site(result[2], record)
+  }
+
+  specimen = entry.finding.specimen
   [
     specimen.name,
-    "{specimen.latitude.text()} {specimen.longitude.text()}",
-    original else "-",
+    typed_site(specimen),
+    original_site(entry.finding),
     specimen.stated?.text() else "-",
     entry.suggested.text(),
     remark(entry),
   ]
+}
+
+spec fn shows_site(cell: [u8], specimen: Specimen) -> Bool {
+  any at, c in cell {
+    c == ' '
+      and signed_reading(cell[..at]) == specimen.latitude.reading()
+      and signed_reading(cell[at + 1..]) == specimen.longitude.reading()
+  }
+}
+
+spec fn gives_site(cell: [u8], specimen: Specimen) -> Bool {
+  any at, c in cell {
+    c == ' '
+      and gives_back(cell[..at], :latitude, specimen.latitude)
+      and gives_back(cell[at + 1..], :longitude, specimen.longitude)
+  }
+}
+
+fn typed_site(specimen: Specimen) -> Text {
+  claim shows_site(result, specimen)
+
+  side_by_side(specimen.latitude.text(), specimen.longitude.text())
+}
+
+fn original_site(finding: Finding) -> Text {
+  claim if finding.originals is none { result == "-" } else { gives_site(result, finding.specimen) }
+
+  pair = finding.originals else return "-"
+  side_by_side(pair.latitude.notation(Axis.latitude), pair.longitude.notation(Axis.longitude))
+}
+
+fn side_by_side(left: Str, right: Str) -> Text {
+  claim result.size > left.size and result[left.size] == ' '
+  claim result.bytes[..left.size] == left and result.bytes[left.size + 1..] == right
+
+  "{left} {right}"
 }
 
 fn remark(entry: Entry) -> Text {

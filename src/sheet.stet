@@ -1,6 +1,8 @@
 // Writes the advice as CSV, with one row for each record.
 import csv
 import ./advice { Advice, Entry }
+import ./numeral { signed_reading }
+import ./original { gives_back }
 
 const headings: List<Text> = [
   "collection",
@@ -29,6 +31,25 @@ pub fn write(all_advice: [(Text, Advice)]) -> Text {
 }
 
 fn row(collection: Str, advice: Advice, entry: Entry) -> List<Text> {
+  spec specimen = entry.finding.specimen
+  claim result.size == headings.size
+
+  // **Its own row.** A record is printed under its own names, with the values that were read.
+  claim cell(result, "collection") == collection and cell(result, "specimen") == specimen.name
+  claim signed_reading(cell(result, "latitude")) == specimen.latitude.reading()
+  claim signed_reading(cell(result, "longitude")) == specimen.longitude.reading()
+  claim signed_reading(cell(result, "stated_m")) == specimen.stated?.reading()
+  claim signed_reading(cell(result, "suggested_m")) == entry.suggested.reading()
+  claim signed_reading(cell(result, "collection_suggested_m")) == advice.suggested.reading()
+
+  // **Round trip, as printed.**
+  claim if entry.finding.originals is none {
+    cell(result, "original_latitude") == "" and cell(result, "original_longitude") == ""
+  } else {
+    gives_back(cell(result, "original_latitude"), :latitude, specimen.latitude)
+      and gives_back(cell(result, "original_longitude"), :longitude, specimen.longitude)
+  }
+
   finding = entry.finding
   [
     collection,
@@ -44,4 +65,10 @@ fn row(collection: Str, advice: Advice, entry: Entry) -> List<Text> {
     advice.verdict?.grid.title else "",
     advice.suggested.text(),
   ]
+}
+
+// The claims find a cell as a reader does, by its heading.
+spec fn cell(cells: [Text], heading: Str) -> [u8] {
+  at = headings.find_where(it => it == heading) else return []
+  cells.get(at)?.bytes else []
 }

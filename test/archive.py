@@ -69,11 +69,16 @@ def gives_back(notation, typed):
     return any(value.quantize(Decimal(typed), rounding) == Decimal(typed) for rounding in (ROUND_DOWN, ROUND_HALF_UP))
 
 
+def without_minus_zero(typed):
+    return typed if Decimal(typed) else typed.removeprefix("-")
+
+
 sites, measured_strays = defaultdict(set), 0
 for row in rows:
     collection, latitude, longitude, stated = records[row["specimen"]]
     assert row["collection"] == collection and row["collection_grid"] == expected_grid[collection], row
-    assert Decimal(row["suggested_m"]) >= Decimal(stated or 0), row
+    assert Decimal(row["suggested_m"]) >= Decimal(stated or 0) and row["stated_m"] == stated, row
+    assert [row["latitude"], row["longitude"]] == [without_minus_zero(latitude), without_minus_zero(longitude)], row
     original = row["original_latitude"], row["original_longitude"]
     if any(original):
         assert gives_back(original[0], latitude) and gives_back(original[1], longitude), row
@@ -83,6 +88,31 @@ for row in rows:
     measured_strays += "measured" in collection and row["grid"] != ""
 
 assert all(len(sites[collection, grid]) >= 2 for collection, grid in expected_grid.items() if grid)
+
+# The report lists each record once, under the same headings and with the same values as the CSV.
+report = subprocess.run([os.environ["PROGRAM"], "archive.csv"], check=True, capture_output=True)
+listed = []
+for line in report.stdout.decode().splitlines():
+    if heading := re.fullmatch(r"(\S.*): [\d,]+ records?", line):
+        collection = heading[1]
+    elif heading := re.match(r"  Grid: (?:none|(.*?),)", line):
+        grid = heading[1] or ""
+    elif heading := re.match(r"  Suggested uncertainty, from precision alone: (\d+) m", line):
+        meters = heading[1]
+    elif line.startswith("  Records that"):
+        follows = "follow" in line
+    elif re.match(r"    s\d", line):
+        listed.append((collection, grid, meters, follows, *re.split(" {2,}", line.strip())[:5]))
+
+assert sorted(listed) == sorted(
+    (
+        row["collection"], row["collection_grid"], row["collection_suggested_m"], row["standing"] == "follows",
+        row["specimen"], f"{row['latitude']} {row['longitude']}",
+        f"{row['original_latitude']} {row['original_longitude']}".strip() or "-",
+        row["stated_m"] or "-", row["suggested_m"],
+    )
+    for row in rows
+)
 
 # A coincidence may single out a record in about one collection in a hundred.
 assert measured_strays <= 20, measured_strays
