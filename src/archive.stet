@@ -1,18 +1,9 @@
 // Reads the curator's table, and groups its records by collection.
 import csv
-import unicode
 import ./coordinate { Axis }
-import ./numeral { Numeral, shows }
+import ./numeral { Numeral, shows, unsigned_reading }
+import ./row { Column, Row, are_renamed, column_name, has_cells }
 import ./specimen { Specimen }
-
-// The uncertainty is required too, so that a misspelled heading can't hide what was stated.
-pub table Column | darwin_core: Str {
-  collection     | "collectionCode"
-  specimen       | "catalogNumber"
-  latitude       | "decimalLatitude"
-  longitude      | "decimalLongitude"
-  uncertainty_m  | "coordinateUncertaintyInMeters"
-}
 
 pub data MissingColumn { column: Column }
 
@@ -25,10 +16,64 @@ pub table Problem | message: Str {
 
 pub data Skipped { line: Size, problem: Problem }
 
+// What became of one row.
+pub type Outcome = kept(Row, Specimen) | skipped(Row, Problem)
+
 // Collections and their records are in the order that they first appear.
-pub data Archive { collections: Map<Text, List<Specimen>>, skipped: List<Skipped> }
+pub type Archive {
+  pub readonly collections: Map<Text, List<Specimen>> = Map(),
+  pub readonly skipped: List<Skipped> = [],
+  outcomes: ProofOnly<List<Outcome>> = proof_only([]),
+}
+  // **None left out.** Each row is in its own collection or among the skipped, once and in order.
+  claim every name: Text {
+    (@collections.get(name) else []) == kept_under(name, @outcomes)
+  }
+  claim @skipped == @outcomes.flat_map(it => as_skipped(it))
+  claim every outcome in @outcomes {
+    if outcome is :kept(row, specimen) { is_read_from(specimen, row) }
+  }
+  claim every _, specimens in @collections { not specimens.is_empty() }
+
+spec fn kept_under(name: Text, outcomes: [Outcome]) -> [Specimen] {
+  outcomes.flat_map(it => as_kept(it, name))
+}
+
+spec fn as_kept(outcome: Outcome, name: Text) -> [Specimen] {
+  if outcome is :kept(row, specimen) and row.collection == name { [specimen] } else { [] }
+}
+
+spec fn as_skipped(outcome: Outcome) -> [Skipped] {
+  if outcome is :skipped(row, problem) { [Skipped { line: row.line, problem }] } else { [] }
+}
+
+spec fn Outcome.row(self) -> Row {
+  match self {
+    :kept(row, _) | :skipped(row, _) => row
+  }
+}
+
+// The record has its row's name, and each of its numbers comes from the cell for that number.
+spec fn is_read_from(specimen: Specimen, row: Row) -> Bool {
+  opaque
+  name = if row.specimen.is_empty() { "line " + decimal(row.line) } else { row.specimen.bytes }
+  specimen.name == name
+    and Axis.latitude.read(row.latitude) == specimen.latitude
+    and Axis.longitude.read(row.longitude) == specimen.longitude
+    and match specimen.stated {
+      some(meters) => shows(row.uncertainty_m.replace(",", "."), meters.reading())
+      none => row.uncertainty_m.is_empty()
+    }
+}
 
 pub fn Archive.read(text: Str) -> Archive {
+  // Every row below the headings has its outcome, and each cell is taken from its own column.
+  spec table = csv.table_of(csv.without_bom(text, true), csv.guess_separator(text))
+  claim if succeeds {
+    result.outcomes.size == table.size - 1
+      and every at, outcome in result.outcomes { has_cells(outcome.row(), table[0], table[at + 1]) }
+  }
+
   separator = csv.guess_separator(text)
   var rows = csv.named_reader(text, separator)
   rows.rename_columns(heading => column_name(heading))
@@ -36,47 +81,72 @@ pub fn Archive.read(text: Str) -> Archive {
     if not rows.names.has(column.name) { fail MissingColumn { column } }
   }
 
-  var archive = Archive { collections: Map(), skipped: [] }
-  while rows.next() {
-    archive.add(rows, groups_with_points: separator == ';') catch problem {
-      archive.skipped.push(Skipped { line: rows.line, problem })
+  var archive = Archive {}
+  loop {
+    invariant rows.separator_byte() == separator and not rows.is_exact()
+    invariant archive.outcomes.size < table.size and are_renamed(rows.names, table[0])
+    invariant csv.table_of(rows.remaining(), separator) == table[archive.outcomes.size + 1..]
+    invariant every at, outcome in archive.outcomes {
+      has_cells(outcome.row(), table[0], table[at + 1])
     }
+
+    row = Row.next(edit rows, proof_only(table[0])) else return archive
+    archive.add(row, groups_with_points: separator == ';')
+  }
+}
+
+fn Archive.add(edit self, row: Row, groups_with_points: Bool) {
+  claim @outcomes.last() is some(outcome)
+    and outcome.row() == row
+    and @outcomes == old @outcomes + [outcome]
+
+  specimen = read_specimen(row, groups_with_points) catch problem {
+    @skipped.push(Skipped { line: row.line, problem })
+    @outcomes = proof_only(@outcomes + [Outcome.skipped(row, problem)])
+    return
   }
 
-  archive
+  @outcomes = proof_only(@outcomes + [Outcome.kept(row, specimen)])
+  @collections.get_or_insert(row.collection, []).push(specimen)
 }
 
-// A column that isn't used gets no name, so that it can't clash with another.
-fn column_name(heading: Str) -> Text {
-  name = unicode.trim(heading).lower_ascii()
-  column = Column.all.first_where(it => name == it.name or name == it.darwin_core.lower_ascii())
-  column?.name else ""
+fn read_specimen(row: Row, groups_with_points: Bool) -> Specimen {
+  claim if succeeds { is_read_from(result, row) }
+
+  // A row is only skipped for a fault that it has.
+  claim if fails Problem.no_collection { row.collection.is_empty() }
+  claim if fails Problem.bad_latitude { Axis.latitude.read(row.latitude) is none }
+  claim if fails Problem.bad_longitude { Axis.longitude.read(row.longitude) is none }
+  claim if fails Problem.bad_uncertainty { not is_plain_meters(row.uncertainty_m) }
+
+  if row.collection.is_empty() { fail Problem.no_collection }
+  Specimen {
+    name: if row.specimen.is_empty() { "line {row.line}" } else { row.specimen },
+    latitude: Axis.latitude.read(row.latitude) else fail Problem.bad_latitude,
+    longitude: Axis.longitude.read(row.longitude) else fail Problem.bad_longitude,
+    stated: read_stated(row.uncertainty_m, groups_with_points),
+  }
 }
 
-fn Archive.add(edit self, row: csv.Reader, groups_with_points: Bool) {
-  collection = cell(row, :collection)
-  if collection.is_empty() { fail Problem.no_collection }
-  latitude = Axis.latitude.read(cell(row, :latitude)) else fail Problem.bad_latitude
-  longitude = Axis.longitude.read(cell(row, :longitude)) else fail Problem.bad_longitude
-  stated = read_stated(cell(row, :uncertainty_m), groups_with_points)
-  name = cell(row, :specimen)
-  @collections.get_or_insert(collection, []).push(Specimen {
-    name: if name.is_empty() { "line {row.line}" } else { name },
-    latitude,
-    longitude,
-    stated,
-  })
-}
-
-fn cell(row: csv.Reader, column: Column) -> Text {
-  unicode.trim(row.get(column.name) else panic("the header has every column"))
+// It's blank, or a number that can't be in thousands.
+spec fn is_plain_meters(text: [u8]) -> Bool {
+  text.size == 0 or unsigned_reading(text) is some(meters) and meters.places != 3
 }
 
 // Reading 5,000 as five meters would reduce it, so what may be grouped in thousands is refused.
 fn read_stated(text: Str, groups_with_points: Bool) -> Numeral? {
   // **Read as typed.** Only a blank cell states nothing, and any other keeps all of its digits.
+  spec typed = text.replace(",", ".")
   claim if succeeds { (result is none) == text.is_empty() }
-  claim if succeeds and result is some(meters) { shows(text.replace(",", "."), meters.reading()) }
+  claim if succeeds and result is some(meters) { shows(typed, meters.reading()) }
+  claim if fails { fails Problem.bad_uncertainty and not is_plain_meters(text) }
+
+  // No other unit is taken for meters.
+  claim if succeeds {
+    every at, c in typed.bytes {
+      c is '0'..='9' | '.' or c.is_space() or (c == 'm' and at == typed.size - 1)
+    }
+  }
 
   // A mark that may group thousands is never taken for a decimal point.
   claim if succeeds and result?.places == 3 { not text.has(',') and not groups_with_points }

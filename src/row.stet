@@ -1,0 +1,93 @@
+// Finds the columns of the curator's table, and takes one row's cells from them.
+import csv
+import unicode
+
+// The uncertainty is required too, so that a misspelled heading can't hide what was stated.
+pub table Column | darwin_core: Str {
+  collection     | "collectionCode"
+  specimen       | "catalogNumber"
+  latitude       | "decimalLatitude"
+  longitude      | "decimalLongitude"
+  uncertainty_m  | "coordinateUncertaintyInMeters"
+}
+
+// The cells of one row that are used, without the spaces around them.
+pub data Row {
+  line: Size,
+  collection: Text,
+  specimen: Text,
+  latitude: Text,
+  longitude: Text,
+  uncertainty_m: Text,
+}
+
+// Each of the row's fields is the cell that's under that field's heading.
+pub spec fn has_cells(row: Row, headings: [List<u8>], cells: [List<u8>]) -> Bool {
+  opaque
+  is_cell(row.collection, :collection, headings, cells)
+    and is_cell(row.specimen, :specimen, headings, cells)
+    and is_cell(row.latitude, :latitude, headings, cells)
+    and is_cell(row.longitude, :longitude, headings, cells)
+    and is_cell(row.uncertainty_m, :uncertainty_m, headings, cells)
+}
+
+spec fn is_cell(text: Str, column: Column, headings: [List<u8>], cells: [List<u8>]) -> Bool {
+  any at in 0..min(headings.size, cells.size) {
+    is_heading(headings[at], column) and trimmed(cells[at]) == text.bytes
+  }
+}
+
+spec fn is_heading(heading: [u8], column: Column) -> Bool {
+  trimmed(heading).lower_ascii() == column.name.bytes
+    or trimmed(heading).lower_ascii() == column.darwin_core.bytes.lower_ascii()
+}
+
+spec fn trimmed(cell: [u8]) -> [u8] {
+  if cell.size <= Size.max_items() and is_utf8(cell) { unicode.trim(cell).bytes } else { cell }
+}
+
+// A reader's column has one of our names only if its heading says so.
+pub spec fn are_renamed(names: [Text], headings: [List<u8>]) -> Bool {
+  names.size == headings.size and every at, name in names {
+    every column: Column { name != column.name or is_heading(headings[at], column) }
+  }
+}
+
+// Returns none after the last row. `headings` is the table's first row, as it was typed.
+pub fn Row.next(edit rows: csv.Reader, headings: ProofOnly<List<List<u8>>>) -> Row? {
+  proved require not rows.is_exact() and are_renamed(rows.names, headings)
+
+  spec left = csv.table_of((old rows).remaining(), (old rows).separator_byte())
+  claim rows.names == old rows.names and not rows.is_exact()
+  claim rows.separator_byte() == (old rows).separator_byte()
+  claim if succeeds { (result is none) == left.is_empty() }
+  claim if succeeds and result is some(row) {
+    has_cells(row, headings, left[0])
+      and csv.table_of(rows.remaining(), rows.separator_byte()) == left[1..]
+  }
+
+  if not rows.next() { return none }
+  prove left.size > 0 and rows.row.size == left[0].size
+  prove every at, it in rows.row { it.bytes == left[0][at] }
+  Row {
+    line: rows.line,
+    collection: cell(rows, :collection),
+    specimen: cell(rows, :specimen),
+    latitude: cell(rows, :latitude),
+    longitude: cell(rows, :longitude),
+    uncertainty_m: cell(rows, :uncertainty_m),
+  }
+}
+
+// A column that isn't used gets no name, so that it can't clash with another.
+pub fn column_name(heading: Str) -> Text {
+  claim every column: Column { result != column.name or is_heading(heading, column) }
+
+  name = unicode.trim(heading).lower_ascii()
+  column = Column.all.first_where(it => name == it.name or name == it.darwin_core.lower_ascii())
+  column?.name else ""
+}
+
+fn cell(row: csv.Reader, column: Column) -> Text {
+  unicode.trim(row.get(column.name) else panic("the header has every column"))
+}
