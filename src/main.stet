@@ -6,9 +6,10 @@ import csv
 import io
 import system
 import ./advice { Advice }
-import ./archive { Archive, MissingColumn }
+import ./archive { Archive, MissingColumn, Skipped }
 import ./report
 import ./sheet
+import ./specimen { Specimen }
 import ./survey { Survey, WrongAnswer }
 
 // Spots coordinates whose long decimals came from coarse degrees and minutes. FILE, or standard
@@ -34,7 +35,20 @@ fn read_archive(file: cli.FileOrDash?) -> Archive {
   }
 }
 
+spec fn is_advice_on(advice: Advice, specimens: [Specimen]) -> Bool {
+  advice.entries.size == specimens.size
+    and every at, entry in advice.entries { entry.finding.specimen == specimens[at] }
+}
+
 fn advise(archive: Archive) -> List<(Text, Advice)> {
+  // **None left out.** Each collection's advice is under its own name, and on its own records.
+  spec collections = archive.collections.entry_list()
+  claim if succeeds {
+    result.size == collections.size and every at, it in collections {
+      result[at].0 == it.key and is_advice_on(result[at].1, it.value)
+    }
+  }
+
   var all_advice = List<(Text, Advice)>()
   for collection, specimens in archive.collections {
     survey = Survey.of(specimens) catch e {
@@ -50,13 +64,40 @@ fn advise(archive: Archive) -> List<(Text, Advice)> {
   all_advice
 }
 
-// Returns the exit code, which is 1 if a row was skipped.
-fn run(options: Options) -> u8 {
-  archive = read_archive(options.file)
-  for skipped in archive.skipped {
-    io.print_error("false-precision: line {skipped.line} is skipped: {skipped.problem.message}")
+fn name_skipped(all_skipped: [Skipped]) {
+  // Each skipped row gets a message, which begins with its line number.
+  claim io.print_error.calls.size == all_skipped.size
+  claim before io.print_error(message) {
+    all_skipped.get(io.print_error.calls.size) is some(next)
+      and message.bytes.starts_with("false-precision: line " + decimal(next.line) + " ")
   }
 
+  for skipped in all_skipped {
+    io.print_error("false-precision: line {skipped.line} is skipped: {skipped.problem.message}")
+  }
+}
+
+// Returns the exit code, which is 1 if a row was skipped.
+fn run(options: Options) -> u8 {
+  // A run that ends well has advised on all that it read, and named the rows that it skipped.
+  claim if succeeds {
+    any read_archive returned input {
+      result == (if input.skipped.is_empty() { 0 } else { 1 })
+        and any name_skipped(named) returned _ { named == input.skipped }
+        and any advise(given) returned results {
+          identical(given, input)
+            and (any sheet.write(written) returned text {
+              written == results and io.printed() == text.bytes
+            }
+              or any report.write(written) returned text {
+                written == results and io.printed() == text.bytes
+              })
+        }
+    }
+  }
+
+  archive = read_archive(options.file)
+  name_skipped(archive.skipped)
   all_advice = advise(archive)
   output = if options.as_csv { sheet.write(all_advice) } else { report.write(all_advice) }
   io.with_stdout(add => add(output)) catch e {
