@@ -82,6 +82,11 @@ pub fn Numeral.is_below(self, other: Numeral) -> Bool {
 
 // Rounds to at most this many places.
 pub fn Numeral.shortened(self, places: Size) -> Numeral {
+  spec unit = big.power(10, @places - places)
+  claim result.places == min(@places, places)
+  claim -unit <= 2 * (result.units.value() * unit - @units.value()) <= unit
+  claim if @places <= places { result == self }
+
   if @places <= places { return self }
   divisor = big.Integer.from_int(10).pow(@places - places)
   Numeral { units: @units.div_rounded(divisor, :half_even) else panic("it isn't zero"), places }

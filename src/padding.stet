@@ -1,6 +1,7 @@
 // Decides how many of a record's decimal places mean anything. Software adds two kinds that don't:
 // zeros to fill a column, as in 12.333300, and floating-point noise, as in 12.333333333333334.
-import ./numeral { Numeral }
+import big
+import ./numeral { Numeral, zeros_divide }
 import ./specimen { Specimen }
 
 // A 64-bit float holds about 15 digits, and a longitude's whole degrees take three of them.
@@ -9,23 +10,46 @@ const max_places = 12
 // Shorter values say nothing about padding, since the zeros of 12.250000 are evidence for a grid.
 const min_places = 3
 
+// What's after `places` is only padding or noise. The numbers are written out here, so that a
+// change to the constants above can't loosen the rule unnoticed.
+spec fn may_stop_at(numeral: Numeral, places: Int) -> Bool {
+  numeral.places <= places or places == 12 or (places >= 3 and has_zeros_after(numeral, places))
+}
+
+spec fn has_zeros_after(numeral: Numeral, places: Int) -> Bool {
+  numeral.units.magnitude.value() % big.power(10, numeral.places - places) == 0
+}
+
+pub spec fn may_set_aside(specimen: Specimen, places: Int) -> Bool {
+  places <= min(max(specimen.latitude.places, specimen.longitude.places), 12)
+    and may_stop_at(specimen.latitude, places)
+    and may_stop_at(specimen.longitude, places)
+}
+
 // Returns the number of meaningful places for each of a collection's records.
 pub fn meaningful_places(specimens: [Specimen]) -> List<Size> {
   claim result.size == specimens.size
+  claim every at, specimen in specimens { may_set_aside(specimen, result[at]) }
 
   padded_after = padding_start(specimens)
-  specimens.map(specimen => {
-    typed = min(typed_places(specimen), max_places)
-    if padded_after is some(places) and is_padded(specimen, places) {
-      min(typed, places)
-    } else {
-      typed
-    }
-  })
+  specimens.map(specimen => places_to_keep(specimen, padded_after))
+}
+
+fn places_to_keep(specimen: Specimen, padded_after: Size?) -> Size {
+  claim if (padded_after else 3) >= 3 { may_set_aside(specimen, result) }
+
+  typed = min(typed_places(specimen), max_places)
+  if padded_after is some(places) and is_padded(specimen, places) {
+    min(typed, places)
+  } else {
+    typed
+  }
 }
 
 // Returns the place after which most of the long records have only zeros.
 fn padding_start(specimens: [Specimen]) -> Size? {
+  claim if result is some(places) { places >= 3 }
+
   long = specimens.filter(specimen => unpadded_places(specimen) >= min_places)
   lengths = long.map(specimen => unpadded_places(specimen)).sorted()
   places = try lengths.get(lengths.size / 2)
@@ -46,8 +70,11 @@ fn unpadded_places(specimen: Specimen) -> Size {
 }
 
 fn last_nonzero_place(numeral: Numeral) -> Size {
+  claim every places in result..numeral.places { has_zeros_after(numeral, places) }
+
   text = numeral.text()
   fraction = text.cut('.').1 else return 0
+  proof zeros_divide(text, numeral.reading())
   last = fraction.bytes.find_last_where(digit => digit != '0') else return 0
   last + 1
 }

@@ -11,3 +11,9 @@ test "zeros are padding only if most of the collection has them" {
   expect places(["12.333300 45.116700", "1.250000 2.716700", "3.141592 2.718281"]) == [4, 4, 6]
   expect places(["12.333300 45.116700", "3.141592 2.718281"]) == [6, 6]
 }
+
+test "the first three places are never padding, and the twelfth is never noise" {
+  expect places(["12.331000 45.100000", "1.257000 2.713000", "3.000000 2.000000"]) == [3, 3, 3]
+  expect places(["12.330000 45.110000", "1.250000 2.710000"]) == [6, 6]
+  expect places(["1.123456789012 2", "1.1234567890123 2"]) == [12, 12]
+}

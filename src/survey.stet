@@ -15,6 +15,8 @@ pub type Finding {
   pub readonly placement: Placement?,
   pub readonly originals: Originals?,  // There are none if padding or noise changed the digits.
 }
+  // Nothing is set aside but zeros after the third place, and places after the twelfth.
+  claim padding.may_set_aside(@specimen, @meaningful_places)
   // A record's point gives back its meaningful digits.
   claim if @placement is some(Placement { grid, point }) {
     converts_to(grid, point.latitude, @specimen.latitude.shortened(@meaningful_places))
@@ -23,6 +25,15 @@ pub type Finding {
   // A record's originals are for all of its own digits.
   claim if @originals is some(pair) {
     pair.latitude.typed == @specimen.latitude and pair.longitude.typed == @specimen.longitude
+  }
+  // It has originals just if its point gives back all of those digits, and they are that point.
+  claim (@originals is not none)
+    == (@placement is some(Placement { grid, point })
+      and converts_to(grid, point.latitude, @specimen.latitude)
+      and converts_to(grid, point.longitude, @specimen.longitude))
+  claim if @originals is some(pair) and @placement is some(Placement { grid, point }) {
+    (pair.latitude.grid, pair.latitude.line) == (grid, point.latitude)
+      and (pair.longitude.grid, pair.longitude.line) == (grid, point.longitude)
   }
 
 pub fn Finding.grid(self) -> Grid? { @placement?.grid }
@@ -83,6 +94,8 @@ pub fn Survey.of(specimens: [Specimen]) -> Survey {
 }
 
 fn Finding.checked(specimen: Specimen, meaningful_places: Size, placement: Placement?) -> Finding {
+  proved require padding.may_set_aside(specimen, meaningful_places)
+
   claim if succeeds { result.specimen == specimen }
 
   some(Placement { grid, point }) = placement

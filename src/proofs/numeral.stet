@@ -90,3 +90,40 @@ proof fn digits_join(high: [u8], low: [u8]) {
   claim value_of_digits(high + low, 10)
     == value_of_digits(high, 10) * Int(10).power(low.size) + value_of_digits(low, 10)
 }
+
+// A number whose text ends in zeros is a multiple of that power of ten.
+pub proof fn zeros_divide(text: [u8], number: Reading) {
+  require signed_reading(text) == number
+
+  spec fraction = text.cut('.').1 else []
+  claim fraction.size == number.places
+  claim every places in 0..number.places {
+    if every at in places..number.places { fraction[at] == '0' } {
+      max(number.units, -number.units) % big.power(10, number.places - places) == 0
+    }
+  }
+
+  unsigned = if text.first() == '-' { text[1..] } else { text }
+  point = unsigned.find('.') else unsigned.size
+  prove fraction == unsigned[min(point + 1, unsigned.size)..]
+  digits = unsigned[..point] + fraction
+  prove max(number.units, -number.units) == value_of_digits(digits, 10)
+  prove every places in 0..number.places {
+    if every at in places..number.places { fraction[at] == '0' } {
+      value_of_digits(digits, 10) % big.power(10, number.places - places) == 0
+    }
+  } by {
+    trailing_zeros(digits, number.places - places)
+  }
+}
+
+proof fn trailing_zeros(digits: [u8], count: Int) {
+  require 0 <= count <= digits.size,
+    every at in digits.size - count..digits.size { digits[at] == '0' }
+
+  claim value_of_digits(digits, 10)
+    == value_of_digits(digits[..digits.size - count], 10) * big.power(10, count)
+  claim value_of_digits(digits, 10) % big.power(10, count) == 0
+
+  if count > 0 { trailing_zeros(digits[..digits.size - 1], count - 1) }
+}
