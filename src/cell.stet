@@ -3,22 +3,51 @@
 // No degree on the WGS 84 ellipsoid is longer than this. The longest is 111,694 m, at the poles.
 const meters_per_degree = 111_700.0
 
+// No place after the twelfth is meaningful.
+const min_span = 1e-12
+
 // Returns the diagonal, in meters, of a cell that's `span` degrees on each side and touches this
 // latitude. A coordinate that was truncated to the cell's corner can be that far from the truth.
 pub fn diagonal(span: F64, latitude: F64) -> Int {
-  require 0.0 <= span <= 360.0, -90.0 <= latitude <= 90.0
+  require min_span <= span <= 360.0, -90.0 <= latitude <= 90.0
+
+  // It's at least the cell's height, and at most a tenth over the diagonal at the equator.
+  claim 111_694.0 * span <= F64(result) <= 173_800.0 * span + 2.0
 
   widest_at = max(latitude.abs() - span, 0.0)
-  meters = meters_per_degree * span * F64(1.0).hypot(widest_at.to_radians().cos())
-  to_two_figures(meters.ceil().to_int() else panic("the earth is finite"))
+  diagonal_of(span, widest_at.to_radians().cos())
+}
+
+// `narrowing` is the cell's width as a share of its height.
+fn diagonal_of(span: F64, narrowing: F64) -> Int {
+  require min_span <= span <= 360.0, narrowing.abs() <= 1.0
+
+  claim 111_694.0 * span <= F64(result) <= 173_800.0 * span + 2.0
+
+  meters = meters_per_degree * span * (1.0 + narrowing * narrowing).sqrt()
+  prove 1.0 <= (1.0 + narrowing * narrowing).sqrt() <= 1.4143
+  prove 111_694.0 * span <= meters <= 157_980.0 * span + 0.1
+  whole = meters.ceil().to_int() else panic("the earth is finite")
+  prove 0 <= whole <= 60_000_000
+  prove meters <= F64(whole) <= meters + 1.1
+  rounded = to_two_figures(whole)
+  prove F64(whole) <= F64(rounded) <= 1.10001 * F64(whole)
+  rounded
 }
 
 // Rounds up, so that an uncertainty isn't falsely precise itself.
 fn to_two_figures(meters: Int) -> Int {
-  claim result >= meters
+  require meters >= 0
+
+  claim meters <= result and 10 * result <= 11 * meters
 
   var step = 1
-  while meters > 100 * step { step *= 10 }
+  while meters > 100 * step {
+    invariant step == 1 or 0 < 10 * step < meters
+
+    step *= 10
+  }
+
   meters.round_up(step)
 }
 
