@@ -2,9 +2,8 @@
 // one is.
 import ./cell
 import ./grid { Grid }
-import ./need { Need, Site }
+import ./need { Need, per_degree, sites, sites_above }
 import ./numeral { Numeral, is_at_least }
-import ./original { Original }
 import ./sieve { Verdict }
 import ./survey { Finding, Survey }
 
@@ -38,15 +37,15 @@ pub fn Advice.of(survey: Survey) -> Advice {
   claim every at, finding in survey.findings { result.entries[at].finding == finding }
 
   // **Enough for most.** At most half of the sites need more than the collection's uncertainty.
-  spec sites = need.by_site(own_needs(survey)).values()
-  claim result.suggested.places == 0
-    and 2 * sites.count(meters => meters > result.suggested.units.value()) <= sites.size
+  spec all_needs = own_needs(survey)
+  spec meters = result.suggested.units.value()
+  claim result.suggested.places == 0 and 2 * sites_above(all_needs, meters) <= sites(all_needs).size
 
   usual = usual_per_degree(survey)
   latitudes = survey.findings.map(finding => finding.specimen.latitude.to_float())
   nearest_equator = latitudes.min_by(latitude => latitude.abs()) else panic("there's a record")
   needs = own_needs(survey)
-  for_most = need.reached_by_most(need.by_site(needs).values())
+  for_most = need.for_most_sites(needs)
   suggested = max(cell.diagonal(1.0 / F64(usual), nearest_equator), for_most)
 
   entries = List.filled_by(needs.size, at => {
@@ -60,7 +59,10 @@ pub fn Advice.of(survey: Survey) -> Advice {
 }
 
 fn own_needs(survey: Survey) -> List<Need> {
-  survey.findings.map(finding => Need { site: Site.of(finding), meters: own_uncertainty(finding) })
+  claim result.size == survey.findings.size
+  claim every at, finding in survey.findings { result[at] == Need.of(finding) }
+
+  survey.findings.map(finding => Need.of(finding))
 }
 
 // The precision of the collection's grid, or else that of its middle record. A record on a grid of
@@ -70,12 +72,6 @@ fn usual_per_degree(survey: Survey) -> Int {
   ordinary = survey.findings.filter_map(it => if it.grid() is none { per_degree(it) } else { none })
   if not ordinary.is_empty() { return ordinary.sorted()[ordinary.size / 2] }
   survey.findings.map(finding => per_degree(finding)).max() else panic("there's a record")
-}
-
-// A record is only as precise as the coarser of its grid and its digits.
-fn per_degree(finding: Finding) -> Int {
-  digits = Int(10).pow(finding.meaningful_places)
-  if finding.grid() is some(grid) { min(grid.per_degree, digits) } else { digits }
 }
 
 fn standing_of(finding: Finding, collection_grid: Grid?, usual: Int) -> Standing {
@@ -104,15 +100,4 @@ fn larger(first: Numeral, second: Numeral) -> Numeral {
 fn needed_uncertainty(finding: Finding, standing: Standing, own: Int, for_collection: Int) -> Int {
   is_doubtful = standing is :off_grid and finding.specimen.stated is none
   if is_doubtful { max(for_collection, own) } else { own }
-}
-
-// This is measured from the typed coordinate, so it includes the way from there to the original.
-fn own_uncertainty(finding: Finding) -> Int {
-  drift = finding.originals.map(pair => max(drift_of(pair.latitude), drift_of(pair.longitude)))
-  span = 1.0 / F64(per_degree(finding)) + (drift else 0.0)
-  cell.diagonal(span, finding.specimen.latitude.to_float())
-}
-
-fn drift_of(original: Original) -> F64 {
-  (F64(original.line) / F64(original.grid.per_degree) - original.typed.to_float()).abs()
 }

@@ -1,37 +1,141 @@
-// Finds the uncertainty that most of a collection's sites need.
+// Works out the uncertainty that each record needs, and that most of a collection's sites do.
+import ./cell
 import ./numeral { Numeral }
+import ./original { Original }
 import ./sieve { Placement }
 import ./survey { Finding }
 
-// What the records of one site share. A point is a fraction in lowest terms, so that it's the same
-// on every grid. A record that's on no grid has only its meaningful digits to go by.
-pub type Site =
-  | point(latitude: Int, longitude: Int, per_degree: Int)
-  | digits(latitude: Numeral, longitude: Numeral)
+// Every grid's lines are among these.
+const lines_per_degree = 18_000
 
-pub fn Site.of(finding: Finding) -> Site {
+// What the records of one site share. A point is counted in `lines_per_degree`, so that it's the
+// same on every grid. A record that's on no grid has only its meaningful digits to go by.
+pub type Site = point(latitude: Int, longitude: Int) | digits(latitude: Numeral, longitude: Numeral)
+
+// What one record's grid and digits call for.
+pub data Need { site: Site, meters: Int }
+
+// The claims judge the code by these spec functions, so neither may be written in terms of the
+// other.
+spec fn is_site_of(site: Site, finding: Finding) -> Bool {
+  opaque
+  match finding.placement {
+    some(Placement { grid, point }) => site is :point(latitude, longitude)
+      and latitude * grid.per_degree == point.latitude * lines_per_degree
+      and longitude * grid.per_degree == point.longitude * lines_per_degree
+    none => site is :digits(latitude, longitude)
+      and latitude == finding.specimen.latitude.shortened(finding.meaningful_places)
+      and longitude == finding.specimen.longitude.shortened(finding.meaningful_places)
+  }
+}
+
+// The figure is the diagonal of the record's cell, with the way to its original added to each side.
+spec fn is_figure_for(meters: Int, finding: Finding) -> Bool {
+  opaque
+  drift = match finding.originals {
+    some(pair) => max(way_to(pair.latitude), way_to(pair.longitude))
+    none => 0.0
+  }
+
+  span = 1.0 / F64(cells_per_degree(finding)) + drift
+  meters == cell.diagonal(span, finding.specimen.latitude.to_float())
+}
+
+spec fn way_to(original: Original) -> F64 {
+  (F64(original.line) / F64(original.grid.per_degree) - original.typed.to_float()).abs()
+}
+
+pub spec fn cells_per_degree(finding: Finding) -> Int {
+  digits = Int(10).power(finding.meaningful_places)
+  if finding.placement is some(Placement { grid, .. }) and grid.per_degree < digits {
+    grid.per_degree
+  } else {
+    digits
+  }
+}
+
+pub fn Need.of(finding: Finding) -> Need {
+  claim is_site_of(result.site, finding) and is_figure_for(result.meters, finding)
+  claim cell.covers_height(result.meters, cells_per_degree(finding))
+
+  Need { site: Site.of(finding), meters: own_uncertainty(finding) }
+}
+
+fn Site.of(finding: Finding) -> Site {
+  claim is_site_of(result, finding)
+
   if finding.placement is some(Placement { grid, point }) {
-    common = grid.per_degree.gcd(point.latitude).gcd(point.longitude)
-    return :point(point.latitude / common, point.longitude / common, grid.per_degree / common)
+    step = lines_per_degree / grid.per_degree
+    return :point(point.latitude * step, point.longitude * step)
   }
 
   places = finding.meaningful_places
   :digits(finding.specimen.latitude.shortened(places), finding.specimen.longitude.shortened(places))
 }
 
-// What one record's grid and digits call for.
-pub data Need { site: Site, meters: Int }
+// A record is only as precise as the coarser of its grid and its digits.
+pub fn per_degree(finding: Finding) -> Int {
+  claim result == cells_per_degree(finding) and 1 <= result <= 1_000_000_000_000
+
+  digits = Int(10).pow(finding.meaningful_places)
+  if finding.grid() is some(grid) { min(grid.per_degree, digits) } else { digits }
+}
+
+// This is measured from the typed coordinate, so it includes the way from there to the original.
+fn own_uncertainty(finding: Finding) -> Int {
+  claim is_figure_for(result, finding) and cell.covers_height(result, cells_per_degree(finding))
+
+  drift = finding.originals.map(pair => max(drift_of(pair.latitude), drift_of(pair.longitude)))
+  span = 1.0 / F64(per_degree(finding)) + (drift else 0.0)
+  meters = cell.diagonal(span, finding.specimen.latitude.to_float())
+  proof cell.wider_covers(meters, span, per_degree(finding), drift else 0.0)
+  meters
+}
+
+fn drift_of(original: Original) -> F64 {
+  (F64(original.line) / F64(original.grid.per_degree) - original.typed.to_float()).abs()
+}
+
+// Each site that these records have, once.
+pub spec fn sites(needs: [Need]) -> [Site] {
+  last = needs.last() else return []
+  before = sites(needs[..needs.size - 1])
+  if before.has(last.site) { before } else { before + [last.site] }
+}
+
+// How many sites need more than this for every one of their records.
+pub spec fn sites_above(needs: [Need], meters: Int) -> Int {
+  sites(needs).count(site => every need in needs { need.site != site or need.meters > meters })
+}
+
+// Returns the largest figure that more than half of the sites need.
+pub fn for_most_sites(needs: [Need]) -> Int {
+  require not needs.is_empty()
+
+  claim 2 * sites_above(needs, result) <= sites(needs).size
+  claim 2 * sites_above(needs, result - 1) > sites(needs).size
+
+  smallest = by_site(needs)
+  most = reached_by_most(smallest.values())
+  proof counts_agree(needs, smallest, most)
+  proof counts_agree(needs, smallest, most - 1)
+  most
+}
+
+spec fn are_smallest(smallest: Map<Site, Int>, needs: [Need]) -> Bool {
+  (every need in needs {
+    smallest.get(need.site) is some(meters) and meters <= need.meters
+  }) and every site, meters in smallest { needs.has(Need { site, meters }) }
+}
 
 // A repeated site counts once, by the smallest of its records' figures.
-pub fn by_site(needs: [Need]) -> Map<Site, Int> {
-  claim every need in needs {
-    result.get(need.site) is some(meters) and meters <= need.meters
-  }
-
-  claim every site, meters in result { needs.has(Need { site, meters }) }
+fn by_site(needs: [Need]) -> Map<Site, Int> {
+  claim result.keys() == sites(needs) and are_smallest(result, needs)
 
   var smallest = Map<Site, Int>()
-  for need in needs {
+  for done, need in needs {
+    invariant smallest.keys() == sites(needs[..done]) and are_smallest(smallest, needs[..done])
+
     smallest[need.site] = min(smallest.get(need.site) else need.meters, need.meters)
   }
 
@@ -39,11 +143,22 @@ pub fn by_site(needs: [Need]) -> Map<Site, Int> {
 }
 
 // Returns the largest figure that more than half of these reach or pass.
-pub fn reached_by_most(figures: [Int]) -> Int {
+fn reached_by_most(figures: [Int]) -> Int {
   require not figures.is_empty()
 
   claim 2 * figures.count(meters => meters >= result) > figures.size
   claim 2 * figures.count(meters => meters > result) <= figures.size
 
   figures.sorted()[(figures.size - 1) / 2]
+}
+
+proof fn counts_agree(needs: [Need], smallest: Map<Site, Int>, meters: Int) {
+  require smallest.keys() == sites(needs), are_smallest(smallest, needs)
+
+  claim smallest.values().count(it => it > meters) == sites_above(needs, meters)
+
+  prove every at, site in sites(needs) {
+    (smallest.values()[at] > meters)
+      == every need in needs { need.site != site or need.meters > meters }
+  }
 }
