@@ -1,9 +1,10 @@
 // Turns a survey into what a curator can act on: which records stand apart, and how uncertain each
 // one is.
+import big
 import ./cell
 import ./grid { Grid }
-import ./need { Need, per_degree, sites, sites_above }
-import ./numeral { Numeral, is_at_least }
+import ./need { Need, cells_per_degree, per_degree, sites, sites_above }
+import ./numeral { Numeral, Reading, is_at_least }
 import ./sieve { Verdict }
 import ./survey { Finding, Survey }
 
@@ -29,6 +30,23 @@ pub type Entry {
 // `suggested` is in meters. It's for the collection's usual precision, unless most sites need more.
 pub data Advice { verdict: Verdict?, suggested: Numeral, entries: List<Entry> }
 
+// It misses its collection's grid, though it has digits enough, and nobody has vouched for it.
+spec fn is_doubtful(finding: Finding, verdict: Verdict?) -> Bool {
+  verdict is some(Verdict { grid, .. })
+    and finding.placement is none
+    and finding.specimen.stated is none
+    and 10 * cells_per_degree(finding) >= grid.per_degree
+}
+
+// The suggestion is this many meters, or what was stated if that's no less.
+spec fn is_suggested(entry: Entry, meters: Int) -> Bool {
+  opaque
+  unit = big.power(10, entry.suggested.places)
+  entry.suggested.units.value() >= meters * unit
+    and (entry.suggested == entry.finding.specimen.stated
+      or entry.suggested.reading() == Reading { units: meters, places: 0 })
+}
+
 pub fn Advice.of(survey: Survey) -> Advice {
   require not survey.findings.is_empty()
 
@@ -41,21 +59,54 @@ pub fn Advice.of(survey: Survey) -> Advice {
   spec meters = result.suggested.units.value()
   claim result.suggested.places == 0 and 2 * sites_above(all_needs, meters) <= sites(all_needs).size
 
+  // **A cell, and no more than is needed.** The collection's uncertainty is its usual cell's
+  // diagonal, unless most sites need all of a larger figure. With a grid, that's the grid's cell.
+  spec usual_cell = usual_uncertainty(survey, usual_per_degree(survey))
+  claim meters == usual_cell
+    or (meters > usual_cell and 2 * sites_above(all_needs, meters - 1) > sites(all_needs).size)
+  claim if survey.verdict is some(verdict) {
+    cell.covers_height(usual_cell, verdict.grid.per_degree)
+  }
+
+  // **Enough for each.** A record gets its own figure, and a doubtful one at least the
+  // collection's.
+  claim every at, entry in result.entries {
+    if is_doubtful(entry.finding, survey.verdict) {
+      is_suggested(entry, max(all_needs[at].meters, meters))
+    } else {
+      is_suggested(entry, all_needs[at].meters)
+    }
+  }
+
   usual = usual_per_degree(survey)
-  latitudes = survey.findings.map(finding => finding.specimen.latitude.to_float())
-  nearest_equator = latitudes.min_by(latitude => latitude.abs()) else panic("there's a record")
   needs = own_needs(survey)
-  for_most = need.for_most_sites(needs)
-  suggested = max(cell.diagonal(1.0 / F64(usual), nearest_equator), for_most)
+  suggested = max(usual_uncertainty(survey, usual), need.for_most_sites(needs))
 
   entries = List.filled_by(needs.size, at => {
     finding = survey.findings[at]
     standing = standing_of(finding, survey.verdict?.grid, usual)
-    needed = needed_uncertainty(finding, standing, needs[at].meters, suggested)
-    Entry.new(finding, standing, Numeral.whole(needed))
+    Entry.new(finding, standing, needed_uncertainty(finding, standing, needs[at].meters, suggested))
   })
 
   Advice { verdict: survey.verdict, suggested: Numeral.whole(suggested), entries }
+}
+
+// The diagonal of one of the collection's usual cells, where they're widest.
+fn usual_uncertainty(survey: Survey, usual: Int) -> Int {
+  require 1 <= usual <= 1_000_000_000_000
+
+  spec all_latitudes = survey.findings.map(finding => finding.specimen.latitude.to_float())
+  claim any latitude in all_latitudes {
+    -90.0 <= latitude <= 90.0
+      and result == cell.diagonal(1.0 / F64(usual), latitude)
+      and every other in all_latitudes { not other.abs() < latitude.abs() }
+  }
+
+  claim cell.covers_height(result, usual)
+
+  latitudes = survey.findings.map(finding => finding.specimen.latitude.to_float())
+  nearest_equator = latitudes.min_by(latitude => latitude.abs()) else panic("there's a record")
+  cell.diagonal(1.0 / F64(usual), nearest_equator)
 }
 
 fn own_needs(survey: Survey) -> List<Need> {
@@ -68,10 +119,33 @@ fn own_needs(survey: Survey) -> List<Need> {
 // The precision of the collection's grid, or else that of its middle record. A record on a grid of
 // its own has no say unless they all are, so that one site can't widen everyone's uncertainty.
 fn usual_per_degree(survey: Survey) -> Int {
+  spec ungridded =
+    survey.findings.filter(it => it.placement is none).map(it => cells_per_degree(it))
+  claim if survey.verdict is some(verdict) {
+    result == verdict.grid.per_degree
+  } else if ungridded.size > 0 {
+    2 * ungridded.count(it => it <= result) > ungridded.size
+      and 2 * ungridded.count(it => it >= result) >= ungridded.size
+  } else {
+    (any it in survey.findings { cells_per_degree(it) == result })
+      and every it in survey.findings { cells_per_degree(it) <= result }
+  }
+
   if survey.verdict is some(verdict) { return verdict.grid.per_degree }
   ordinary = survey.findings.filter_map(it => if it.grid() is none { per_degree(it) } else { none })
-  if not ordinary.is_empty() { return ordinary.sorted()[ordinary.size / 2] }
+  prove ordinary == ungridded
+  if not ordinary.is_empty() { return middle(ordinary) }
   survey.findings.map(finding => per_degree(finding)).max() else panic("there's a record")
+}
+
+// Of two in the middle, this is the larger.
+fn middle(numbers: [Int]) -> Int {
+  require not numbers.is_empty()
+
+  claim 2 * numbers.count(it => it <= result) > numbers.size
+  claim 2 * numbers.count(it => it >= result) >= numbers.size
+
+  numbers.sorted()[numbers.size / 2]
 }
 
 fn standing_of(finding: Finding, collection_grid: Grid?, usual: Int) -> Standing {
@@ -81,9 +155,10 @@ fn standing_of(finding: Finding, collection_grid: Grid?, usual: Int) -> Standing
 }
 
 // A stated uncertainty that's large enough is kept as it was written.
-fn Entry.new(finding: Finding, standing: Standing, needed: Numeral) -> Entry {
-  claim result.finding == finding and is_at_least(result.suggested, needed)
+fn Entry.new(finding: Finding, standing: Standing, meters: Int) -> Entry {
+  claim result.finding == finding and is_suggested(result, meters)
 
+  needed = Numeral.whole(meters)
   Entry { finding, standing, suggested: larger(finding.specimen.stated else needed, needed) }
 }
 
@@ -98,6 +173,6 @@ fn larger(first: Numeral, second: Numeral) -> Numeral {
 // A record that's off the grid may be a GPS reading. With nobody's word for that, it may as well be
 // a typing error, so it gets the collection's uncertainty.
 fn needed_uncertainty(finding: Finding, standing: Standing, own: Int, for_collection: Int) -> Int {
-  is_doubtful = standing is :off_grid and finding.specimen.stated is none
-  if is_doubtful { max(for_collection, own) } else { own }
+  is_unvouched = standing is :off_grid and finding.specimen.stated is none
+  if is_unvouched { max(for_collection, own) } else { own }
 }

@@ -17,3 +17,9 @@ test "numbers compare by value" {
   expect number("9.99").is_below(number("10")) and not number("10").is_below(number("9.99"))
   expect not number("1.50").is_below(number("1.5")) and not number("1.5").is_below(number("1.50"))
 }
+
+// The claims about uncertainties take a latitude's float on trust.
+test "a number's float is the one that its text parses to" (units: Int, places: u8) {
+  numeral = Numeral { units: big.Integer.from_int(units), places }
+  expect numeral.text().to_float() == numeral.to_float()
+}
