@@ -7,6 +7,8 @@ import ./padding
 import ./sieve { Placement, Point, Proposal, Sieve, Site, Spacing, Verdict }
 import ./specimen { Specimen }
 
+const min_odds_exponent = 3
+
 pub data Originals { latitude: Original, longitude: Original }
 
 pub type Finding {
@@ -55,12 +57,15 @@ pub type Survey { pub readonly verdict: Verdict?, pub readonly findings: List<Fi
       any b in @findings { are_separate_matches(a, b, verdict.grid) }
     }
   }
+  // The odds that Python gives for it are at least 1,000 to 1.
+  claim if @verdict is some(verdict) { verdict.odds_exponent >= 3 }
 
 // The ways in which Python's answer can fail the check. Each would be a bug in sieve.py.
 pub table WrongAnswer | message: Str {
   wrong_count         | "it didn't answer for each record"
   wrong_original      | "it proposed an original that doesn't give back the digits"
   lone_match          | "it assigned a grid that fewer than two sites match"
+  weak_odds           | "it assigned a grid at odds of under 1,000 to 1"
 }
 
 pub fn Survey.of(specimens: [Specimen]) -> Survey {
@@ -86,8 +91,9 @@ pub fn Survey.of(specimens: [Specimen]) -> Survey {
     findings.push(Finding.checked(specimen, places[at], placements[at]))
   }
 
-  if verdict is some(chosen) and not has_two_matches(findings, chosen.grid) {
-    fail WrongAnswer.lone_match
+  if verdict is some(chosen) {
+    if not has_two_matches(findings, chosen.grid) { fail WrongAnswer.lone_match }
+    if chosen.odds_exponent < min_odds_exponent { fail WrongAnswer.weak_odds }
   }
 
   Survey { verdict, findings }

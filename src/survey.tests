@@ -222,12 +222,12 @@ test "a site in any notation, beside one or two in any other, gets an answer" {
 }
 
 // `answer_next` stands in for Python, to give the answers that it never should.
-fn answer_in_minutes(points: [(Int, Int)]) {
+fn answer_in_minutes(points: [(Int, Int)], odds_exponent: Int = 9) {
   placements = points.map(((latitude, longitude)) => {
     some(Placement { grid: :minute, point: Point { latitude, longitude } })
   })
 
-  verdict = Verdict { grid: :minute, odds_exponent: 9 }
+  verdict = Verdict { grid: :minute, odds_exponent }
   Sieve.sift.answer_next(:ok(Proposal { verdict, placements }))
 }
 
@@ -246,4 +246,11 @@ test "a grid that rests on one site is refused" {
 test "an answer that skips a record is refused" {
   answer_in_minutes([(740, 2_707)])
   expect survey([beetle, weevil]) fails WrongAnswer.wrong_count
+}
+
+test "a grid at odds of under 1,000 to 1 is refused" {
+  answer_in_minutes([(740, 2_707), (-763, -2_753)], each(2, 0, -1))
+  expect survey([beetle, weevil]) fails WrongAnswer.weak_odds
+  answer_in_minutes([(740, 2_707), (-763, -2_753)], 3)
+  expect grid_of([beetle, weevil]) == :minute
 }
