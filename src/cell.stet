@@ -35,9 +35,7 @@ fn diagonal_of(span: F64, narrowing: F64) -> Int {
 
   meters = meters_per_degree * span * (1.0 + narrowing * narrowing).sqrt()
   prove 1.0 <= (1.0 + narrowing * narrowing).sqrt() <= 1.4143
-  prove 111_694.0 * span <= meters <= 157_980.0 * span + 0.1
   whole = meters.ceil().to_int() else panic("the earth is finite")
-  prove 0 <= whole <= 60_000_000
   prove meters <= F64(whole) <= meters + 1.1
   rounded = to_two_figures(whole)
   prove F64(whole) <= F64(rounded) <= 1.10001 * F64(whole)
@@ -51,11 +49,7 @@ fn to_two_figures(meters: Int) -> Int {
   claim meters <= result and 10 * result <= 11 * meters
 
   var step = 1
-  while meters > 100 * step {
-    invariant step == 1 or 0 < 10 * step < meters
-
-    step *= 10
-  }
+  while meters > 100 * step { step *= 10 }
 
   meters.round_up(step)
 }
@@ -76,7 +70,5 @@ pub proof fn wider_covers(meters: Int, span: F64, per_degree: Int, extra: F64) {
 
   claim covers_height(meters, per_degree)
 
-  prove 0.0 < 1.0 / F64(per_degree) <= 1.0
-  prove 0.0 <= extra <= 361.0
   prove 1.0 / F64(per_degree) <= span
 }

@@ -117,6 +117,8 @@ pub fn for_most_sites(needs: [Need]) -> Int {
 
   smallest = by_site(needs)
   most = reached_by_most(smallest.values())
+
+  // The claims count the sites above two figures, and the Map gives the same count for each.
   proof counts_agree(needs, smallest, most)
   proof counts_agree(needs, smallest, most - 1)
   most
@@ -133,9 +135,7 @@ fn by_site(needs: [Need]) -> Map<Site, Int> {
   claim result.keys() == sites(needs) and are_smallest(result, needs)
 
   var smallest = Map<Site, Int>()
-  for done, need in needs {
-    invariant smallest.keys() == sites(needs[..done]) and are_smallest(smallest, needs[..done])
-
+  for need in needs {
     smallest[need.site] = min(smallest.get(need.site) else need.meters, need.meters)
   }
 
@@ -156,9 +156,4 @@ proof fn counts_agree(needs: [Need], smallest: Map<Site, Int>, meters: Int) {
   require smallest.keys() == sites(needs), are_smallest(smallest, needs)
 
   claim smallest.values().count(it => it > meters) == sites_above(needs, meters)
-
-  prove every at, site in sites(needs) {
-    (smallest.values()[at] > meters)
-      == every need in needs { need.site != site or need.meters > meters }
-  }
 }

@@ -104,6 +104,5 @@ pub fn Numeral.text(self) -> Text {
   digits = @units.magnitude.decimal().pad_start(@places + 1, '0')
   point = digits.size - @places
   proof padded_digits(@units.magnitude.value(), @places + 1)
-  proof point_reads_back(digits, point)
   if @places == 0 { "{sign}{digits}" } else { "{sign}{digits[..point]}.{digits[point..]}" }
 }

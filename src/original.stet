@@ -54,11 +54,8 @@ pub fn Original.notation(self, axis: Axis) -> Text {
   claim gives_back(result, axis, @typed)
 
   spec factor = ticks_per_degree / @grid.per_degree
-  prove factor > 0 and factor * @grid.per_degree == ticks_per_degree by { cases @grid }
   proof same_in_finer_parts(@line, @grid.per_degree, factor, @typed.reading())
-  text = @grid.notation(@line, axis)
-  prove angle_of(text, axis) == @line * factor by { cases @grid }
-  text
+  @grid.notation(@line, axis)
 }
 
 proof fn rounding_window(dividend: Int, divisor: Int, digits: Int) {
@@ -74,7 +71,6 @@ proof fn same_in_finer_parts(parts: Int, per_degree: Int, factor: Int, typed: Re
   claim is_written_as(parts * factor, per_degree * factor, typed)
 
   scaled = max(parts, -parts) * big.power(10, typed.places)
-  prove max(parts * factor, -(parts * factor)) * big.power(10, typed.places) == scaled * factor
   factor_cancels(scaled, per_degree, factor)
   factor_cancels(2 * scaled + per_degree, 2 * per_degree, factor)
 }

@@ -68,7 +68,6 @@ pub fn Row.next(edit rows: csv.Reader, headings: ProofOnly<List<List<u8>>>) -> R
 
   if not rows.next() { return none }
   prove left.size > 0 and rows.row.size == left[0].size
-  prove every at, it in rows.row { it.bytes == left[0][at] }
   Row {
     line: rows.line,
     collection: cell(rows, :collection),

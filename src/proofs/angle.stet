@@ -15,9 +15,7 @@ pub proof fn decimal_degrees_read(degrees: Int, fraction: Int, places: Int) {
 
   spec number = decimal(degrees) + "." + zero_padded(fraction, places)
   claim unsigned_angle(number + "°")
-      == degrees * ticks_per_degree + 3_600 * fraction * Int(10).power(3 - places) by {
-    cases places
-  }
+    == degrees * ticks_per_degree + 3_600 * fraction * Int(10).power(3 - places)
 
   numeral.fraction_reads_back(degrees, 0, fraction, places)
   field_reads(number, "°", [])
@@ -71,11 +69,5 @@ proof fn field_reads(number: [u8], mark: [u8], rest: [u8]) {
   claim if unsigned_reading(number) is some(Reading { units, places }) and places <= 3 {
     next_field(number + mark + rest, mark)
       == Field { thousandths: units * Int(10).power(3 - places), rest }
-  }
-
-  if unsigned_reading(number) is not none {
-    prove every c in number { not numeral.is_mark(c) }
-    prove (number + mark + rest).find_where(c => numeral.is_mark(c)) == number.size
-    prove (number + mark + rest)[..number.size] == number
   }
 }

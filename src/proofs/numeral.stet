@@ -5,8 +5,6 @@ pub proof fn shows_itself(text: [u8], number: Reading) {
   require unsigned_reading(text) == number
 
   claim shows(text, number)
-
-  prove shows_between(text, 0, text.size, number)
 }
 
 // A text shows whatever is left when marks are cut from its ends.
@@ -41,21 +39,11 @@ proof fn padded_digits(number: Int, width: Int) {
   claim digits.size >= width and value_of_digits(digits, 10) == number
   claim every c in digits { '0' <= c <= '9' }
 
-  decimal_back(number)
   leading_zeros(width - decimal(number).char_count(), decimal(number))
 }
 
 proof fn leading_zeros(count: Int, digits: [u8]) {
   claim value_of_digits(repeated_byte('0', count) + digits, 10) == value_of_digits(digits, 10)
-}
-
-proof fn point_reads_back(digits: [u8], point: Int) {
-  require 0 < point <= digits.size, every c in digits { '0' <= c <= '9' }
-
-  spec units = value_of_digits(digits, 10)
-  claim unsigned_reading(digits) == Reading { units, places: 0 }
-  claim unsigned_reading(digits[..point] + "." + digits[point..])
-    == Reading { units, places: digits.size - point }
 }
 
 pub proof fn whole_reads_back(number: Int, width: Int) {
@@ -65,10 +53,6 @@ pub proof fn whole_reads_back(number: Int, width: Int) {
   claim unsigned_reading(digits) == Reading { units: number, places: 0 }
   claim digits.size > 0 and value_of_digits(digits, 10) == number
   claim every c in digits { '0' <= c <= '9' }
-
-  decimal_back(number)
-  leading_zeros(width - decimal(number).size, decimal(number))
-  point_reads_back(digits, digits.size)
 }
 
 pub proof fn fraction_reads_back(whole: Int, width: Int, fraction: Int, places: Int) {
@@ -79,11 +63,10 @@ pub proof fn fraction_reads_back(whole: Int, width: Int, fraction: Int, places: 
   claim unsigned_reading(before + "." + after)
     == Reading { units: whole * Int(10).power(places) + fraction, places }
 
-  prove after.size == places by { cases places }
+  prove after.size == places
   whole_reads_back(whole, width)
   whole_reads_back(fraction, places)
   digits_join(before, after)
-  point_reads_back(before + after, before.size)
 }
 
 proof fn digits_join(high: [u8], low: [u8]) {
@@ -105,9 +88,7 @@ pub proof fn zeros_divide(text: [u8], number: Reading) {
 
   unsigned = if text.first() == '-' { text[1..] } else { text }
   point = unsigned.find('.') else unsigned.size
-  prove fraction == unsigned[min(point + 1, unsigned.size)..]
   digits = unsigned[..point] + fraction
-  prove max(number.units, -number.units) == value_of_digits(digits, 10)
   prove every places in 0..number.places {
     if every at in places..number.places { fraction[at] == '0' } {
       value_of_digits(digits, 10) % big.power(10, number.places - places) == 0
