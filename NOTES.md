@@ -46,7 +46,8 @@
 - A record that's off its collection's grid and states no uncertainty gets the collection's, after
   any raise.
 - A row is skipped if it has no collection, or a coordinate or uncertainty that can't be read. That
-  includes an uncertainty that may be in thousands: `5,000`, or `5.000` between semicolons.
+  includes an uncertainty that may be in thousands: `5,000`, or `5.000` between semicolons or in
+  a row whose coordinates have a decimal comma.
 - A record with no name is called by its line number.
 - Coordinates are printed as signed decimals, with all their places.
 - The CSV output begins with a byte-order mark, and has a `'` before a cell that could run as a formula.

@@ -113,6 +113,11 @@ fn Archive.add(edit self, row: Row, groups_with_points: Bool) {
 fn read_specimen(row: Row, groups_with_points: Bool) -> Specimen {
   claim if succeeds { is_read_from(result, row) }
 
+  // Beside a decimal comma, 5.000 is never taken for five.
+  claim if succeeds and result.stated?.places == 3 {
+    not row.latitude.has(',') and not row.longitude.has(',')
+  }
+
   // A row is only skipped for a fault that it has.
   claim if fails Problem.no_collection { row.collection.is_empty() }
   claim if fails Problem.bad_latitude { Axis.latitude.read(row.latitude) is none }
@@ -120,11 +125,12 @@ fn read_specimen(row: Row, groups_with_points: Bool) -> Specimen {
   claim if fails Problem.bad_uncertainty { not is_plain_meters(row.uncertainty_m) }
 
   if row.collection.is_empty() { fail Problem.no_collection }
+  has_decimal_comma = row.latitude.has(',') or row.longitude.has(',')
   Specimen {
     name: if row.specimen.is_empty() { "line {row.line}" } else { row.specimen },
     latitude: Axis.latitude.read(row.latitude) else fail Problem.bad_latitude,
     longitude: Axis.longitude.read(row.longitude) else fail Problem.bad_longitude,
-    stated: read_stated(row.uncertainty_m, groups_with_points),
+    stated: read_stated(row.uncertainty_m, groups_with_points or has_decimal_comma),
   }
 }
 

@@ -46,3 +46,15 @@ test "each column has to be there exactly once" {
   expect Archive.read("") fails MissingColumn { column: :collection }
   expect Archive.read("coordinateUncertaintyInMeters," + header) fails csv.ParseError { .. }
 }
+
+test "beside a decimal comma, a point may group thousands, whatever separates the cells" {
+  tabs = header.replace(",", "\t")
+  text = each(
+    tabs + "A\tx\t{each("1,50\t2,25", "1,50\t2", "1\t2,25")}\t5.000\n",
+    header + "A,x,\"1,50\",\"2,25\",5.000\n",
+  )
+
+  expect Archive.read(text).skipped == [Skipped { line: 2, problem: :bad_uncertainty }]
+  expect summary(tabs + "A\tx\t1.50\t2.25\t5.000\nA\ty\t1,50\t2,25\t5.5\n")
+    == ["A x 1.50 2.25 5.000", "A y 1.50 2.25 5.5"]
+}
