@@ -4,6 +4,13 @@
 - **Is a site that's typed in two ways one site, if a record of it is on no grid?** For a collection's
   uncertainty it's taken as two, as it's two misses in the test for a grid, since that record has no
   point to go by. So `42.5291` and `42.52910` are two sites, which can tip a close count either way.
+- **Should evenly spaced sites be able to get a grid (rule 4)?** The odds suppose that each site's
+  digits are independent. Ten traps that are 30 m apart, on a diagonal and typed to four places, can
+  keep step with whole seconds, and then get that grid. The digits alone can't tell the two apart.
+- **Should padding count toward a grid that isn't decimal (rule 4)?** It does, if no grid passes
+  without it. So two measured sites that are padded from three places, and all end in 0 or 5 there,
+  get tenths of a minute and not thousandths of a degree. That happens to one such pair in about 700,
+  but the odds that are printed count the zeros. It makes the uncertainty larger, so it's been kept.
 
 ## Rules that must always hold
 1. Every original that's proposed for my record rounds or truncates back to exactly the digits that

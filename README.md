@@ -46,24 +46,48 @@ seconds, and counts how often random digits of the same length would match each.
   that more than half of its sites need, if that's more.
 
 ## What's proved
-Python's answer is checked on every run, and one that fails stops the run. Whatever Python answers,
-it's proved that:
+Nothing is proved about the Python. Its answer is checked on every run, and one that fails stops the
+run. That check is why, in any run that finishes:
 
-- Every proposed original rounds or truncates back to exactly its record's digits.
+- Every original gives back its record's digits.
 - A collection has a grid only if two records, with different digits and at different points, match
-  it. They match in the digits that are left when padding and floating-point noise are set aside.
-- A record's suggested uncertainty is never below its stated one.
-- A collection's uncertainty is never below the figure that more than half of its sites reach, where
-  a site counts once, by the smallest of its records' figures. Working out a record's figure, and
-  which records are one site, are only tested.
-- Each record that's passed to the analysis gets one result, in the same order.
+  it, and the odds that Python gives for it are at least 1,000 to 1.
 
-Those proofs are about the values between reading and printing. Reading the table, spotting padding
-and noise, and printing notations and reports are only tested. So are the choice of grid, the odds,
-which records stand apart, whether a record's figure is large enough, and that Python's answer passes
-the check, so that every collection gets a result. test/archive.py checks the printed results for
-some 34,000 made-up records against Python's own decimal arithmetic, and test/mixed.py runs 6,000
-collections in mixed notations, with their rows in two orders.
+It's proved that no result skips the check, and that:
+
+- **Numbers are read as typed.** A coordinate keeps its cell's digits and its sign or hemisphere, and
+  a stated uncertainty keeps its digits and is in no unit but meters. A signed decimal on the globe
+  is never refused.
+- **No row is lost before printing.** Each row is kept once, with its own name and collection, or
+  else is named as skipped. Each collection is analyzed, and each of its records gets one result.
+- **Little is set aside.** A match may ignore only places after the twelfth, and trailing zeros after
+  the third.
+- **A record's cells are true,** in both outputs. They have its name, coordinates and uncertainties,
+  and its original, read as degrees, minutes and seconds, rounds or truncates to exactly its digits.
+- **A record's suggestion** is its own figure or its stated one, whichever is larger. One that's off
+  its collection's grid and states nothing gets the collection's, if that's more.
+- **A record's own figure** is the diagonal of its grid's cell or its last digit's, whichever is
+  coarser, with the way to its original added to each side.
+- **A collection's uncertainty** is the diagonal of its grid's cell, or of its usual digits', at its
+  record nearest the equator. It's raised just to the largest figure that more than half of its
+  sites need, where a site counts once, by the smallest of its records' figures.
+- **A diagonal** is at least its cell's height, and at most a tenth and 2 m over its length at the
+  equator.
+
+## What's only tested
+- **That coincidence gives no grid.** That's a matter of odds, so a rare collection will get one.
+  test/coincidence.py runs 7,000 measured collections that crowd into a few kilometers, at three or
+  four places, and compares the odds of 3,000 gridded ones with a slow model's.
+- **The choice of grid,** which records stand apart, and when zeros count as padding.
+- **That every collection gets a result,** whatever the order of its rows. The proofs say nothing of
+  a run that stops. test/mixed.py runs 6,000 collections in mixed notations, in two orders.
+- **That a diagonal reaches across its cell** at each latitude, which is compared with the WGS 84
+  ellipsoid, and turning a coordinate into a float for that.
+- **The rest of reading:** guessing the separator, a row's line number, and which marks may stand
+  beside a coordinate or may group thousands.
+- **The rest of printing:** laying the cells out under their collections, and the report's headings
+  and remarks. test/archive.py checks both outputs for some 34,000 made-up records against Python's
+  own decimal arithmetic.
 
 A run on 640,000 records takes a minute or two, or up to four if they're one collection in mixed
 notations.
