@@ -64,14 +64,15 @@ It's proved that no result skips the check, and that:
   the third.
 - **A record's cells are true,** in both outputs. They have its name, coordinates and uncertainties,
   and its original, read as degrees, minutes and seconds, rounds or truncates to exactly its digits.
-- **A record's suggestion** is its own figure or its stated one, whichever is larger. One that's off
-  its collection's grid and states nothing gets the collection's, if that's more.
+- **A record's suggestion** is its own figure or its stated one, whichever is larger. If it states
+  nothing, and is on no grid though its collection is, it gets at least the collection's, unless it
+  has far fewer digits.
 - **A record's own figure** is the diagonal of its grid's cell or its last digit's, whichever is
   coarser, with the way to its original added to each side.
 - **A collection's uncertainty** is the diagonal of its grid's cell, or of its usual digits', at its
   record nearest the equator. It's raised just to the largest figure that more than half of its
   sites need, where a site counts once, by the smallest of its records' figures.
-- **A diagonal** is at least its cell's height, and at most a tenth and 2 m over its length at the
+- **A diagonal** is at least its cell's height, and at most 11% and 2 m over its length at the
   equator.
 
 ## What's only tested
