@@ -386,6 +386,19 @@ test "input that isn't a table of records is refused" with scenarios {
   })
 }
 
+test "two ditto marks can't join their rows into one record" with scenarios {
+  with_tool(() => {
+    ledger = """
+      collection,specimen,locality,latitude,longitude,uncertainty_m
+      Beetles,B-1,Moshi,-3.333333,37.333333,
+      Beetles,B-2,",-3.416667,37.283333,90000
+      Beetles,B-3,",-2.983333,37.433333,
+      """
+    expect run_command("", input: ledger.replace(",", each(",", "\t")))
+      == refusal("a quote on line 3 runs on into the next row (write a ditto mark as \"\"\"\")")
+  })
+}
+
 test "a name can't send the terminal an escape code" with scenarios {
   with_tool(() => {
     result = run_command("", input: header + "\u{1b}[2J,\u{1b}[2J,1,2,\n")
