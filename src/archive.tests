@@ -58,3 +58,49 @@ test "beside a decimal comma, a point may group thousands, whatever separates th
   expect summary(tabs + "A\tx\t1.50\t2.25\t5.000\nA\ty\t1,50\t2,25\t5.5\n")
     == ["A x 1.50 2.25 5.000", "A y 1.50 2.25 5.5"]
 }
+
+// What a person may type in a column that isn't used.
+table Note | text: Str {
+  plain    | "Moshi"
+  ditto    | "\""
+  unclosed | "\"Camp 3"
+  seconds  | "3°20'15\""
+  quoted   | "\"Camp 3\""
+}
+
+type Notes = List<Note> where 1 <= it.size <= 5
+type Position = Int where 0 <= it <= 5
+
+// The table has the note column at `position`, and a record for each note.
+fn table_with(notes: [Text], position: Position, separator: Str) -> Text {
+  var lines = List<Text>()
+  for at in 0..=notes.size {
+    line = if at == 0 { header.trim() } else { "A,s{at},{at}.5,{at}.25,{at}0" }
+    var cells: List<Text> = line.split(',').map(cell => "{cell}")
+    cells.insert(position, if at == 0 { "note" } else { notes[at - 1] })
+    lines.push(cells.join(separator))
+  }
+
+  lines.join("\n")
+}
+
+fn records_up_to(count: Int) -> List<Text> {
+  List.filled_by(count, at => "A s{at + 1} {at + 1}.5 {at + 1}.25 {at + 1}0")
+}
+
+test "whatever quotes were typed, each line is its own record or the table is refused" (
+  notes: Notes,
+  position: Position,
+) {
+  text = table_with(notes.map(note => "{note.text}"), position, each(",", ";", "\t"))
+  records = summary(text) catch _ { return }
+  expect records == records_up_to(notes.size)
+}
+
+test "a quoted note may have line breaks, and any number of separators" {
+  separator = each(",", ";", "\t")
+  first = "beech{separator} ".repeat(each(0..=5))
+  second = "oak{separator} ".repeat(each(0..=5))
+  note = "\"{first}wood\n{second}scrub\""
+  expect summary(table_with([note, note], each(0..=5), separator)) == records_up_to(2)
+}
