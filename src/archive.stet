@@ -2,10 +2,13 @@
 import csv
 import ./coordinate { Axis }
 import ./numeral { Numeral, shows, unsigned_reading }
-import ./row { Column, Row, are_renamed, column_name, has_cells }
+import ./row { Column, Row, are_renamed, column_name, has_cells, runs_on }
 import ./specimen { Specimen }
 
 pub data MissingColumn { column: Column }
+
+// The row on this line has a quoted cell that has taken in another row.
+pub data RunOnQuote { line: Size }
 
 pub table Problem | message: Str {
   no_collection   | "it names no collection"
@@ -91,6 +94,7 @@ pub fn Archive.read(text: Str) -> Archive {
     }
 
     row = Row.next(edit rows, proof_only(table[0])) else return archive
+    if runs_on(rows, separator) { fail RunOnQuote { line: row.line } }
     archive.add(row, groups_with_points: separator == ';')
   }
 }

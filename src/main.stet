@@ -6,7 +6,7 @@ import csv
 import io
 import system
 import ./advice { Advice }
-import ./archive { Archive, MissingColumn, Skipped }
+import ./archive { Archive, MissingColumn, RunOnQuote, Skipped }
 import ./report
 import ./sheet
 import ./specimen { Specimen }
@@ -31,6 +31,8 @@ fn read_archive(file: cli.FileOrDash?) -> Archive {
     fail Failure.bad_input(match e {
       csv.ParseError(error) => "{error}"
       MissingColumn { column } => "no column is named {column.name} or {column.darwin_core}"
+      RunOnQuote { line } =>
+        "a quote on line {line} runs on into the next row (write a ditto mark as \"\"\"\")"
     })
   }
 }
