@@ -59,6 +59,12 @@ test "beside a decimal comma, a point may group thousands, whatever separates th
     == ["A x 1.50 2.25 5.000", "A y 1.50 2.25 5.5"]
 }
 
+test "beside whole degrees, a point may group thousands too" {
+  tabs = header.replace(",", "\t")
+  archive = Archive.read(tabs + "A\tx\t12,333333\t45,116667\t30\nA\ty\t12\t45\t250.000\n")
+  expect archive.skipped == [Skipped { line: 3, problem: :bad_uncertainty }]
+}
+
 // What a person may type in a column that isn't used.
 table Note | text: Str {
   plain    | "Moshi"
