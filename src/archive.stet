@@ -117,9 +117,11 @@ fn Archive.add(edit self, row: Row, groups_with_points: Bool) {
 fn read_specimen(row: Row, groups_with_points: Bool) -> Specimen {
   claim if succeeds { is_read_from(result, row) }
 
-  // Beside a decimal comma, 5.000 is never taken for five.
+  // 5.000 is taken for five only if the row's coordinates show that a point is its decimal mark.
   claim if succeeds and result.stated?.places == 3 {
-    not row.latitude.has(',') and not row.longitude.has(',')
+    (row.latitude.has('.') or row.longitude.has('.'))
+      and not row.latitude.has(',')
+      and not row.longitude.has(',')
   }
 
   // A row is only skipped for a fault that it has.
