@@ -54,7 +54,7 @@
   any raise.
 - A row is skipped if it has no collection, or a coordinate or uncertainty that can't be read. That
   includes an uncertainty that may be in thousands: `5,000`, or `5.000` between semicolons or in
-  a row whose coordinates have a decimal comma.
+  a row whose coordinates have a decimal comma or no decimal point.
 - The table is refused if a quoted cell's first line reads as the end of one row, and its last as the
   start of another, as happens between two bare ditto marks (rule 5).
 - A record with no name is called by its line number.

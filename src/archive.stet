@@ -131,12 +131,14 @@ fn read_specimen(row: Row, groups_with_points: Bool) -> Specimen {
   claim if fails Problem.bad_uncertainty { not is_plain_meters(row.uncertainty_m) }
 
   if row.collection.is_empty() { fail Problem.no_collection }
-  has_decimal_comma = row.latitude.has(',') or row.longitude.has(',')
+  coordinates = [row.latitude, row.longitude]
+  shows_decimal_point =
+    coordinates.any(it => it.has('.')) and not coordinates.any(it => it.has(','))
   Specimen {
     name: if row.specimen.is_empty() { "line {row.line}" } else { row.specimen },
     latitude: Axis.latitude.read(row.latitude) else fail Problem.bad_latitude,
     longitude: Axis.longitude.read(row.longitude) else fail Problem.bad_longitude,
-    stated: read_stated(row.uncertainty_m, groups_with_points or has_decimal_comma),
+    stated: read_stated(row.uncertainty_m, groups_with_points or not shows_decimal_point),
   }
 }
 
