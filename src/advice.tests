@@ -186,6 +186,13 @@ test "a record off the grid gets the raised figure only if it states none" {
   expect added(sites, "-3.271846 37.190352 5") == (:off_grid, "5")
 }
 
+test "padding doesn't make a record look more precise" {
+  sites: List<Text> = ["2.333 45.116", "2.716 45.883", "3.266 45.433"]
+  padded: List<Text> = ["2.333000 45.116000", "2.716000 45.883000", "3.266000 45.433000"]
+  expect advice(sites).entries.map(entry => entry.suggested.text()) == ["2800", "2800", "2800"]
+  expect advice(padded).entries.map(entry => entry.suggested.text()) == ["2800", "2800", "2800"]
+}
+
 test "the poles and the date line are no trouble" {
   expect advice(["90 180", "-90 -180"]).suggested.text() == "120000"
 }
