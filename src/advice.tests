@@ -1,5 +1,5 @@
 import random
-import ./samples { gridded, measured, regional, specimens }
+import ./samples { gridded, measured, padded, regional, specimens }
 
 fn advice(sites: [Text]) -> Advice { Advice.of(Survey.of(specimens(sites))) }
 
@@ -188,9 +188,8 @@ test "a record off the grid gets the raised figure only if it states none" {
 
 test "padding doesn't make a record look more precise" {
   sites: List<Text> = ["2.333 45.116", "2.716 45.883", "3.266 45.433"]
-  padded: List<Text> = ["2.333000 45.116000", "2.716000 45.883000", "3.266000 45.433000"]
-  expect advice(sites).entries.map(entry => entry.suggested.text()) == ["2800", "2800", "2800"]
-  expect advice(padded).entries.map(entry => entry.suggested.text()) == ["2800", "2800", "2800"]
+  found = advice(each(sites, padded(sites)))
+  expect found.entries.map(entry => entry.suggested.text()) == ["2800", "2800", "2800"]
 }
 
 test "the poles and the date line are no trouble" {
@@ -209,12 +208,17 @@ test "wherever in its cell a specimen was found, the suggestion reaches it" {
   grid = each(Grid.all)
   var rng = random.new(2)
   step = 1.0 / F64(grid.per_degree)
-  for entry in advice(gridded(edit rng, 60, grid.per_degree, each(4, 6), :truncated)).entries {
-    pair = entry.finding.originals else panic("it's on the grid")
-    typed = (pair.latitude.typed.to_float(), pair.longitude.typed.to_float())
+  sites = gridded(edit rng, 60, grid.per_degree, each(4, 6), :truncated)
+  is_padded = each(false, true)
+  for Entry { finding, suggested, .. } in advice(
+    if is_padded { padded(sites) } else { sites }
+  ).entries {
+    expect is_padded or finding.originals is not none
+    point = finding.placement?.point else panic("it's on the grid")
+    typed = (finding.specimen.latitude.to_float(), finding.specimen.longitude.to_float())
     for (north, east) in [(-1, -1), (-1, 1), (1, -1), (1, 1)] {
-      corner = (F64(pair.latitude.line + north) * step, F64(pair.longitude.line + east) * step)
-      expect distance(typed, corner) <= entry.suggested.to_float()
+      corner = (F64(point.latitude + north) * step, F64(point.longitude + east) * step)
+      expect distance(typed, corner) <= suggested.to_float()
     }
   }
 }

@@ -1,5 +1,6 @@
 // Works out the uncertainty that each record needs, and that most of a collection's sites do.
 import ./cell
+import ./grid { Grid, Line }
 import ./numeral { Numeral }
 import ./original { Original }
 import ./sieve { Placement }
@@ -29,11 +30,14 @@ spec fn is_site_of(site: Site, finding: Finding) -> Bool {
   }
 }
 
-// The figure is the diagonal of the record's cell, with the way to its original added to each side.
+// The figure is the diagonal of the record's cell, with the way to its point added to each side.
 spec fn is_figure_for(meters: Int, finding: Finding) -> Bool {
   opaque
-  drift = match finding.originals {
-    some(pair) => max(way_to(pair.latitude), way_to(pair.longitude))
+  drift = match finding.placement {
+    some(Placement { grid, point }) => max(
+      way_to(point.latitude, grid, finding.specimen.latitude),
+      way_to(point.longitude, grid, finding.specimen.longitude),
+    )
     none => 0.0
   }
 
@@ -41,8 +45,8 @@ spec fn is_figure_for(meters: Int, finding: Finding) -> Bool {
   meters == cell.diagonal(span, finding.specimen.latitude.to_float())
 }
 
-spec fn way_to(original: Original) -> F64 {
-  (F64(original.line) / F64(original.grid.per_degree) - original.typed.to_float()).abs()
+spec fn way_to(line: Line, grid: Grid, typed: Numeral) -> F64 {
+  (F64(line) / F64(grid.per_degree) - typed.to_float()).abs()
 }
 
 pub spec fn cells_per_degree(finding: Finding) -> Int {

@@ -62,6 +62,9 @@ pub fn regional(
   sites.keys()
 }
 
+// The same sites, with two more zeros on each coordinate.
+pub fn padded(sites: [Text]) -> List<Text> { sites.map(site => "{site.replace(" ", "00 ")}00") }
+
 fn decimal(line: Int, per_degree: Int, places: Int, conversion: Conversion) -> Text {
   scale = Int(10).pow(places)
   rounding: Round = if conversion is :rounded { :half_up } else { :down }

@@ -1,5 +1,5 @@
 import random
-import ./samples { Conversion, gridded, measured, specimens }
+import ./samples { Conversion, gridded, measured, padded, specimens }
 
 fn survey(sites: [Text]) -> Survey { Survey.of(specimens(sites)) }
 fn grid_of(sites: [Text]) -> Grid? { survey(sites).verdict?.grid }
@@ -167,8 +167,6 @@ test "the order of the records doesn't matter" (seed: u8) {
   expect survey(sites.reversed()).verdict == survey(sites).verdict
   expect record_grids(sites.reversed()) == record_grids(sites).reversed()
 }
-
-fn padded(sites: [Text]) -> List<Text> { sites.map(site => "{site.replace(" ", "00 ")}00") }
 
 test "padding doesn't hide a grid, or make one up" {
   var rng = random.new(9)
