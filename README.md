@@ -68,7 +68,7 @@ It's proved that no result skips the check, and that:
   nothing, and is on no grid though its collection is, it gets at least the collection's, unless it
   has far fewer digits.
 - **A record's own figure** is the diagonal of its grid's cell or its last digit's, whichever is
-  coarser, with the way to its original added to each side.
+  coarser, with the way to its grid point added to each side.
 - **A collection's uncertainty** is the diagonal of its grid's cell, or of its usual digits', at its
   record nearest the equator. It's raised just to the largest figure that more than half of its
   sites need, where a site counts once, by the smallest of its records' figures.

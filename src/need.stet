@@ -2,8 +2,8 @@
 import ./cell
 import ./grid { Grid, Line }
 import ./numeral { Numeral }
-import ./original { Original }
 import ./sieve { Placement }
+import ./specimen { Specimen }
 import ./survey { Finding }
 
 // Every grid's lines are among these.
@@ -85,19 +85,23 @@ pub fn per_degree(finding: Finding) -> Int {
   if finding.grid() is some(grid) { min(grid.per_degree, digits) } else { digits }
 }
 
-// This is measured from the typed coordinate, so it includes the way from there to the original.
+// This is measured from the typed coordinate, so it includes the way from there to its point.
 fn own_uncertainty(finding: Finding) -> Int {
   claim is_figure_for(result, finding) and cell.covers_height(result, cells_per_degree(finding))
 
-  drift = finding.originals.map(pair => max(drift_of(pair.latitude), drift_of(pair.longitude)))
+  drift = finding.placement.map(placement => drift_of(finding.specimen, placement))
   span = 1.0 / F64(per_degree(finding)) + (drift else 0.0)
   meters = cell.diagonal(span, finding.specimen.latitude.to_float())
   proof cell.wider_covers(meters, span, per_degree(finding), drift else 0.0)
   meters
 }
 
-fn drift_of(original: Original) -> F64 {
-  (F64(original.line) / F64(original.grid.per_degree) - original.typed.to_float()).abs()
+// How far the record is from its point, in degrees, on the axis where that's farther.
+fn drift_of(specimen: Specimen, placement: Placement) -> F64 {
+  Placement { grid, point } = placement
+  north = F64(point.latitude) / F64(grid.per_degree) - specimen.latitude.to_float()
+  east = F64(point.longitude) / F64(grid.per_degree) - specimen.longitude.to_float()
+  max(north.abs(), east.abs())
 }
 
 // Each site that these records have, once.
