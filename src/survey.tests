@@ -186,6 +186,16 @@ test "digits that padding or noise has changed get a grid, but no original" {
   expect found.findings.all(it => it.grid() == :minute and it.originals is none)
 }
 
+test "floating-point noise doesn't hide minutes that were cut to four places" {
+  sites: List<Text> = [
+    "42.333300000000001 -72.116699999999994",
+    "42.716700000000003 -72.883300000000006",
+    "42.183300000000003 -72.433300000000003",
+  ]
+
+  expect grid_of(sites) == :minute
+}
+
 // Some sites that were written in one notation, and converted in one way.
 data Part { grid: Grid, count: Few, places: Places, conversion: Conversion, mishap: Mishap? }
 type Few = Int where 1 <= it <= 3
