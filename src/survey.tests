@@ -196,6 +196,32 @@ test "floating-point noise doesn't hide minutes that were cut to four places" {
   expect grid_of(sites) == :minute
 }
 
+// How software may have written a column out.
+type Export = zero_filled(Width) | as_floats
+type Width = Int where 9 <= it <= 20
+type Cut = Int where 3 <= it <= 8
+
+fn Export.of(self, site: Str) -> Text {
+  both = site.words().map(number => match self {
+    :zero_filled(width) => "{number}".pad_end(number.find_or_end('.') + 1 + width, '0')
+    :as_floats => (number.to_float() else panic("it's a number")).to_fixed(15)
+  })
+
+  both.join(" ")
+}
+
+test "however minutes were cut and exported, each record is on a grid" (
+  cut: Cut,
+  export: Export,
+  seed: u8,
+) {
+  var rng = random.new(seed)
+  sites = gridded(edit rng, 20, 60, cut)
+  found = survey(sites.map(site => export.of(site)))
+  expect found.verdict?.grid == :minute
+  expect found.findings.all(it => it.grid() is some(grid) and grid.per_degree <= 60)
+}
+
 // Some sites that were written in one notation, and converted in one way.
 data Part { grid: Grid, count: Few, places: Places, conversion: Conversion, mishap: Mishap? }
 type Few = Int where 1 <= it <= 3
