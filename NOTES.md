@@ -38,10 +38,11 @@
 - A record matches a grid only if its latitude and its longitude both do.
 - Where several lines of a grid give the same digits, the nearest is proposed.
 - The longer of a record's two coordinates sets its precision, since trailing zeros get lost.
-- Places after the twelfth are floating-point noise. Trailing zeros after the third place or later
-  are padding, if most of the collection's long records have them. Both are set aside, unless no grid
-  passes the test without them. A record that they've changed may count toward a grid, and gets a
-  grid and an uncertainty, but no original (rule 1).
+- Places after the twelfth are floating-point noise, and are rounded away.
+- Trailing zeros after the third place or later are then padding, if most of the collection's long
+  records have them. They're set aside, unless no grid passes the test without them.
+- A record that noise or padding has changed may count toward a grid, and gets a grid and an
+  uncertainty, but no original (rule 1).
 - Minutes that were cut to two places and then padded, as in 12.330000, pass for hundredths.
 - A lone record may get an original and a wider uncertainty for itself, but no grid for its collection.
 - A collection's uncertainty is for its record nearest the equator. Without a grid, it goes by the

@@ -60,8 +60,8 @@ It's proved that no result skips the check, and that:
   is never refused.
 - **No row is lost before printing.** Each row is kept once, with its own name and collection, or
   else is named as skipped. Each collection is analyzed, and each of its records gets one result.
-- **Little is set aside.** A match may ignore only places after the twelfth, and trailing zeros after
-  the third.
+- **Little is set aside.** A match may round a coordinate to twelve places, and then ignore trailing
+  zeros after the third, but nothing else.
 - **A record's cells are true,** in both outputs. They have its name, coordinates and uncertainties,
   and its original, read as degrees, minutes and seconds, rounds or truncates to exactly its digits.
 - **A record's suggestion** is its own figure or its stated one, whichever is larger. If it states

@@ -1,5 +1,5 @@
 #!/usr/bin/env python3
-"""Runs the built program on two sites whose odds have over a million digits. It takes a minute or two.
+"""Runs the built program on two sites that are padded to half a million places.
 
     PROGRAM=tmp/main slow/long_digits.py
 """

@@ -13,7 +13,9 @@ const min_places = 3
 // What's after `places` is only padding or noise. The numbers are written out here, so that a
 // change to the constants above can't loosen the rule unnoticed.
 spec fn may_stop_at(numeral: Numeral, places: Int) -> Bool {
-  numeral.places <= places or places == 12 or (places >= 3 and has_zeros_after(numeral, places))
+  numeral.places <= places
+    or places == 12
+    or (places >= 3 and has_zeros_after(numeral.shortened(12), places))
 }
 
 spec fn has_zeros_after(numeral: Numeral, places: Int) -> Bool {
@@ -25,6 +27,9 @@ pub spec fn may_set_aside(specimen: Specimen, places: Int) -> Bool {
     and may_stop_at(specimen.latitude, places)
     and may_stop_at(specimen.longitude, places)
 }
+
+// Noise may hide padding, as in 12.333299999999999, so it's rounded away first.
+pub fn without_noise(numeral: Numeral) -> Numeral { numeral.shortened(max_places) }
 
 // Returns the number of meaningful places for each of a collection's records.
 pub fn meaningful_places(specimens: [Specimen]) -> List<Size> {
@@ -38,7 +43,7 @@ pub fn meaningful_places(specimens: [Specimen]) -> List<Size> {
 fn places_to_keep(specimen: Specimen, padded_after: Size?) -> Size {
   claim if (padded_after else 3) >= 3 { may_set_aside(specimen, result) }
 
-  typed = min(typed_places(specimen), max_places)
+  typed = typed_places(specimen)
   if padded_after is some(places) and is_padded(specimen, places) {
     min(typed, places)
   } else {
@@ -62,11 +67,13 @@ fn is_padded(specimen: Specimen, places: Size) -> Bool {
 
 // The longer coordinate speaks for both, since the other may have lost its trailing zeros.
 fn typed_places(specimen: Specimen) -> Size {
-  max(specimen.latitude.places, specimen.longitude.places)
+  min(max(specimen.latitude.places, specimen.longitude.places), max_places)
 }
 
 fn unpadded_places(specimen: Specimen) -> Size {
-  max(last_nonzero_place(specimen.latitude), last_nonzero_place(specimen.longitude))
+  latitude = last_nonzero_place(without_noise(specimen.latitude))
+  longitude = last_nonzero_place(without_noise(specimen.longitude))
+  max(latitude, longitude)
 }
 
 fn last_nonzero_place(numeral: Numeral) -> Size {

@@ -5,6 +5,7 @@ fn places(sites: [Text]) -> List<Size> { meaningful_places(specimens(sites)) }
 expect places([]).is_empty()
 expect places(["12.5 45.116667", "12 45"]) == [6, 0]
 expect places(["12.333333333333334 45.1"]) == [12]
+expect places(["12.333299999999999 45.116700000000002"]) == [4]
 expect places(["12.000000 45.250000"]) == [6]
 
 test "zeros are padding only if most of the collection has them" {

@@ -4,7 +4,7 @@ Coincidence means that a coordinate's decimals are as likely to be any digits as
 are exact fractions and odds are decimal logarithms, so every machine gives the same answer.
 """
 from collections import Counter, defaultdict
-from decimal import MAX_EMAX, MIN_EMIN, Context, Decimal
+from decimal import Decimal
 from fractions import Fraction
 from functools import cache
 from math import prod
@@ -88,9 +88,7 @@ def chance(per_degree, places, given=None):
 
 @cache
 def log10(fraction):
-    # Odds have as many digits as a site does, which may be more than the default context allows.
-    context = Context(Emin=MIN_EMIN, Emax=MAX_EMAX)
-    return context.log10(context.divide(fraction.numerator, fraction.denominator))
+    return (Decimal(fraction.numerator) / fraction.denominator).log10()
 
 
 def odds_exponent(spacing, points, misses):

@@ -4,7 +4,7 @@ import ./grid { Grid, Line }
 
 pub data Spacing { grid: Grid, per_degree: Int }
 
-// Signed decimal degrees, with as many places as were typed. Only the first
+// Signed decimal degrees, with as many places as were typed, up to twelve. Only the first
 // `meaningful_places` are evidence.
 pub data Site { latitude: Text, longitude: Text, meaningful_places: Size }
 

@@ -78,8 +78,8 @@ pub fn Survey.of(specimens: [Specimen]) -> Survey {
   spacings = Grid.all.map(grid => Spacing { grid, per_degree: grid.per_degree })
   places = padding.meaningful_places(specimens)
   sites = List.filled_by(specimens.size, at => Site {
-    latitude: specimens[at].latitude.text(),
-    longitude: specimens[at].longitude.text(),
+    latitude: padding.without_noise(specimens[at].latitude).text(),
+    longitude: padding.without_noise(specimens[at].longitude).text(),
     meaningful_places: places[at],
   })
 
