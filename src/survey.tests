@@ -196,6 +196,11 @@ test "floating-point noise doesn't hide minutes that were cut to four places" {
   expect grid_of(sites) == :minute
 }
 
+test "one much-visited site doesn't hide the padding of the others" {
+  sites: List<Text> = ["42.333300 -72.116700", "42.716700 -72.883300", "42.183300 -72.433300"]
+  expect grid_of(sites + List<Text>.filled(each(1, 3, 50), "42.529148 -72.190437")) == :minute
+}
+
 // How software may have written a column out.
 type Export = zero_filled(Width) | as_floats
 type Width = Int where 9 <= it <= 20
