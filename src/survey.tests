@@ -251,6 +251,22 @@ test "any mix of notations gets an answer" (parts: Parts, seed: u8) {
   expect survey(sites).findings.size == sites.size
 }
 
+test "more specimens from one site change no grid, and no record's meaningful places" (
+  parts: Parts,
+  seed: u8,
+) {
+  var rng = random.new(seed), sites = List<Text>()
+  for part in parts { sites.append(part.sites(edit rng)) }
+  visited = rng.choice(sites) else return
+  before = survey(sites)
+  after = survey(sites + List<Text>.filled(30, visited))
+  expect after.verdict == before.verdict
+  for at, finding in before.findings {
+    expect after.findings[at].placement == finding.placement
+    expect after.findings[at].meaningful_places == finding.meaningful_places
+  }
+}
+
 test "a site in any notation, beside one or two in any other, gets an answer" {
   var rng = random.new(10)
   first = gridded(edit rng, each(1, 2), each(Grid.all).per_degree, 6)
