@@ -40,7 +40,7 @@
 - The longer of a record's two coordinates sets its precision, since trailing zeros get lost.
 - Places after the twelfth are floating-point noise, and are rounded away.
 - Trailing zeros after the third place or later are then padding, if most of the collection's long
-  records have them. They're set aside, unless no grid passes the test without them.
+  sites have them. They're set aside, unless no grid passes the test without them.
 - A record that noise or padding has changed may count toward a grid, and gets a grid and an
   uncertainty, but no original (rule 1).
 - Minutes that were cut to two places and then padded, as in 12.330000, pass for hundredths.

@@ -51,14 +51,18 @@ fn places_to_keep(specimen: Specimen, padded_after: Size?) -> Size {
   }
 }
 
-// Returns the place after which most of the long records have only zeros.
+// Returns the place after which most of the long sites have only zeros.
 fn padding_start(specimens: [Specimen]) -> Size? {
   claim if result is some(places) { places >= 3 }
 
-  long = specimens.filter(specimen => unpadded_places(specimen) >= min_places)
+  long = one_per_site(specimens).filter(specimen => unpadded_places(specimen) >= min_places)
   lengths = long.map(specimen => unpadded_places(specimen)).sorted()
   places = try lengths.get(lengths.size / 2)
   if 2 * long.count(specimen => is_padded(specimen, places)) > long.size { places } else { none }
+}
+
+fn one_per_site(specimens: [Specimen]) -> List<Specimen> {
+  Map.of(specimens, it => ((without_noise(it.latitude), without_noise(it.longitude)), it)).values()
 }
 
 fn is_padded(specimen: Specimen, places: Size) -> Bool {
