@@ -201,6 +201,17 @@ test "one much-visited site doesn't hide the padding of the others" {
   expect grid_of(sites + List<Text>.filled(each(1, 3, 50), "42.529148 -72.190437")) == :minute
 }
 
+test "a padded column may hold numbers of several lengths" {
+  minutes: List<Text> = ["42.33330000 -72.11670000", "42.71670000 -72.88330000"]
+  others: List<Text> = [
+    "42.52914800 -72.19043700",
+    "42.52381200 -72.17519600",
+    "42.53127700 -72.20463100",
+  ]
+
+  expect record_grids(minutes + others) == [some(Grid.minute), some(Grid.minute), none, none, none]
+}
+
 // How software may have written a column out.
 type Export = zero_filled(Width) | as_floats
 type Width = Int where 9 <= it <= 20
