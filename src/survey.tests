@@ -216,6 +216,7 @@ test "a padded column may hold numbers of several lengths" {
 type Export = zero_filled(Width) | as_floats
 type Width = Int where 9 <= it <= 20
 type Cut = Int where 3 <= it <= 8
+type Cuts = List<Cut> where 1 <= it.size <= 4
 
 fn Export.of(self, site: Str) -> Text {
   both = site.words().map(number => match self {
@@ -227,12 +228,12 @@ fn Export.of(self, site: Str) -> Text {
 }
 
 test "however minutes were cut and exported, each record is on a grid" (
-  cut: Cut,
+  cuts: Cuts,
   export: Export,
   seed: u8,
 ) {
-  var rng = random.new(seed)
-  sites = gridded(edit rng, 20, 60, cut)
+  var rng = random.new(seed), sites = List<Text>()
+  for cut in cuts { sites.append(gridded(edit rng, 20, 60, cut)) }
   found = survey(sites.map(site => export.of(site)))
   expect found.verdict?.grid == :minute
   expect found.findings.all(it => it.grid() is some(grid) and grid.per_degree <= 60)
