@@ -41,6 +41,8 @@
 - Places after the twelfth are floating-point noise, and are rounded away.
 - Trailing zeros after the third place or later are then padding, if most of the collection's long
   sites have them. They're set aside, unless no grid passes the test without them.
+- A record's padding begins where its own digits end. If that's before the third place, it begins
+  where the middle long site's does.
 - A record that noise or padding has changed may count toward a grid, and gets a grid and an
   uncertainty, but no original (rule 1).
 - Minutes that were cut to two places and then padded, as in 12.330000, pass for hundredths.

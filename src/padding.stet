@@ -36,37 +36,33 @@ pub fn meaningful_places(specimens: [Specimen]) -> List<Size> {
   claim result.size == specimens.size
   claim every at, specimen in specimens { may_set_aside(specimen, result[at]) }
 
-  padded_after = padding_start(specimens)
-  specimens.map(specimen => places_to_keep(specimen, padded_after))
+  usual = usual_length_if_padded(specimens)
+  specimens.map(specimen => places_to_keep(specimen, usual))
 }
 
-fn places_to_keep(specimen: Specimen, padded_after: Size?) -> Size {
-  claim if (padded_after else 3) >= 3 { may_set_aside(specimen, result) }
+// One column may hold numbers of several lengths, so a long record's padding begins where its own
+// digits end. A short one is taken to have had the usual length.
+fn places_to_keep(specimen: Specimen, usual_if_padded: Size?) -> Size {
+  claim if (usual_if_padded else 3) >= 3 { may_set_aside(specimen, result) }
 
   typed = typed_places(specimen)
-  if padded_after is some(places) and is_padded(specimen, places) {
-    min(typed, places)
-  } else {
-    typed
-  }
+  usual = usual_if_padded else return typed
+  unpadded = unpadded_places(specimen)
+  min(typed, if unpadded >= min_places { unpadded } else { usual })
 }
 
-// Returns the place after which most of the long sites have only zeros.
-fn padding_start(specimens: [Specimen]) -> Size? {
+// If most of the long sites end in zeros, this is the middle one's length without them.
+fn usual_length_if_padded(specimens: [Specimen]) -> Size? {
   claim if result is some(places) { places >= 3 }
 
   long = one_per_site(specimens).filter(specimen => unpadded_places(specimen) >= min_places)
-  lengths = long.map(specimen => unpadded_places(specimen)).sorted()
-  places = try lengths.get(lengths.size / 2)
-  if 2 * long.count(specimen => is_padded(specimen, places)) > long.size { places } else { none }
+  padded = long.count(specimen => unpadded_places(specimen) < typed_places(specimen))
+  if 2 * padded <= long.size { return none }
+  long.map(specimen => unpadded_places(specimen)).sorted()[long.size / 2]
 }
 
 fn one_per_site(specimens: [Specimen]) -> List<Specimen> {
   Map.of(specimens, it => ((without_noise(it.latitude), without_noise(it.longitude)), it)).values()
-}
-
-fn is_padded(specimen: Specimen, places: Size) -> Bool {
-  unpadded_places(specimen) <= places < typed_places(specimen)
 }
 
 // The longer coordinate speaks for both, since the other may have lost its trailing zeros.
