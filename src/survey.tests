@@ -55,6 +55,19 @@ test "a grid needs most of the sites" {
   expect grid_of(minutes + measured(edit rng, 10, 6)) is none
 }
 
+test "two long records don't give a grid to measured sites that match it by coincidence" {
+  var rng = random.new(11)
+  (count, places) = each((100, 3), (100, 2), (100, 1))
+  found = survey(measured(edit rng, count, places) + ["{beetle}", "{weevil}"])
+  expect found.verdict is none
+  expect found.findings.filter_map(it => it.grid()) == [Grid.minute, Grid.minute]
+}
+
+test "sites in minutes don't vouch for a finer grid that measured ones match by coincidence" {
+  var rng = random.new(12)
+  expect grid_of(measured(edit rng, 24, 4) + gridded(edit rng, 20, 60, 6)) is none
+}
+
 test "of several lines that give the same digits, the nearest is proposed" {
   found = survey([beetle, weevil, "12.5 45.1"])
   expect found.findings[2].originals is some(pair)
