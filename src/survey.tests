@@ -68,6 +68,24 @@ test "sites in minutes don't vouch for a finer grid that measured ones match by 
   expect grid_of(measured(edit rng, 24, 4) + gridded(edit rng, 20, 60, 6)) is none
 }
 
+type Minority = Int where 1 <= it <= 20
+type MeasuredPlaces = Int where 0 <= it <= 6
+
+test "a minority on a grid never gives measured sites a finer one, or one that any digits match" (
+  grid: Grid,
+  count: Minority,
+  places: MeasuredPlaces,
+  seed: u8,
+) {
+  var rng = random.new(seed)
+  sites = measured(edit rng, 10 + 2 * count, places) + gridded(edit rng, count, grid.per_degree, 8)
+  chosen = grid_of(sites) else return
+
+  // Most sites may still match the minority's grid, if their digits could have missed it.
+  digits = Int(10).pow(places)
+  expect chosen.per_degree == digits or chosen.per_degree <= min(grid.per_degree, digits * 2 / 3)
+}
+
 test "of several lines that give the same digits, the nearest is proposed" {
   found = survey([beetle, weevil, "12.5 45.1"])
   expect found.findings[2].originals is some(pair)
