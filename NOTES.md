@@ -34,6 +34,9 @@
   were typed to.
 - Such a grid's odds are those of the whole collection if it passes the test on the whole collection.
   Otherwise they're those of its majority alone.
+- A site that's too short to miss a grid, as any three places are for whole seconds, counts neither
+  way. The matches have to outnumber such sites, as well as the misses.
+- A grid has to pass without the sites that are on coarser ones, but the printed odds include them.
 - A site that misses a grid and is typed in two ways is two misses.
 - A record matches a grid only if its latitude and its longitude both do.
 - Where several lines of a grid give the same digits, the nearest is proposed.

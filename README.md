@@ -29,7 +29,8 @@ Python (src/sieve.py, with `fractions` and `decimal`) tests 13 grids, from whole
 seconds, and counts how often random digits of the same length would match each.
 
 - **A collection gets a grid** if most of its sites match, at odds of 1,000 to 1 against coincidence
-  even without its strongest match. A repeated site or grid line counts once.
+  even without its strongest match and the sites that are on coarser grids. A repeated site or grid
+  line counts once. Sites whose digits are too short to miss the grid can't make up that majority.
 - **The likeliest such grid is taken,** unless more than half of the sites would then stand apart on
   one coarser grid that passes the same test. Then the collection gets that one.
 - **The other sites can't outvote such a majority.** It's enough that its sites pass the test by

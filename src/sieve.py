@@ -105,23 +105,42 @@ def odds_exponent(spacing, points, misses):
 
     # The strongest match is left out, so that no one record can carry a collection.
     counts = Counter(fresh_places)
-    counts[min(counts, key=lambda places: chance(spacing.per_degree, places))] -= 1
+    if counts:
+        counts[min(counts, key=lambda places: chance(spacing.per_degree, places))] -= 1
     return misses * log10(MISS_RATE) + sum(
         count * log10((1 - MISS_RATE) / chance(spacing.per_degree, places) + MISS_RATE)
         for places, count in counts.items()
     )
 
 
+def is_widely_matched(spacing, points, misses):
+    """Returns whether more sites match the grid than miss it, and more than are too short to miss it."""
+    telling = {
+        point for site, point in points.items() if chance(spacing.per_degree, (site[0].places, site[1].places)) < 1
+    }
+    return len(telling) > max(misses, len(set(points.values()) - telling), 1)
+
+
+def vouching(spacing, points, grids):
+    """Returns the matches that are evidence for this grid. A site that's on a coarser one would match anyway."""
+    return {site: point for site, point in points.items() if (grids[site] or spacing).per_degree >= spacing.per_degree}
+
+
 def supported_grids(spacings, sites):
     """Maps each grid that passes the test for a collection's grid to its odds' exponent."""
-    exponents = {}
+    exponents, own_grids = {}, None
     for spacing in spacings:
         points = matches(sites, spacing)
         misses = len(sites) - len(points)
-        if len(set(points.values())) > max(misses, 1):
-            exponent = odds_exponent(spacing, points, misses)
-            if exponent >= MIN_ODDS_EXPONENT:
-                exponents[spacing] = exponent
+        if not is_widely_matched(spacing, points, misses):
+            continue
+
+        own_grids = own_grids or site_grids(spacings, sites, None)
+        if odds_exponent(spacing, vouching(spacing, points, own_grids), misses) < MIN_ODDS_EXPONENT:
+            continue
+
+        if (exponent := odds_exponent(spacing, points, misses)) >= MIN_ODDS_EXPONENT:
+            exponents[spacing] = exponent
     return exponents
 
 
