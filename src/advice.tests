@@ -1,5 +1,5 @@
 import random
-import ./samples { gridded, measured, padded, regional, specimens }
+import ./samples { gridded, measured, padded, regional, specimens, stripped }
 
 fn advice(sites: [Text]) -> Advice { Advice.of(Survey.of(specimens(sites))) }
 
@@ -101,6 +101,20 @@ test "a regional collection gets the grid that most of its sites are in" {
   found = advice(sites + regional(edit rng, rest, other, places, side: other))
   expect found.verdict?.grid == :minute and found.suggested.text() == "2400"
   expect found.entries[..most].all(entry => entry.standing == :follows)
+}
+
+test "a regional collection in minutes keeps its grid when its trailing zeros are lost" {
+  (other, places) = each((1_000_000, 4), (3_600, 4), (3_600, 6))
+  var rng = random.new(5)
+  sites = regional(edit rng, 700, 60, places, side: 60)
+  found = advice(stripped(sites + regional(edit rng, 300, other, places, side: other)))
+  expect found.verdict?.grid == :minute and found.suggested.text() == "2400"
+}
+
+test "a regional collection that's mostly in minutes gets that grid at three places" {
+  var rng = random.new(6)
+  sites = regional(edit rng, 600, 60, 3, side: 60) + regional(edit rng, 400, 1_000, 3, side: 1_000)
+  expect advice(sites).verdict?.grid == :minute
 }
 
 type Side = Int where 2 <= it <= 6

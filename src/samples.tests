@@ -65,6 +65,17 @@ pub fn regional(
 // The same sites, with two more zeros on each coordinate.
 pub fn padded(sites: [Text]) -> List<Text> { sites.map(site => "{site.replace(" ", "00 ")}00") }
 
+// The same sites without their trailing zeros, as a spreadsheet leaves them.
+pub fn stripped(sites: [Text]) -> List<Text> {
+  sites.map(site => site.words().map(number => without_zeros(number)).join(" "))
+}
+
+fn without_zeros(number: Str) -> Text {
+  var text = "{number}"
+  while text.has('.') and text.bytes.last() is some('0' | '.') { _ = text.pop() }
+  text
+}
+
 fn decimal(line: Int, per_degree: Int, places: Int, conversion: Conversion) -> Text {
   scale = Int(10).pow(places)
   rounding: Round = if conversion is :rounded { :half_up } else { :down }
