@@ -117,6 +117,28 @@ test "a regional collection that's mostly in minutes gets that grid at three pla
   expect advice(sites).verdict?.grid == :minute
 }
 
+type AnyCut = Int where 3 <= it <= 8
+type Others = Int where 0 <= it <= 200
+
+test "a grid that three sites in five came from is found, however they were typed" (
+  grid: Grid,
+  cut: AnyCut,
+  loses_zeros: Bool,
+  others: Others,
+  other: Grid?,
+  seed: u8,
+) {
+  // Short decimals that have lost their zeros are just short, and so is a grid as fine as the
+  // digits.
+  places = if grid.per_degree > 360 { max(cut, 5) } else { cut }
+  is_decimal = grid is :degree | :tenth | :hundredth | :thousandth
+  var rng = random.new(seed)
+  sites = regional(edit rng, 300, grid.per_degree, places, side: 40)
+    + gridded(edit rng, others, other?.per_degree else 10_000_000, places)
+  found = advice(if loses_zeros and not is_decimal { stripped(sites) } else { sites })
+  expect found.verdict?.grid == grid
+}
+
 type Side = Int where 2 <= it <= 6
 type Places = Int where 4 <= it <= 7
 
