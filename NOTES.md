@@ -32,8 +32,10 @@
 - Exactly half of the sites isn't enough for a grid that they stand apart on to become the
   collection's. In that count, records at one point of a grid are one site, however many places they
   were typed to.
-- Such a grid's odds are those of the whole collection if it passes the test on the whole collection.
-  Otherwise they're those of its majority alone.
+- Sites stand apart together if they match at 1,000 to 1 against a coincidence on the finer grid, or on
+  none. There the misses are discounted as much as the matches are for sharing their lines.
+- Such a grid's odds are those of the whole collection if they reach 1,000 to 1. Otherwise they're
+  those of its majority alone.
 - A site that's too short to miss a grid, as any three places are for whole seconds, counts neither
   way. The matches have to outnumber such sites, as well as the misses.
 - A grid has to pass without the sites that are on coarser ones, but the printed odds include them.

@@ -32,7 +32,8 @@ seconds, and counts how often random digits of the same length would match each.
   even without its strongest match and the sites that are on coarser grids. A repeated site or grid
   line counts once. Sites whose digits are too short to miss the grid can't make up that majority.
 - **The likeliest such grid is taken,** unless more than half of the sites would then stand apart on
-  one coarser grid that passes the same test. Then the collection gets that one.
+  one coarser grid that passes the same test. Then the collection gets that one. Sites whose digits
+  are too short to stand apart one by one may do so together.
 - **The other sites can't outvote such a majority.** It's enough that its sites pass the test by
   themselves, whether the collection would otherwise have a finer grid or none.
 - **It has no grid after all** if fewer than two separate sites are left on it, once those that stand

@@ -91,8 +91,11 @@ def log10(fraction):
     return (Decimal(fraction.numerator) / fraction.denominator).log10()
 
 
-def odds_exponent(spacing, points, misses):
-    """Returns log10 of how much likelier the digits are on this grid than by coincidence."""
+def odds_exponent(spacing, points, misses, given=None):
+    """Returns log10 of how much likelier the digits are on this grid than by coincidence.
+
+    If the coincidence is that of sites on a finer grid, `given` is its lines per degree.
+    """
     def longest_first(site):
         return -site[0].places - site[1].places, site
 
@@ -106,9 +109,9 @@ def odds_exponent(spacing, points, misses):
     # The strongest match is left out, so that no one record can carry a collection.
     counts = Counter(fresh_places)
     if counts:
-        counts[min(counts, key=lambda places: chance(spacing.per_degree, places))] -= 1
+        counts[min(counts, key=lambda places: chance(spacing.per_degree, places, given))] -= 1
     return misses * log10(MISS_RATE) + sum(
-        count * log10((1 - MISS_RATE) / chance(spacing.per_degree, places) + MISS_RATE)
+        count * log10((1 - MISS_RATE) / chance(spacing.per_degree, places, given) + MISS_RATE)
         for places, count in counts.items()
     )
 
@@ -216,24 +219,55 @@ def has_most_sites(spacing, grids):
     return len(separate) < twice_its_own
 
 
+def stands_out_together(spacing, grids, usual):
+    """Returns whether most sites match this grid, too well for a coincidence on the grid `usual` or on none."""
+    points = matches(grids, spacing)
+    misses = len(grids) - len(points)
+    if not is_widely_matched(spacing, points, misses):
+        return False
+
+    # Matches that share their lines count for less, so the misses are discounted by as much.
+    lines = {abs(line) for point in points.values() for line in point}
+    discounted = Decimal(misses * len(lines)) / (2 * len(set(points.values())))
+    given = usual.per_degree if usual else None
+    return odds_exponent(spacing, vouching(spacing, points, grids), discounted, given) >= MIN_ODDS_EXPONENT
+
+
+def majorities(spacings, grids, usual):
+    """Yields each grid coarser than `usual` that most sites are on, and those sites.
+
+    They may stand apart on it one by one. If their digits are too short for that, they may do so together.
+    """
+    coarser = coarser_than(usual, spacings)
+    for spacing in coarser:
+        if has_most_sites(spacing, grids):
+            yield spacing, {site for site, grid in grids.items() if grid is spacing}
+
+    for spacing in coarser:
+        if stands_out_together(spacing, grids, usual):
+            if_chosen = site_grids(spacings, set(grids), spacing)
+            if has_most_sites(spacing, if_chosen):
+                yield spacing, {site for site, grid in if_chosen.items() if grid is spacing}
+
+
 def follow_majority(spacings, meanings, supported, usual, exponent):
-    """Moves from the grid `usual`, which may be None, to a coarser one while most sites stand apart on it.
+    """Moves from the grid `usual`, which may be None, to a coarser one while most sites are on it.
 
     Returns the grid where that ends, its odds' exponent, and each site's grid.
     """
     grids = site_grids(spacings, set(meanings.values()), usual)
-    for spacing in coarser_than(usual, spacings):
-        if not has_most_sites(spacing, grids):
-            continue
-
+    for spacing, most in majorities(spacings, grids, usual):
         # A fine grid explains the sites on a coarser one too, so it can be likeliest with few of its own.
         if usual and spacing in supported:
             return follow_majority(spacings, meanings, supported, spacing, supported[spacing])
 
         # A line counts once but every miss counts, so the other sites could outweigh any majority.
-        alone = weigh(spacings, {typed: site for typed, site in meanings.items() if grids[site] is spacing})
+        alone = weigh(spacings, {typed: site for typed, site in meanings.items() if site in most})
         if spacing in alone:
-            return follow_majority(spacings, meanings, supported, spacing, supported.get(spacing, alone[spacing]))
+            points = matches(grids, spacing)
+            whole = odds_exponent(spacing, points, len(grids) - len(points))
+            exponent = whole if whole >= MIN_ODDS_EXPONENT else alone[spacing]
+            return follow_majority(spacings, meanings, supported, spacing, exponent)
     return usual, exponent, grids
 
 
