@@ -68,6 +68,13 @@ test "sites in minutes don't vouch for a finer grid that measured ones match by 
   expect grid_of(measured(edit rng, 24, 4) + gridded(edit rng, 20, 60, 6)) is none
 }
 
+test "coincidences don't turn two fifths of the sites into a majority" {
+  var rng = random.new(13)
+  (per_degree, places) = each((3_600, 4), (360, 3), (600, 3), (60, 2))
+  sites = gridded(edit rng, 400, per_degree, 6) + measured(edit rng, 600, places)
+  expect grid_of(sites) is none
+}
+
 type Minority = Int where 1 <= it <= 20
 type MeasuredPlaces = Int where 0 <= it <= 6
 
