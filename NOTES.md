@@ -38,6 +38,7 @@
   those of its majority alone.
 - A site that's too short to miss a grid, as any three places are for whole seconds, counts neither
   way. The matches have to outnumber such sites, as well as the misses.
+- The matches that are expected by luck, going by the number of misses, count as misses in a majority.
 - A grid has to pass without the sites that are on coarser ones, but the printed odds include them.
 - A site that misses a grid and is typed in two ways is two misses.
 - A record matches a grid only if its latitude and its longitude both do.

@@ -30,7 +30,7 @@ seconds, and counts how often random digits of the same length would match each.
 
 - **A collection gets a grid** if most of its sites match, at odds of 1,000 to 1 against coincidence
   even without its strongest match and the sites that are on coarser grids. A repeated site or grid
-  line counts once. Sites whose digits are too short to miss the grid can't make up that majority.
+  line counts once. The matches that coincidence would give anyway don't count toward that majority.
 - **The likeliest such grid is taken,** unless more than half of the sites would then stand apart on
   one coarser grid that passes the same test. Then the collection gets that one. Sites whose digits
   are too short to stand apart one by one may do so together.

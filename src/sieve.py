@@ -53,6 +53,10 @@ class Digits(NamedTuple):
         return -line if self.units < 0 else line
 
 
+def places_of(site):
+    return site[0].places, site[1].places
+
+
 def matches(sites, spacing):
     """Maps each site that the grid could have produced to its point on the grid."""
     points = {}
@@ -116,12 +120,21 @@ def odds_exponent(spacing, points, misses, given=None):
     )
 
 
-def is_widely_matched(spacing, points, misses):
-    """Returns whether more sites match the grid than miss it, and more than are too short to miss it."""
-    telling = {
-        point for site, point in points.items() if chance(spacing.per_degree, (site[0].places, site[1].places)) < 1
-    }
-    return len(telling) > max(misses, len(set(points.values()) - telling), 1)
+def is_widely_matched(spacing, points, sites):
+    """Returns whether most sites are on the grid, after allowing for those that match by coincidence.
+
+    Sites that are too short to miss it count neither way, and the matches have to outnumber them too.
+    """
+    if 2 * len(points) <= len(sites):
+        return False
+
+    telling = {point for site, point in points.items() if chance(spacing.per_degree, places_of(site)) < 1}
+    misses = Counter(chance(spacing.per_degree, places_of(site)) for site in sites if site not in points)
+
+    # Each miss implies so many sites that are off the grid too, and only match by luck.
+    lucky = sum(count * each / (1 - each) for each, count in misses.items())
+    too_short = len(set(points.values()) - telling)
+    return len(telling) - lucky > misses.total() + lucky and len(telling) > max(too_short, 1)
 
 
 def vouching(spacing, points, grids):
@@ -135,7 +148,7 @@ def supported_grids(spacings, sites):
     for spacing in spacings:
         points = matches(sites, spacing)
         misses = len(sites) - len(points)
-        if not is_widely_matched(spacing, points, misses):
+        if not is_widely_matched(spacing, points, sites):
             continue
 
         own_grids = own_grids or site_grids(spacings, sites, None)
@@ -163,7 +176,7 @@ def strays(spacing, sites, given):
     """
     by_chance = defaultdict(set)
     for site in matches(sites, spacing):
-        by_chance[chance(spacing.per_degree, (site[0].places, site[1].places), given)].add(site)
+        by_chance[chance(spacing.per_degree, places_of(site), given)].add(site)
 
     accepted, found, weight = (set(), 0), set(), 0
     for coincidence, group in sorted(by_chance.items()):
@@ -223,7 +236,7 @@ def stands_out_together(spacing, grids, usual):
     """Returns whether most sites match this grid, too well for a coincidence on the grid `usual` or on none."""
     points = matches(grids, spacing)
     misses = len(grids) - len(points)
-    if not is_widely_matched(spacing, points, misses):
+    if not is_widely_matched(spacing, points, grids):
         return False
 
     # Matches that share their lines count for less, so the misses are discounted by as much.

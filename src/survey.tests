@@ -86,11 +86,11 @@ test "a minority on a grid never gives measured sites a finer one, or one that a
 ) {
   var rng = random.new(seed)
   sites = measured(edit rng, 10 + 2 * count, places) + gridded(edit rng, count, grid.per_degree, 8)
-  chosen = grid_of(sites) else return
+  chosen = grid_of(sites)?.per_degree
 
   // Most sites may still match the minority's grid, if their digits could have missed it.
   digits = Int(10).pow(places)
-  expect chosen.per_degree == digits or chosen.per_degree <= min(grid.per_degree, digits * 2 / 3)
+  expect chosen == digits or (chosen else 0) <= min(grid.per_degree, digits * 2 / 3)
 }
 
 test "of several lines that give the same digits, the nearest is proposed" {
