@@ -3,7 +3,8 @@
 ## Open questions
 - **Is a site that's typed in two ways one site, if a record of it is on no grid?** For a collection's
   uncertainty it's taken as two, as it's two misses in the test for a grid, since that record has no
-  point to go by. So `42.5291` and `42.52910` are two sites, which can tip a close count either way.
+  point to go by. So `42.5291` and `42.52910` are two sites, which can tip a close count either way:
+  beside two sites in minutes, it makes the difference between 2400 m and 14 m.
 - **Should evenly spaced sites be able to get a grid (rule 4)?** The odds suppose that each site's
   digits are independent. Ten traps that are 30 m apart, on a diagonal and typed to four places, can
   keep step with whole seconds, and then get that grid. The digits alone can't tell the two apart.
@@ -11,6 +12,20 @@
   without it. So two measured sites that are padded from three places, and all end in 0 or 5 there,
   get tenths of a minute and not thousandths of a degree. That happens to one such pair in about 700,
   but the odds that are printed count the zeros. It makes the uncertainty larger, so it's been kept.
+- **Should single-precision floats be seen through?** A database may have turned 42°20' into
+  `42.333332` or `42.33333206`. No grid gives those digits (rule 1), so such a collection gets 1 m.
+  Such records could get a grid and no original, as padded ones do.
+- **Should zeros be padding where only a minority has them?** Ten sites such as `42.333300`, among
+  twenty GPS readings of six places, get 1 m, with no remark. Judging each record alone would catch
+  them, but would also shorten the one reading in a hundred that ends in zeros by chance.
+- **Should very short digits be able to keep a grid against many misses?** Minutes at two places, or
+  half degrees without their zeros, say so little that a tenth to a third of other sites can cost
+  them the grid. They then get what their digits call for: 1400 m for 2400 m, or 14 km for 70 km.
+  Minutes at two places that were then padded, as in `12.330000`, pass for hundredths, and get 1400 m too.
+- **Should a much-visited site count once in the digits of a collection with no grid?** Each record
+  counts now, so thirty at `42, -72` give twenty GPS sites a collection's uncertainty of 140 km.
+- **Should a tab-separated table be read without quoting?** One bare quote, as in `3°20'15"S` in a
+  column that isn't used, has the whole table refused, with its line number.
 
 ## Rules that must always hold
 1. Every original that's proposed for my record rounds or truncates back to exactly the digits that
@@ -51,7 +66,6 @@
   where the middle long site's does.
 - A record that noise or padding has changed may count toward a grid, and gets a grid and an
   uncertainty, but no original (rule 1).
-- Minutes that were cut to two places and then padded, as in 12.330000, pass for hundredths.
 - A lone record may get an original and a wider uncertainty for itself, but no grid for its collection.
 - A collection's uncertainty is for its record nearest the equator. Without a grid, it goes by the
   digits of its middle record. Each record's own is for its own latitude, so it may be smaller.
@@ -65,7 +79,8 @@
   includes an uncertainty that may be in thousands: `5,000`, or `5.000` between semicolons or in
   a row whose coordinates have a decimal comma or no decimal point.
 - The table is refused if a quoted cell's first line reads as the end of one row, and its last as the
-  start of another, as happens between two bare ditto marks (rule 5).
+  start of another, as happens between two bare ditto marks (rule 5). Each of the two has to have
+  a latitude that's blank or has a digit.
 - A record with no name is called by its line number.
 - Coordinates are printed as signed decimals, with all their places.
 - The CSV output begins with a byte-order mark, and has a `'` before a cell that could run as a formula.

@@ -30,7 +30,7 @@ seconds, and counts how often random digits of the same length would match each.
 
 - **A collection gets a grid** if most of its sites match, at odds of 1,000 to 1 against coincidence
   even without its strongest match and the sites that are on coarser grids. A repeated site or grid
-  line counts once. The matches that coincidence would give anyway don't count toward that majority.
+  line counts once, and the matches that luck would give anyway don't count toward the majority.
 - **The likeliest such grid is taken,** unless more than half of the sites would then stand apart on
   one coarser grid that passes the same test. Then the collection gets that one. Sites whose digits
   are too short to stand apart one by one may do so together.
@@ -60,8 +60,9 @@ It's proved that no result skips the check, and that:
 - **Numbers are read as typed.** A coordinate keeps its cell's digits and its sign or hemisphere, and
   a stated uncertainty keeps its digits and is in no unit but meters. A signed decimal on the globe
   is never refused.
-- **No row is lost before printing.** Each row is kept once, with its own name and collection, or
-  else is named as skipped. Each collection is analyzed, and each of its records gets one result.
+- **No row is lost before printing.** Each row of the CSV is kept once, with its own name and
+  collection, or else is named as skipped. Each collection is analyzed, and each of its records gets
+  one result.
 - **Little is set aside.** A match may round a coordinate to twelve places, and then ignore trailing
   zeros after the third, but nothing else.
 - **A record's cells are true,** in both outputs. They have its name, coordinates and uncertainties,
@@ -86,8 +87,8 @@ It's proved that no result skips the check, and that:
   a run that stops. test/mixed.py runs 6,000 collections in mixed notations, in two orders.
 - **That a diagonal reaches across its cell** at each latitude, which is compared with the WGS 84
   ellipsoid, and turning a coordinate into a float for that.
-- **The rest of reading:** guessing the separator, a row's line number, and which marks may stand
-  beside a coordinate or may group thousands.
+- **The rest of reading:** guessing the separator, a row's line number, noticing that a stray quote
+  has joined two lines into one row, and which marks may stand beside a coordinate or group thousands.
 - **The rest of printing:** laying the cells out under their collections, and the report's headings
   and remarks. test/archive.py checks both outputs for some 34,000 made-up records against Python's
   own decimal arithmetic.
