@@ -161,7 +161,7 @@ test "other sites never outvote a majority that has a grid by itself" (
   var rng = random.new(seed)
   most = regional(edit rng, side * side, grid.per_degree, places, side)
   rest = gridded(edit rng, most.size - 1, other?.per_degree else 10_000_000, places)
-  sites = most + rest
+  sites = Set.of(most + rest).keys()  // A site that's drawn twice is one site.
   found = advice(sites)
   for apart_on in Grid.all {
     apart = found.entries
