@@ -394,8 +394,35 @@ test "two ditto marks can't join their rows into one record" with scenarios {
       Beetles,B-2,",-3.416667,37.283333,90000
       Beetles,B-3,",-2.983333,37.433333,
       """
-    expect run_command("", input: ledger.replace(",", each(",", "\t")))
-      == refusal("a quote on line 3 runs on into the next row (write a ditto mark as \"\"\"\")")
+    expect run_command("", input: ledger.replace(",", each(",", "\t"))) == run_on_quote(3)
+  })
+}
+
+fn run_on_quote(line: Int) -> CommandResult {
+  refusal("a quote on line {line} runs on into the next row (write a ditto mark as \"\"\"\")")
+}
+
+test "ditto marks can't join rows whose latitudes are words" with scenarios {
+  with_tool(() => {
+    in_last_column = """
+      collection,specimen,latitude,longitude,uncertainty_m,locality
+      Ants,A-1,41.333333,-72.116667,,"
+      Ants,A-2,41.516667,-72.733333,,Mill pond
+      Ants,A-3,41.133333,-72.866667,,Ridge road
+      Ants,A-4,NA,NA,,"
+      Ants,A-5,41.416667,-72.283333,,Old quarry
+
+      """
+    expect run_command("--csv", input: in_last_column) == run_on_quote(2)
+
+    before_site = """
+      collection,specimen,locality,latitude,longitude,uncertainty_m
+      Ants,A-1,Old quarry,41.416667,-72.283333,
+      Ants,A-2,",unknown,unknown,
+      Ants,A-3,",41.333333,-72.116667,
+
+      """
+    expect run_command("--csv", input: before_site) == run_on_quote(3)
   })
 }
 
