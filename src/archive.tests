@@ -103,6 +103,47 @@ test "whatever quotes were typed, each line is its own record or the table is re
   expect records == records_up_to(notes.size)
 }
 
+// One line of a table. A collector's name may rightly be quoted, with a separator inside it.
+data Typed { note: Note, latitude: Latitude, has_quoted_collector: Bool }
+type TypedLines = List<Typed> where 2 <= it.size <= 6
+
+table Latitude | text: Str {
+  number       | "1.5"
+  blank        | ""
+  word         | "NA"
+}
+
+// The first line is the header.
+fn table_of_lines(lines: [Typed], position: Position, separator: Str) -> Text {
+  var texts = List<Text>()
+  for at, line in lines {
+    used = if at == 0 { header.trim() } else { "A,s{at},{line.latitude.text},{at}.25," }
+    var cells: List<Text> = used.split(',').map(cell => "{cell}")
+    cells.insert(position, line.note.text)
+    cells.insert(1, if line.has_quoted_collector { "\"Lee{separator} J\"" } else { "Lee" })
+    texts.push(cells.join(separator))
+  }
+
+  texts.join("\n")
+}
+
+test "whatever its cells hold, each line is kept or named, or else the table is refused" (
+  lines: TypedLines,
+) {
+  text = table_of_lines(lines, each(0..=5), each(",", ";", "\t"))
+  archive = Archive.read(text) catch _ { return }
+  var kept = List<Text>(), skipped = List<Int>()
+  for at in 1..lines.size {
+    if lines[at].latitude is :number {
+      kept.push("A s{at} 1.5 {at}.25 -")
+    } else {
+      skipped.push(at + 1)
+    }
+  }
+
+  expect summary(text) == kept and archive.skipped.map(it => Int(it.line)) == skipped
+}
+
 test "a quoted note may have line breaks, and any number of separators" {
   separator = each(",", ";", "\t")
   first = "beech{separator} ".repeat(each(0..=5))
