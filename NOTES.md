@@ -78,9 +78,10 @@
 - A row is skipped if it has no collection, or a coordinate or uncertainty that can't be read. That
   includes an uncertainty that may be in thousands: `5,000`, or `5.000` between semicolons or in
   a row whose coordinates have a decimal comma or no decimal point.
-- The table is refused if a quoted cell's first line reads as the end of one row, and its last as the
-  start of another, as happens between two bare ditto marks (rule 5). Each of the two has to have
-  a latitude that's blank or has a digit.
+- The table is refused if a quoted cell spreads a row or the header over several lines, and its first
+  line and its last, cut at every separator, each have as many cells as the header (rule 5).
+- The row's other quoted cells can't hide that. It's refused too if the lines where that cell begins and
+  ends have as many cells as the header, when each of the others counts as one.
 - A record with no name is called by its line number.
 - Coordinates are printed as signed decimals, with all their places.
 - The CSV output begins with a byte-order mark, and has a `'` before a cell that could run as a formula.

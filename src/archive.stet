@@ -79,6 +79,7 @@ pub fn Archive.read(text: Str) -> Archive {
 
   separator = csv.guess_separator(text)
   var rows = csv.named_reader(text, separator)
+  if runs_on(rows.names, separator) { fail RunOnQuote { line: rows.line } }
   rows.rename_columns(heading => column_name(heading))
   for column in Column.all {
     if not rows.names.has(column.name) { fail MissingColumn { column } }
@@ -94,7 +95,7 @@ pub fn Archive.read(text: Str) -> Archive {
     }
 
     row = Row.next(edit rows, proof_only(table[0])) else return archive
-    if runs_on(rows, separator) { fail RunOnQuote { line: row.line } }
+    if runs_on(rows.row, separator) { fail RunOnQuote { line: row.line } }
     archive.add(row, groups_with_points: separator == ';')
   }
 }

@@ -144,10 +144,26 @@ test "whatever its cells hold, each line is kept or named, or else the table is 
   expect summary(text) == kept and archive.skipped.map(it => Int(it.line)) == skipped
 }
 
-test "a quoted note may have line breaks, and any number of separators" {
+test "a quoted note may have line breaks, unless its first and last lines both pass for rows" {
   separator = each(",", ";", "\t")
-  first = "beech{separator} ".repeat(each(0..=5))
-  second = "oak{separator} ".repeat(each(0..=5))
+  (in_first, in_second, position) = (each(0..=5), each(0..=5), each(0..=5))
+  first = "beech{separator} ".repeat(in_first)
+  second = "oak{separator} ".repeat(in_second)
   note = "\"{first}wood\n{second}scrub\""
-  expect summary(table_with([note, note], each(0..=5), separator)) == records_up_to(2)
+  text = table_with([note, note], position, separator)
+  if in_first == 5 - position and in_second == position {
+    expect summary(text) fails RunOnQuote { line: 2 }
+  } else {
+    expect summary(text) == records_up_to(2)
+  }
+}
+
+test "a run-on quote is noticed whether or not the separators in other cells are counted" {
+  rows = each(
+    "A,\"x, y\",1,2,,\"\nA,z,NA,NA,,\"\n",  // The first line has six cells without them.
+    "A,\"x\n,\",1,2,,\"\nA,z,3,4,,\"\n",    // The first line isn't the one with the ditto mark.
+    "\"A,B\",\"x,1,2,\n\",1,2,,\"p,q\"\n",  // Each line has six cells only with them.
+  )
+
+  expect Archive.read(header.replace("\n", ",note\n") + rows) fails RunOnQuote { line: 2 }
 }

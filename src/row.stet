@@ -79,24 +79,26 @@ pub fn Row.next(edit rows: csv.Reader, headings: ProofOnly<List<List<u8>>>) -> R
 }
 
 // A quote that isn't meant as one, such as a ditto mark, opens a cell that runs on to the next
-// quote. Then the cell's first line is the end of one row, and its last is the start of another.
-pub fn runs_on(rows: csv.Reader, separator: csv.Separator) -> Bool {
-  for at, text in rows.row {
-    (first_line, some(rest)) = text.cut('\n') else continue
-    last_line = rest.cut_last('\n').1 else rest
-    above = rows.row[..at] + first_line.split(separator).map(part => "{part}")
-    below = last_line.split(separator).map(part => "{part}") + rows.row[at + 1..]
-    if looks_like_row(above, rows.names) and looks_like_row(below, rows.names) { return true }
+// quote. Then the row's first line and its last are each a whole row, when they're cut at every
+// separator. Another quoted cell may hold separators too, so they're also counted without those.
+pub fn runs_on(cells: [Text], separator: csv.Separator) -> Bool {
+  if not cells.any(text => text.has('\n')) { return false }
+  if cells_at_ends(cells.join("{Char(separator)}"), separator) == (cells.size, cells.size) {
+    return true
+  }
+
+  for at, text in cells {
+    if cells_at_ends(text, separator) == (cells.size - at, at + 1) { return true }
   }
 
   false
 }
 
-// A line of prose may have as many commas as a row does, but hardly a number for a latitude too.
-fn looks_like_row(cells: [Text], names: [Text]) -> Bool {
-  if cells.size != names.size { return false }
-  at = names.find(Column.latitude.name) else panic("the header has every column")
-  cells[at].is_blank() or cells[at].bytes.any(c => c.is_digit())
+// Counts the cells on the first line and on the last, if there are several lines.
+fn cells_at_ends(text: Str, separator: csv.Separator) -> (Int, Int)? {
+  (first_line, some(rest)) = text.cut('\n') else return none
+  last_line = rest.cut_last('\n').1 else rest
+  (first_line.split(separator).count(), last_line.split(separator).count())
 }
 
 // A column that isn't used gets no name, so that it can't clash with another.
