@@ -36,8 +36,11 @@ test "--csv has a row for each record" with scenarios {
 }
 
 // The rows that --csv prints for these records, which it has to accept.
-fn results(records: [Text]) -> List<Text> {
-  result = run_command("--csv", input: header + records.join("\n"))
+fn results(records: [Text]) -> List<Text> { results_of([header + records.join("\n")]) }
+
+// The same, for lines that begin with their own header.
+fn results_of(lines: [Text]) -> List<Text> {
+  result = run_command("--csv", input: lines.join("\n"))
   expect (result.exit_code, result.stderr) == (0, "")
   csv.rows(result.stdout, ',')[1..].map(cells => cells.join(","))
 }
@@ -423,6 +426,40 @@ test "ditto marks can't join rows whose latitudes are words" with scenarios {
 
       """
     expect run_command("--csv", input: before_site) == run_on_quote(3)
+  })
+}
+
+test "a tab-separated export without quoting has a record on each line" with scenarios {
+  with_tool(() => {
+    expect results_of([
+      "collectionCode\tcatalogNumber\tlocality\tdecimalLatitude\tdecimalLongitude\tcoordinateUncertaintyInMeters",
+      "Ants\tA-1\t\"Big Rock\" camp\t41.333333\t-72.116667\t",
+      "Ants\tA-2\t\"\t41.416667\t-72.283333\t90000",
+      "Ants\tA-3\t\"\t41.516667\t-72.733333\t",
+      "Ants\tA-4\t41°08'00\"N by the map\t41.133333\t-72.866667\t\n",
+    ])
+      == [
+        "Ants,A-1,41.333333,-72.116667,,2400,follows,whole minutes,41°20'N,72°07'W,whole minutes,2400",
+        "Ants,A-2,41.416667,-72.283333,90000,90000,follows,whole minutes,41°25'N,72°17'W,whole minutes,2400",
+        "Ants,A-3,41.516667,-72.733333,,2400,follows,whole minutes,41°31'N,72°44'W,whole minutes,2400",
+        "Ants,A-4,41.133333,-72.866667,,2400,follows,whole minutes,41°08'N,72°52'W,whole minutes,2400",
+      ]
+  })
+}
+
+test "a tab-separated table that's properly quoted is read with its quoting" with scenarios {
+  with_tool(() => {
+    expect results_of([
+      "collection\tspecimen\tlocality\tlatitude\tlongitude\tuncertainty_m",
+      "\"Ants\"\tA-1\t\"Mill pond\nunder a \"\"nurse\"\" log\"\t41.333333\t-72.116667\t",
+      "\"Ants\"\tA-2\tRidge road\t41.416667\t-72.283333\t",
+      "\"Ants\"\tA-3\t\"Old quarry\"\t41.516667\t-72.733333\t\n",
+    ])
+      == [
+        "Ants,A-1,41.333333,-72.116667,,2400,follows,whole minutes,41°20'N,72°07'W,whole minutes,2400",
+        "Ants,A-2,41.416667,-72.283333,,2400,follows,whole minutes,41°25'N,72°17'W,whole minutes,2400",
+        "Ants,A-3,41.516667,-72.733333,,2400,follows,whole minutes,41°31'N,72°44'W,whole minutes,2400",
+      ]
   })
 }
 
