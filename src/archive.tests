@@ -144,6 +144,20 @@ test "whatever its cells hold, each line is kept or named, or else the table is 
   expect summary(text) == kept and archive.skipped.map(it => Int(it.line)) == skipped
 }
 
+type NotePairs = List<(Note, Note)> where 1 <= it.size <= 5
+
+test "whatever quotes were typed between tabs, each line is its own record" (
+  heading: Note,
+  pairs: NotePairs,
+  position: Position,
+) {
+  // Commas in the notes mustn't pass for the separator, even where a quote hides the tabs.
+  commas = each("", ", by the road, 2 km N")
+  notes = pairs.map(((first, second)) => "{first.text}{commas}\t{second.text}")
+  text = table_with(notes, position, "\t").replace("note", "{heading.text}\tnote")
+  expect summary(text) == records_up_to(pairs.size)
+}
+
 test "a quoted note may have line breaks, unless its first and last lines both pass for rows" {
   separator = each(",", ";", "\t")
   (in_first, in_second, position) = (each(0..=5), each(0..=5), each(0..=5))
