@@ -24,8 +24,6 @@
   Minutes at two places that were then padded, as in `12.330000`, pass for hundredths, and get 1400 m too.
 - **Should a much-visited site count once in the digits of a collection with no grid?** Each record
   counts now, so thirty at `42, -72` give twenty GPS sites a collection's uncertainty of 140 km.
-- **Should a tab-separated table be read without quoting?** One bare quote, as in `3°20'15"S` in a
-  column that isn't used, has the whole table refused, with its line number.
 
 ## Rules that must always hold
 1. Every original that's proposed for my record rounds or truncates back to exactly the digits that
@@ -82,6 +80,10 @@
   line and its last, cut at every separator, each have as many cells as the header (rule 5).
 - The row's other quoted cells can't hide that. It's refused too if the lines where that cell begins and
   ends have as many cells as the header, when each of the others counts as one.
+- A tab-separated table that's refused with its quoting is read with one row to a line, and every quote
+  as an ordinary character. That includes one whose quotes only leave a row with too few cells.
+- If that fails too, the first reason is given where it was a row's length or a lone CR, or where the
+  second is a missing column. Otherwise the second is.
 - A record with no name is called by its line number.
 - Coordinates are printed as signed decimals, with all their places.
 - The CSV output begins with a byte-order mark, and has a `'` before a cell that could run as a formula.

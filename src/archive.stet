@@ -69,15 +69,38 @@ spec fn is_read_from(specimen: Specimen, row: Row) -> Bool {
     }
 }
 
+// Every row below the headings has its outcome, and each cell is taken from its own column.
+spec fn Archive.has_rows_of(self, text: [u8], separator: u8) -> Bool {
+  table = csv.table_of(csv.without_bom(text, true), separator)
+  @outcomes.size == table.size - 1
+    and every at, outcome in @outcomes { has_cells(outcome.row(), table[0], table[at + 1]) }
+}
+
+// Tab-separated exports often have no quoting, so a table that's refused is tried as one of those.
+// The guessed separator has no say in that, since a stray quote can hide the tabs from the guess.
 pub fn Archive.read(text: Str) -> Archive {
-  // Every row below the headings has its outcome, and each cell is taken from its own column.
-  spec table = csv.table_of(csv.without_bom(text, true), csv.guess_separator(text))
   claim if succeeds {
-    result.outcomes.size == table.size - 1
-      and every at, outcome in result.outcomes { has_cells(outcome.row(), table[0], table[at + 1]) }
+    result.has_rows_of(text, csv.guess_separator(text))
+      or result.has_rows_of(with_plain_quotes(text), '\t')
   }
 
-  separator = csv.guess_separator(text)
+  Archive.parse(text, csv.guess_separator(text)) catch refusal {
+    Archive.parse(with_plain_quotes(text), '\t') catch again {
+      // Unless its columns were found and a quote was at fault, the first reason says more.
+      if again is MissingColumn(_) { fail refusal }
+      if refusal is csv.ParseError { kind: :wrong_cell_count | :bare_cr, .. } { fail refusal }
+      fail again
+    }
+  }
+}
+
+// Rewrites tab-separated text so that each line is a row, and each quote an ordinary character.
+fn with_plain_quotes(text: Str) -> Text { csv.repair(text, '\t', csv.Leniency { quotes: :off }) }
+
+fn Archive.parse(text: Str, separator: csv.Separator) -> Archive {
+  claim if succeeds { result.has_rows_of(text, separator) }
+
+  spec table = csv.table_of(csv.without_bom(text, true), separator)
   var rows = csv.named_reader(text, separator)
   if runs_on(rows.names, separator) { fail RunOnQuote { line: rows.line } }
   rows.rename_columns(heading => column_name(heading))

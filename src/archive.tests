@@ -158,6 +158,27 @@ test "whatever quotes were typed between tabs, each line is its own record" (
   expect summary(text) == records_up_to(pairs.size)
 }
 
+test "a stray quote is an ordinary character between tabs, and is refused between other marks" {
+  rows = "\"A\",3\",1,2,\r\n\r\nB,\",3,4,\r\n"
+  expect summary((header + rows).replace(",", "\t")) == ["\"A\" 3\" 1 2 -", "B \" 3 4 -"]
+  expect summary((header + rows).replace(",", each(",", ";"))) fails csv.ParseError {
+    line: 2,
+    kind: :bare_quote,
+  }
+}
+
+test "a tab-separated table that can't be read either way is refused for its own fault" {
+  note = each("3°20'15\"", "\"Camp")
+  stray = "{header}A,x,1,2,\nA,y,1,2\n".replace(",", "\t").replace("x", note)
+  expect Archive.read(stray) fails csv.ParseError { line: 3, kind: :wrong_cell_count }
+
+  quoted = "{header}A,\"x\ny\",1,2,\nA,z,1,2\n".replace(",", "\t")
+  expect Archive.read(quoted) fails csv.ParseError { line: 4, kind: :wrong_cell_count }
+
+  headings = "\"collection\"\tspecimen\tlatitude\tlongitude\n"
+  expect Archive.read(headings) fails MissingColumn { column: :uncertainty_m }
+}
+
 test "a quoted note may have line breaks, unless its first and last lines both pass for rows" {
   separator = each(",", ";", "\t")
   (in_first, in_second, position) = (each(0..=5), each(0..=5), each(0..=5))
@@ -165,10 +186,13 @@ test "a quoted note may have line breaks, unless its first and last lines both p
   second = "oak{separator} ".repeat(in_second)
   note = "\"{first}wood\n{second}scrub\""
   text = table_with([note, note], position, separator)
-  if in_first == 5 - position and in_second == position {
-    expect summary(text) fails RunOnQuote { line: 2 }
-  } else {
+  if in_first != 5 - position or in_second != position {
     expect summary(text) == records_up_to(2)
+  } else if separator == "\t" {
+    archive = Archive.read(text)
+    expect archive.collections.values().sum(it => it.size) + archive.skipped.size == 4
+  } else {
+    expect summary(text) fails RunOnQuote { line: 2 }
   }
 }
 

@@ -397,7 +397,7 @@ test "two ditto marks can't join their rows into one record" with scenarios {
       Beetles,B-2,",-3.416667,37.283333,90000
       Beetles,B-3,",-2.983333,37.433333,
       """
-    expect run_command("", input: ledger.replace(",", each(",", "\t"))) == run_on_quote(3)
+    expect run_command("", input: ledger.replace(",", each(",", ";"))) == run_on_quote(3)
   })
 }
 
