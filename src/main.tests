@@ -366,6 +366,31 @@ test "a majority that may be a coincidence gives no grid, but sets the uncertain
   })
 }
 
+test "padded minutes stand apart among GPS readings" with scenarios {
+  with_tool(() => {
+    expect results([
+      "Moss,G-1,41.529137,-72.318264,8",
+      "Moss,G-2,41.471853,-72.640719,",
+      "Moss,G-3,41.206482,-72.907351,",
+      "Moss,G-4,41.384926,-72.153068,",
+      "Moss,G-5,41.093574,-72.481692,",
+      "Moss,L-1,41.333300,-72.116700,",
+      "Moss,L-2,41.416700,-72.283300,30",
+      "Moss,L-3,41.516700,-72.733300,",
+    ])
+      == [
+        "Moss,G-1,41.529137,-72.318264,8,8,follows,,,,,1",
+        "Moss,G-2,41.471853,-72.640719,,1,follows,,,,,1",
+        "Moss,G-3,41.206482,-72.907351,,1,follows,,,,,1",
+        "Moss,G-4,41.384926,-72.153068,,1,follows,,,,,1",
+        "Moss,G-5,41.093574,-72.481692,,1,follows,,,,,1",
+        "Moss,L-1,41.333300,-72.116700,,2400,own_grid,whole minutes,,,,1",
+        "Moss,L-2,41.416700,-72.283300,30,2400,own_grid,whole minutes,,,,1",
+        "Moss,L-3,41.516700,-72.733300,,2400,own_grid,whole minutes,,,,1",
+      ]
+  })
+}
+
 test "a skipped row is named, and the rest are reported" with scenarios {
   with_tool(() => {
     expect run_command("", input: museum.utf8_lossy() + "Coastal survey,C-5,50.1,-3.1,2 km\n")
