@@ -277,6 +277,30 @@ test "however minutes were cut and exported, each record is on a grid" (
   expect found.findings.all(it => it.grid() is some(grid) and grid.per_degree <= 60)
 }
 
+type LongCut = Int where 4 <= it <= 10
+type Readings = Int where 0 <= it <= 100
+
+test "two more zeros change no record's grid or meaningful places, whatever its neighbors have" (
+  grid: Grid?,
+  cut: LongCut,
+  count: Minority,
+  readings: Readings,
+  seed: u8,
+) {
+  var rng = random.new(seed)
+  neighbors = measured(edit rng, readings, 7).filter(site => not site.ends_with("0"))
+  sites = gridded(edit rng, count, grid?.per_degree else 1_000_003, cut)
+    .filter(site => not site.ends_with("0"))
+  plain = survey(sites + neighbors)
+  found = survey(padded(sites) + neighbors)
+  for at, finding in plain.findings {
+    expect found.findings[at].meaningful_places == finding.meaningful_places
+
+    // A majority's zeros may count toward a grid.
+    expect found.findings[at].placement == finding.placement or sites.size > neighbors.size
+  }
+}
+
 // Some sites that were written in one notation, and converted in one way.
 data Part { grid: Grid, count: Few, places: Places, conversion: Conversion, mishap: Mishap? }
 type Few = Int where 1 <= it <= 3
