@@ -12,12 +12,12 @@
   without it. So two measured sites that are padded from three places, and all end in 0 or 5 there,
   get tenths of a minute and not thousandths of a degree. That happens to one such pair in about 700,
   but the odds that are printed count the zeros. It makes the uncertainty larger, so it's been kept.
+- **Should a site in seconds that ends in zeros keep a grid of its own?** About one in 100 does, as
+  `17.920000, 39.912500`, and so counts as padded. Its four places are then too few to stand apart, so
+  among GPS readings it gets 16 m and no original, where it had 43 m. In a collection on seconds it follows.
 - **Should single-precision floats be seen through?** A database may have turned 42°20' into
   `42.333332` or `42.33333206`. No grid gives those digits (rule 1), so such a collection gets 1 m.
   Such records could get a grid and no original, as padded ones do.
-- **Should zeros be padding where only a minority has them?** Ten sites such as `42.333300`, among
-  twenty GPS readings of six places, get 1 m, with no remark. Judging each record alone would catch
-  them, but would also shorten the one reading in a hundred that ends in zeros by chance.
 - **Should very short digits be able to keep a grid against many misses?** Minutes at two places, or
   half degrees without their zeros, say so little that a tenth to a third of other sites can cost
   them the grid. They then get what their digits call for: 1400 m for 2400 m, or 14 km for 70 km.
@@ -60,6 +60,8 @@
 - Places after the twelfth are floating-point noise, and are rounded away.
 - Trailing zeros after the third place or later are then padding, if most of the collection's long
   sites have them. They're set aside, unless no grid passes the test without them.
+- A record is padded whatever its neighbors have, if its own digits run to four places or more, and
+  both coordinates have at least two zeros after that place. `41.333300, -72.1167` isn't.
 - A record's padding begins where its own digits end. If that's before the third place, it begins
   where the middle long site's does.
 - A record that noise or padding has changed may count toward a grid, and gets a grid and an

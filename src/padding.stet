@@ -10,6 +10,10 @@ const max_places = 12
 // Shorter values say nothing about padding, since the zeros of 12.250000 are evidence for a grid.
 const min_places = 3
 
+// A record that's this long, and then has this many zeros, is padded whatever its neighbors have.
+const min_places_alone = 4
+const min_zeros_alone = 2
+
 // What's after `places` is only padding or noise. The numbers are written out here, so that a
 // change to the constants above can't loosen the rule unnoticed.
 spec fn may_stop_at(numeral: Numeral, places: Int) -> Bool {
@@ -46,8 +50,11 @@ fn places_to_keep(specimen: Specimen, usual_if_padded: Size?) -> Size {
   claim if (usual_if_padded else 3) >= 3 { may_set_aside(specimen, result) }
 
   typed = typed_places(specimen)
-  usual = usual_if_padded else return typed
   unpadded = unpadded_places(specimen)
+  shorter = min(min(specimen.latitude.places, specimen.longitude.places), max_places)
+  if unpadded >= min_places_alone and shorter - unpadded >= min_zeros_alone { return unpadded }
+
+  usual = usual_if_padded else return typed
   min(typed, if unpadded >= min_places { unpadded } else { usual })
 }
 

@@ -8,9 +8,24 @@ expect places(["12.333333333333334 45.1"]) == [12]
 expect places(["12.333299999999999 45.116700000000002"]) == [4]
 expect places(["12.000000 45.250000"]) == [6]
 
-test "zeros are padding only if most of the collection has them" {
-  expect places(["12.333300 45.116700", "1.250000 2.716700", "3.141592 2.718281"]) == [4, 4, 6]
-  expect places(["12.333300 45.116700", "3.141592 2.718281"]) == [6, 6]
+test "one zero, or zeros after three places, are padding only if most of the collection has them" {
+  (site, unpadded) = each(("12.333330 45.116670", 5), ("12.333000 45.117000", 3))
+  expect places([site, "1.250000 2.716700", "3.141592 2.718281"]) == [unpadded, 4, 6]
+  expect places([site, "3.141592 2.718281"]) == [6, 6]
+}
+
+test "a record is padded by itself if both coordinates have two zeros after four places or more" {
+  (site, kept) = each(
+    ("12.333300 45.116700", 4),
+    ("12.500000 45.11670000", 4),
+    ("12.3333300 45.1166700", 5),
+    ("12.333299999999999 45.116700000000002", 4),
+    ("12.333300 45.11670", 6),
+    ("12.333300 45.1167", 6),
+    ("12.333300 45.116710", 6),
+  )
+
+  expect places([site, "3.141592 2.718281"]) == [kept, 6]
 }
 
 test "the first three places are never padding, and the twelfth is never noise" {
