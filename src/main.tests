@@ -391,6 +391,33 @@ test "padded minutes stand apart among GPS readings" with scenarios {
   })
 }
 
+test "a site on no grid counts once, however often it's repeated or retyped" with scenarios {
+  with_tool(() => {
+    expect results([
+      "Ticks,K-1,42,-72,",
+      "Ticks,K-2,42,-72,",
+      "Ticks,K-3,42,-72,",
+      "Ticks,K-4,41.529137,-72.318264,",
+      "Ticks,K-5,41.471853,-72.640719,",
+      "Slugs,S-1,41.333333,-72.116667,",
+      "Slugs,S-2,41.416667,-72.283333,",
+      "Slugs,S-3,41.5291,-72.3183,",
+      "Slugs,S-4,41.52910,-72.31830,",
+    ])
+      == [
+        "Ticks,K-1,42,-72,,140000,short,,,,,1",
+        "Ticks,K-2,42,-72,,140000,short,,,,,1",
+        "Ticks,K-3,42,-72,,140000,short,,,,,1",
+        "Ticks,K-4,41.529137,-72.318264,,1,follows,,,,,1",
+        "Ticks,K-5,41.471853,-72.640719,,1,follows,,,,,1",
+        "Slugs,S-1,41.333333,-72.116667,,2400,own_grid,whole minutes,41°20'N,72°07'W,,2400",
+        "Slugs,S-2,41.416667,-72.283333,,2400,own_grid,whole minutes,41°25'N,72°17'W,,2400",
+        "Slugs,S-3,41.5291,-72.3183,,14,follows,,,,,2400",
+        "Slugs,S-4,41.52910,-72.31830,,2,follows,,,,,2400",
+      ]
+  })
+}
+
 test "a skipped row is named, and the rest are reported" with scenarios {
   with_tool(() => {
     expect run_command("", input: museum.utf8_lossy() + "Coastal survey,C-5,50.1,-3.1,2 km\n")
