@@ -192,6 +192,25 @@ test "a collection's uncertainty is never below what most of its sites need" (
   expect 2 * needs.count(need => found.suggested.is_below(need)) <= needs.size
 }
 
+test "more specimens from one site change no figure, and no record's standing" (
+  parts: Parts,
+  seed: u8,
+) {
+  var rng = random.new(seed), sites = List<Text>()
+  for part in parts {
+    sites.append(gridded(edit rng, part.count, part.grid?.per_degree else 1_000_003, part.places))
+  }
+
+  visited = rng.choice(sites) else panic("there's a site")
+  before = advice(sites)
+  after = advice(sites + List<Text>.filled(40, visited))
+  expect after.suggested == before.suggested
+  for at, entry in before.entries {
+    expect (after.entries[at].standing, after.entries[at].suggested)
+      == (entry.standing, entry.suggested)
+  }
+}
+
 // Three of these sites need 2700 m or more, and two need 44 m. The collection is on whole seconds.
 const wasps: List<Text> = [
   "-3.333333 37.116667",

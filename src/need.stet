@@ -65,6 +65,23 @@ pub fn Need.of(finding: Finding) -> Need {
   Need { site: Site.of(finding), meters: own_uncertainty(finding) }
 }
 
+// **One site, however it's typed.** Two records on no grid share a site just if their values are
+// equal.
+pub proof fn equal_values_are_one_site(a: Finding, b: Finding) {
+  require a.placement is none, b.placement is none
+
+  claim (Need.of(a).site == Need.of(b).site)
+    == (is_equal(a.specimen.latitude, a.meaningful_places, b.specimen.latitude, b.meaningful_places)
+      and is_equal(
+        a.specimen.longitude, a.meaningful_places, b.specimen.longitude, b.meaningful_places,
+      ))
+}
+
+spec fn is_equal(a: Numeral, a_places: Size, b: Numeral, b_places: Size) -> Bool {
+  numeral.is_at_least(a.shortened(a_places), b.shortened(b_places))
+    and numeral.is_at_least(b.shortened(b_places), a.shortened(a_places))
+}
+
 fn Site.of(finding: Finding) -> Site {
   claim is_site_of(result, finding)
 
