@@ -1,10 +1,6 @@
 # Notes
 
 ## Open questions
-- **Is a site that's typed in two ways one site, if a record of it is on no grid?** For a collection's
-  uncertainty it's taken as two, as it's two misses in the test for a grid, since that record has no
-  point to go by. So `42.5291` and `42.52910` are two sites, which can tip a close count either way:
-  beside two sites in minutes, it makes the difference between 2400 m and 14 m.
 - **Should evenly spaced sites be able to get a grid (rule 4)?** The odds suppose that each site's
   digits are independent. Ten traps that are 30 m apart, on a diagonal and typed to four places, can
   keep step with whole seconds, and then get that grid. The digits alone can't tell the two apart.
@@ -22,8 +18,6 @@
   half degrees without their zeros, say so little that a tenth to a third of other sites can cost
   them the grid. They then get what their digits call for: 1400 m for 2400 m, or 14 km for 70 km.
   Minutes at two places that were then padded, as in `12.330000`, pass for hundredths, and get 1400 m too.
-- **Should a much-visited site count once in the digits of a collection with no grid?** Each record
-  counts now, so thirty at `42, -72` give twenty GPS sites a collection's uncertainty of 140 km.
 
 ## Rules that must always hold
 1. Every original that's proposed for my record rounds or truncates back to exactly the digits that
@@ -68,11 +62,12 @@
   uncertainty, but no original (rule 1).
 - A lone record may get an original and a wider uncertainty for itself, but no grid for its collection.
 - A collection's uncertainty is for its record nearest the equator. Without a grid, it goes by the
-  digits of its middle record. Each record's own is for its own latitude, so it may be smaller.
+  digits of its middle site on no grid. Each record's own is for its own latitude, so it may be smaller.
 - That's raised if most sites need more (rule 7). What a site needs is what its grid and digits call
   for, whatever was stated. The raise changes no grid and no record's standing.
-- In that count, records are one site if they're given the same point, on whichever grids, or if
-  they're on no grid and have the same digits. A site counts by the smallest of its records' figures.
+- In both counts, records are one site if they're given the same point, on whichever grids, or if
+  they're on no grid and their values are equal. A site counts by the smallest of its records' figures,
+  which on no grid is that of its longest form, once padding is set aside.
 - A record that's off its collection's grid and states no uncertainty gets the collection's, after
   any raise.
 - A row is skipped if it has no collection, or a coordinate or uncertainty that can't be read. That

@@ -116,11 +116,10 @@ fn own_needs(survey: Survey) -> List<Need> {
   survey.findings.map(finding => Need.of(finding))
 }
 
-// The precision of the collection's grid, or else that of its middle record. A record on a grid of
+// The precision of the collection's grid, or else that of its middle site. A record on a grid of
 // its own has no say unless they all are, so that one site can't widen everyone's uncertainty.
 fn usual_per_degree(survey: Survey) -> Int {
-  spec ungridded =
-    survey.findings.filter(it => it.placement is none).map(it => cells_per_degree(it))
+  spec ungridded = need.ungridded_sites(survey.findings).values()
   claim if survey.verdict is some(verdict) {
     result == verdict.grid.per_degree
   } else if ungridded.size > 0 {
@@ -132,8 +131,7 @@ fn usual_per_degree(survey: Survey) -> Int {
   }
 
   if survey.verdict is some(verdict) { return verdict.grid.per_degree }
-  ordinary = survey.findings.filter_map(it => if it.grid() is none { per_degree(it) } else { none })
-  prove ordinary == ungridded
+  ordinary = need.ungridded_sites(survey.findings).values()
   if not ordinary.is_empty() { return middle(ordinary) }
   survey.findings.map(finding => per_degree(finding)).max() else panic("there's a record")
 }

@@ -243,6 +243,16 @@ test "a repeated site counts by the smallest of its figures" {
   expect advice(sites + ["2.1 45.2", "2.100 45.200"]).suggested.text() == "2700"
 }
 
+test "a site on no grid that's typed in two ways is one site, which goes by its longest form" {
+  retyped: List<Text> = ["2.7187 45.1412", "2.71870 45.1412"]
+  expect advice(each(retyped, retyped.reversed()) + ["2.3 45.9"]).suggested.text() == "2"
+  expect advice(retyped + ["2.3 45.9", "2.7 45.3"]).suggested.text() == "16000"
+
+  // In the test for a grid it's two misses, which two sites in minutes don't outnumber.
+  expect advice(in_minutes[..2] + retyped[..1]).verdict?.grid == :minute
+  expect advice(in_minutes[..2] + retyped).verdict is none
+}
+
 test "a record off the grid gets the raised figure only if it states none" {
   sites = wasps + ["-2.983333 37.433333"]
   expect advice(sites + ["-3.271846 37.190352"]).verdict?.grid == :second

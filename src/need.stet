@@ -1,7 +1,8 @@
 // Works out the uncertainty that each record needs, and that most of a collection's sites do.
+import big
 import ./cell
 import ./grid { Grid, Line }
-import ./numeral { Numeral }
+import ./numeral { Numeral, is_at_least }
 import ./sieve { Placement }
 import ./specimen { Specimen }
 import ./survey { Finding }
@@ -10,8 +11,9 @@ import ./survey { Finding }
 const lines_per_degree = 18_000
 
 // What the records of one site share. A point is counted in `lines_per_degree`, so that it's the
-// same on every grid. A record that's on no grid has only its meaningful digits to go by.
-pub type Site = point(latitude: Int, longitude: Int) | digits(latitude: Numeral, longitude: Numeral)
+// same on every grid. A record that's on no grid goes by the value of its meaningful digits, which
+// is counted in units of the twelfth place, so that it's the same however many zeros were typed.
+pub type Site = point(latitude: Int, longitude: Int) | value(latitude: Int, longitude: Int)
 
 // What one record's grid and digits call for.
 pub data Need { site: Site, meters: Int }
@@ -24,10 +26,22 @@ spec fn is_site_of(site: Site, finding: Finding) -> Bool {
     some(Placement { grid, point }) => site is :point(latitude, longitude)
       and latitude * grid.per_degree == point.latitude * lines_per_degree
       and longitude * grid.per_degree == point.longitude * lines_per_degree
-    none => site is :digits(latitude, longitude)
-      and latitude == finding.specimen.latitude.shortened(finding.meaningful_places)
-      and longitude == finding.specimen.longitude.shortened(finding.meaningful_places)
+    none => site is :value(latitude, longitude)
+      and is_value_of(latitude, latitude_of(finding))
+      and is_value_of(longitude, longitude_of(finding))
   }
+}
+
+spec fn latitude_of(finding: Finding) -> Numeral {
+  finding.specimen.latitude.shortened(finding.meaningful_places)
+}
+
+spec fn longitude_of(finding: Finding) -> Numeral {
+  finding.specimen.longitude.shortened(finding.meaningful_places)
+}
+
+spec fn is_value_of(units: Int, digits: Numeral) -> Bool {
+  units * big.power(10, digits.places) == digits.units.value() * 1_000_000_000_000
 }
 
 // The figure is the diagonal of the record's cell, with the way to its point added to each side.
@@ -67,19 +81,31 @@ pub fn Need.of(finding: Finding) -> Need {
 
 // **One site, however it's typed.** Two records on no grid share a site just if their values are
 // equal.
-pub proof fn equal_values_are_one_site(a: Finding, b: Finding) {
+pub proof fn equal_values_are_one_site(a_site: Site, a: Finding, b_site: Site, b: Finding) {
   require a.placement is none, b.placement is none
+  require is_site_of(a_site, a), is_site_of(b_site, b)
 
-  claim (Need.of(a).site == Need.of(b).site)
-    == (is_equal(a.specimen.latitude, a.meaningful_places, b.specimen.latitude, b.meaningful_places)
-      and is_equal(
-        a.specimen.longitude, a.meaningful_places, b.specimen.longitude, b.meaningful_places,
-      ))
+  claim (a_site == b_site)
+    == (is_equal(latitude_of(a), latitude_of(b)) and is_equal(longitude_of(a), longitude_of(b)))
+
+  prove a_site is :value(_, _) and b_site is :value(_, _)
+
+  if a_site is :value(a_north, a_east) and b_site is :value(b_north, b_east) {
+    values_agree(a_north, latitude_of(a), b_north, latitude_of(b))
+    values_agree(a_east, longitude_of(a), b_east, longitude_of(b))
+  }
 }
 
-spec fn is_equal(a: Numeral, a_places: Size, b: Numeral, b_places: Size) -> Bool {
-  numeral.is_at_least(a.shortened(a_places), b.shortened(b_places))
-    and numeral.is_at_least(b.shortened(b_places), a.shortened(a_places))
+spec fn is_equal(a: Numeral, b: Numeral) -> Bool { is_at_least(a, b) and is_at_least(b, a) }
+
+proof fn values_agree(a_units: Int, a: Numeral, b_units: Int, b: Numeral) {
+  require is_value_of(a_units, a), is_value_of(b_units, b)
+
+  claim (a_units == b_units) == is_equal(a, b)
+
+  (a_scale, b_scale) = (big.power(10, a.places), big.power(10, b.places))
+  prove (a_units - b_units) * (a_scale * b_scale)
+    == (a.units.value() * b_scale - b.units.value() * a_scale) * 1_000_000_000_000
 }
 
 fn Site.of(finding: Finding) -> Site {
@@ -91,7 +117,43 @@ fn Site.of(finding: Finding) -> Site {
   }
 
   places = finding.meaningful_places
-  :digits(finding.specimen.latitude.shortened(places), finding.specimen.longitude.shortened(places))
+  :value(value_of(finding.specimen.latitude, places), value_of(finding.specimen.longitude, places))
+}
+
+fn value_of(typed: Numeral, meaningful_places: Size) -> Int {
+  require meaningful_places <= 12
+
+  claim is_value_of(result, typed.shortened(meaningful_places))
+
+  digits = typed.shortened(meaningful_places)
+  proof big.exponents_add(10, 12 - digits.places, digits.places)
+  units = digits.units.mul(big.Integer.from_int(10).pow(12 - digits.places))
+  units.to_int() else panic("a coordinate is on the globe")
+}
+
+// Returns each site that's on no grid, with the precision of its longest form.
+pub fn ungridded_sites(findings: [Finding]) -> Map<Site, Int> {
+  claim every it in findings {
+    if it.placement is none {
+      result.get(Site.of(it)) is some(most) and most >= cells_per_degree(it)
+    }
+  }
+
+  claim every site, most in result {
+    any it in findings {
+      it.placement is none and Site.of(it) == site and cells_per_degree(it) == most
+    }
+  }
+
+  var longest = Map<Site, Int>()
+  for finding in findings {
+    if finding.placement is none {
+      site = Site.of(finding)
+      longest[site] = max(longest.get(site) else 1, per_degree(finding))
+    }
+  }
+
+  longest
 }
 
 // A record is only as precise as the coarser of its grid and its digits.

@@ -58,7 +58,7 @@ def angle(notation):
 def site_of(row):
     if row["original_latitude"]:
         return angle(row["original_latitude"]), angle(row["original_longitude"])
-    return row["latitude"], row["longitude"]
+    return Decimal(row["latitude"]), Decimal(row["longitude"]), row["grid"]
 
 
 sites = [(f"c{number}", *site) for number in range(5_000) for _ in range(rng.randint(2, 3)) for site in part(None)]
