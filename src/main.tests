@@ -418,6 +418,67 @@ test "a site on no grid counts once, however often it's repeated or retyped" wit
   })
 }
 
+test "minutes are found through floats, and measured readings keep their figures" with scenarios {
+  with_tool(() => {
+    expect results([
+      "Flies,F-1,41.333332,-72.116669,",
+      "Flies,F-2,41.416668,-72.283333,30",
+      "Flies,F-3,41.516666,-72.733330,5000",
+      "Flies,F-4,41.133335,-72.866669,",
+      "Flies,F-5,40.966667,-73.016670,",
+      "Flies,F-6,41.216667,-72.633331,",
+      "Traps,T-1,41.529137,-72.318260,",
+      "Traps,T-2,41.471851,-72.640717,",
+      "Traps,T-3,41.206482,-72.907349,",
+      "Traps,T-4,41.384926,-72.153069,",
+      "Traps,T-5,41.093575,-72.481689,",
+    ])
+      == [
+        "Flies,F-1,41.333332,-72.116669,,2400,follows,whole minutes,,,whole minutes,2400",
+        "Flies,F-2,41.416668,-72.283333,30,2400,follows,whole minutes,,,whole minutes,2400",
+        "Flies,F-3,41.516666,-72.733330,5000,5000,follows,whole minutes,,,whole minutes,2400",
+        "Flies,F-4,41.133335,-72.866669,,2400,follows,whole minutes,,,whole minutes,2400",
+        "Flies,F-5,40.966667,-73.016670,,2400,follows,whole minutes,,,whole minutes,2400",
+        "Flies,F-6,41.216667,-72.633331,,2400,follows,whole minutes,,,whole minutes,2400",
+        "Traps,T-1,41.529137,-72.318260,,1,follows,,,,,1",
+        "Traps,T-2,41.471851,-72.640717,,1,follows,,,,,1",
+        "Traps,T-3,41.206482,-72.907349,,1,follows,,,,,1",
+        "Traps,T-4,41.384926,-72.153069,,1,follows,,,,,1",
+        "Traps,T-5,41.093575,-72.481689,,1,follows,,,,,1",
+      ]
+  })
+}
+
+test "minutes are found in a float's shortest form, and if they were typed to four places"
+    with scenarios {
+  with_tool(() => {
+    expect results([
+      "Weevils,W-1,-41.283333,174.76666,",
+      "Weevils,W-2,-41.033333,175.38333,",
+      "Weevils,W-3,-40.933334,175.68333,",
+      "Weevils,W-4,-41.483334,173.96666,",
+      "Weevils,W-5,-40.616665,175.31667,",
+      "Mites,M-1,41.33330154418945,-72.11669921875,",
+      "Mites,M-2,41.41669845581055,-72.2833023071289,",
+      "Mites,M-3,41.516700744628906,-72.7332992553711,",
+      "Mites,M-4,41.13330078125,-72.86669921875,",
+      "Mites,M-5,40.96670150756836,-73.0167007446289,",
+    ])
+      == [
+        "Weevils,W-1,-41.283333,174.76666,,2400,follows,whole minutes,41°17'S,174°46'E,whole minutes,2400",
+        "Weevils,W-2,-41.033333,175.38333,,2400,follows,whole minutes,41°02'S,175°23'E,whole minutes,2400",
+        "Weevils,W-3,-40.933334,175.68333,,2400,follows,whole minutes,,,whole minutes,2400",
+        "Weevils,W-4,-41.483334,173.96666,,2400,follows,whole minutes,,,whole minutes,2400",
+        "Weevils,W-5,-40.616665,175.31667,,2400,follows,whole minutes,,,whole minutes,2400",
+        "Mites,M-1,41.33330154418945,-72.11669921875,,2400,follows,whole minutes,,,whole minutes,2400",
+        "Mites,M-2,41.41669845581055,-72.2833023071289,,2400,follows,whole minutes,,,whole minutes,2400",
+        "Mites,M-3,41.516700744628906,-72.7332992553711,,2400,follows,whole minutes,,,whole minutes,2400",
+        "Mites,M-4,41.13330078125,-72.86669921875,,2400,follows,whole minutes,,,whole minutes,2400",
+        "Mites,M-5,40.96670150756836,-73.0167007446289,,2400,follows,whole minutes,,,whole minutes,2400",
+      ]
+  })
+}
+
 test "a skipped row is named, and the rest are reported" with scenarios {
   with_tool(() => {
     expect run_command("", input: museum.utf8_lossy() + "Coastal survey,C-5,50.1,-3.1,2 km\n")
