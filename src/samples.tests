@@ -65,6 +65,24 @@ pub fn regional(
 // The same sites, with two more zeros on each coordinate.
 pub fn padded(sites: [Text]) -> List<Text> { sites.map(site => "{site.replace(" ", "00 ")}00") }
 
+// How a database may print a single-precision float.
+pub type Printing = fixed(FloatPlaces) | shortest | shortest_double
+pub type FloatPlaces = Int where 6 <= it <= 20
+
+// The same sites, after they were stored as single-precision floats.
+pub fn through_floats(sites: [Text], printing: Printing) -> List<Text> {
+  sites.map(site => site.words().map(number => through_float(number, printing)).join(" "))
+}
+
+fn through_float(number: Str, printing: Printing) -> Text {
+  stored = number.to_f32() else panic("it's a number")
+  match printing {
+    :fixed(places) => F64(stored).to_fixed(places)
+    :shortest => stored.without_exponent()
+    :shortest_double => F64(stored).without_exponent()
+  }
+}
+
 // The same sites without their trailing zeros, as a spreadsheet leaves them.
 pub fn stripped(sites: [Text]) -> List<Text> {
   sites.map(site => site.words().map(number => without_zeros(number)).join(" "))

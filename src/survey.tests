@@ -1,5 +1,5 @@
 import random
-import ./samples { Conversion, gridded, measured, padded, specimens }
+import ./samples { Conversion, Printing, gridded, measured, padded, specimens, through_floats }
 
 fn survey(sites: [Text]) -> Survey { Survey.of(specimens(sites)) }
 fn grid_of(sites: [Text]) -> Grid? { survey(sites).verdict?.grid }
@@ -277,6 +277,51 @@ test "however minutes were cut and exported, each record is on a grid" (
   found = survey(sites.map(site => export.of(site)))
   expect found.verdict?.grid == :minute
   expect found.findings.all(it => it.grid() is some(grid) and grid.per_degree <= 60)
+}
+
+type FloatCut = Int where 4 <= it <= 15
+type Strays = Int where 0 <= it <= 10
+
+test "however its floats were printed, a collection on minutes or a coarser grid gets that grid" (
+  cut: FloatCut,
+  conversion: Conversion,
+  printing: Printing,
+  strays: Strays,
+  seed: u8,
+) {
+  var rng = random.new(seed)
+  grid = each(Grid.all.filter(it => it.per_degree <= 60))
+
+  // In their shortest form these are only short decimals, which any such digits match.
+  if (grid is :degree and printing is not :fixed(_)) or (grid, printing) == (:tenth, :shortest) {
+    return
+  }
+
+  sites = gridded(edit rng, 60, grid.per_degree, cut, conversion)
+  stored = through_floats(sites + measured(edit rng, strays, 7), printing)
+  found = survey(stored)
+  expect found.verdict?.grid == grid
+  expect found.findings[..60].all(it => it.grid() is some(own) and own.per_degree <= 60)
+
+  // The readings among them keep their places.
+  expect found.findings[60..].map(it => it.meaningful_places)
+    == padding.meaningful_places(specimens(stored))[60..]
+}
+
+type ReadingPlaces = Int where 4 <= it <= 9
+
+test "measured readings that went through floats get no grid, and keep all of their places" (
+  count: Minority,
+  places: ReadingPlaces,
+  printing: Printing,
+  seed: u8,
+) {
+  var rng = random.new(seed)
+  readings = through_floats(measured(edit rng, count, places), printing)
+  found = survey(readings)
+  expect found.verdict is none
+  expect found.findings.map(it => it.meaningful_places)
+    == padding.meaningful_places(specimens(readings))
 }
 
 type LongCut = Int where 4 <= it <= 10

@@ -8,6 +8,7 @@ import math
 import os
 import random
 import re
+import struct
 import subprocess
 from collections import Counter
 from fractions import Fraction
@@ -79,10 +80,19 @@ def typed(sites, places):
     return [tuple(form(f"{degrees:.{places}f}") for degrees in site) for site in sites]
 
 
-def check_measured():
+def through_floats(sites, places):
+    """Writes the sites as a database would, that stored them as single-precision floats."""
+    def stored(degrees):
+        return struct.unpack("f", struct.pack("f", round(degrees, places)))[0]
+
+    printed = rng.choice([6, 8, 15])
+    return [tuple(f"{stored(degrees):.{printed}f}" for degrees in site) for site in sites]
+
+
+def check_measured(write, lengths):
     collections = [
-        typed(measured(count, km), places)
-        for places in (3, 4)
+        write(measured(count, km), places)
+        for places in lengths
         for km in (0.1, 0.5, 2, 8)
         for count, times in ((2, 300), (3, 300), (5, 200), (12, 100), (40, 20), (300, 2))
         for _ in range(times)
@@ -174,5 +184,6 @@ def check_odds():
     print(f"{len(cases)} crowded collections got the model's odds")
 
 
-check_measured()
+check_measured(typed, (3, 4))
 check_odds()
+check_measured(through_floats, (4,))
