@@ -11,9 +11,6 @@
 - **Should a site in seconds that ends in zeros keep a grid of its own?** About one in 100 does, as
   `17.920000, 39.912500`, and so counts as padded. Its four places are then too few to stand apart, so
   among GPS readings it gets 16 m and no original, where it had 43 m. In a collection on seconds it follows.
-- **Should single-precision floats be seen through?** A database may have turned 42°20' into
-  `42.333332` or `42.33333206`. No grid gives those digits (rule 1), so such a collection gets 1 m.
-  Such records could get a grid and no original, as padded ones do.
 - **Should very short digits be able to keep a grid against many misses?** Minutes at two places, or
   half degrees without their zeros, say so little that a tenth to a third of other sites can cost
   them the grid. They then get what their digits call for: 1400 m for 2400 m, or 14 km for 70 km.
@@ -25,7 +22,8 @@
 2. The uncertainty that a contributor stated is never reduced.
 3. One matching record is never enough to give my collection a grid, however often its site is
    repeated.
-4. Digits that match a grid by coincidence don't get my collection a grid.
+4. Digits that match a grid by coincidence don't get my collection a grid, whether or not they went
+   through floats.
 5. None of my records is silently left out, or reported under another's name.
 6. If my table can be read, I get a result for every collection, whatever digits its records have,
    and the order of my rows doesn't change it.
@@ -58,7 +56,12 @@
   both coordinates have at least two zeros after that place. `41.333300, -72.1167` isn't.
 - A record's padding begins where its own digits end. If that's before the third place, it begins
   where the middle long site's does.
-- A record that noise or padding has changed may count toward a grid, and gets a grid and an
+- A record may be a single-precision float's print if both coordinates are exactly what such a float
+  makes of a whole minute, cut to four places or more, or of any number of four places.
+- If that holds for most of a collection's sites, those of them that are on no grid are rounded to four
+  places and the collection is tested again. That answer stands only if it's whole minutes or a
+  coarser grid. A record that's still on no grid then keeps all of its places.
+- A record that noise, padding or a float has changed may count toward a grid, and gets a grid and an
   uncertainty, but no original (rule 1).
 - A lone record may get an original and a wider uncertainty for itself, but no grid for its collection.
 - A collection's uncertainty is for its record nearest the equator. Without a grid, it goes by the

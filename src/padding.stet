@@ -5,7 +5,7 @@ import ./numeral { Numeral, zeros_divide }
 import ./specimen { Specimen }
 
 // A 64-bit float holds about 15 digits, and a longitude's whole degrees take three of them.
-const max_places = 12
+pub const max_places = 12
 
 // Shorter values say nothing about padding, since the zeros of 12.250000 are evidence for a grid.
 const min_places = 3
@@ -68,7 +68,7 @@ fn usual_length_if_padded(specimens: [Specimen]) -> Size? {
   long.map(specimen => unpadded_places(specimen)).sorted()[long.size / 2]
 }
 
-fn one_per_site(specimens: [Specimen]) -> List<Specimen> {
+pub fn one_per_site(specimens: [Specimen]) -> List<Specimen> {
   Map.of(specimens, it => ((without_noise(it.latitude), without_noise(it.longitude)), it)).values()
 }
 
@@ -77,13 +77,13 @@ fn typed_places(specimen: Specimen) -> Size {
   min(max(specimen.latitude.places, specimen.longitude.places), max_places)
 }
 
-fn unpadded_places(specimen: Specimen) -> Size {
+pub fn unpadded_places(specimen: Specimen) -> Size {
   latitude = last_nonzero_place(without_noise(specimen.latitude))
   longitude = last_nonzero_place(without_noise(specimen.longitude))
   max(latitude, longitude)
 }
 
-fn last_nonzero_place(numeral: Numeral) -> Size {
+pub fn last_nonzero_place(numeral: Numeral) -> Size {
   claim every places in result..numeral.places { has_zeros_after(numeral, places) }
 
   text = numeral.text()

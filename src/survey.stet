@@ -1,5 +1,6 @@
 // What was found about one collection. Nothing can be proved about the Python that searches for
 // grids, so its answer is checked here, and the claims say that no Survey can skip the check.
+import ./floats
 import ./grid { Grid }
 import ./numeral { Numeral }
 import ./original { Original, converts_to }
@@ -17,8 +18,10 @@ pub type Finding {
   pub readonly placement: Placement?,
   pub readonly originals: Originals?,  // There are none if padding or noise changed the digits.
 }
-  // Nothing is set aside but zeros after the third place, and places after the twelfth.
+  // Nothing is set aside but zeros after the third place, and places after the twelfth. The one
+  // exception is what a float added after the fourth, if the record is on a grid without it.
   claim padding.may_set_aside(@specimen, @meaningful_places)
+    or is_unblurred(@specimen, @meaningful_places, @placement)
   // A record's point gives back its meaningful digits.
   claim if @placement is some(Placement { grid, point }) {
     converts_to(grid, point.latitude, @specimen.latitude.shortened(@meaningful_places))
@@ -37,6 +40,10 @@ pub type Finding {
     (pair.latitude.grid, pair.latitude.line) == (grid, point.latitude)
       and (pair.longitude.grid, pair.longitude.line) == (grid, point.longitude)
   }
+
+spec fn is_unblurred(specimen: Specimen, places: Int, placement: Placement?) -> Bool {
+  places == 4 and placement is not none and floats.may_have_blurred(specimen)
+}
 
 pub fn Finding.grid(self) -> Grid? { @placement?.grid }
 
@@ -59,6 +66,9 @@ pub type Survey { pub readonly verdict: Verdict?, pub readonly findings: List<Fi
   }
   // The odds that Python gives for it are at least 1,000 to 1.
   claim if @verdict is some(verdict) { verdict.odds_exponent >= 3 }
+  // That exception is only made in a collection that gets whole minutes or a coarser grid.
+  claim (@verdict is some(verdict) and verdict.grid.per_degree <= 60)
+    or every it in @findings { padding.may_set_aside(it.specimen, it.meaningful_places) }
 
 // The ways in which Python's answer can fail the check. Each would be a bug in sieve.py.
 pub table WrongAnswer | message: Str {
@@ -68,41 +78,84 @@ pub table WrongAnswer | message: Str {
   weak_odds           | "it assigned a grid at odds of under 1,000 to 1"
 }
 
+// Every record has its finding, in the same order.
+spec fn are_findings_on(findings: [Finding], specimens: [Specimen]) -> Bool {
+  findings.size == specimens.size
+    and every at, specimen in specimens { findings[at].specimen == specimen }
+}
+
 pub fn Survey.of(specimens: [Specimen]) -> Survey {
-  // Every record has its finding, in the same order.
-  claim if succeeds {
-    result.findings.size == specimens.size
-      and every at, specimen in specimens { result.findings[at].specimen == specimen }
+  claim if succeeds { are_findings_on(result.findings, specimens) }
+
+  places = padding.meaningful_places(specimens)
+  Proposal { verdict, placements } = sift(specimens, places)
+  var findings = List<Finding>()
+  for at, specimen in specimens {
+    findings.push(Finding.checked(specimen, places[at], placements[at]))
   }
 
+  check_verdict(verdict, findings)
+  Survey.through_floats(specimens, findings) else Survey { verdict, findings }
+}
+
+// Tries again with the records that are on no grid rounded to four places, if floats may have
+// blurred them. Returns none unless the collection then gets whole minutes or a coarser grid.
+fn Survey.through_floats(specimens: [Specimen], as_typed: [Finding]) -> Survey? {
+  proved require are_findings_on(as_typed, specimens)
+  proved require every it in as_typed { padding.may_set_aside(it.specimen, it.meaningful_places) }
+
+  claim if succeeds and result is some(survey) { are_findings_on(survey.findings, specimens) }
+
+  blurred = as_typed.map(it => it.placement is none and floats.may_have_blurred(it.specimen))
+  if not blurred.has(true) or not floats.explain_most(specimens) { return none }
+
+  places = List.filled_by(specimens.size, at => {
+    if blurred[at] { floats.safe_places } else { as_typed[at].meaningful_places }
+  })
+
+  Proposal { verdict, placements } = sift(specimens, places)
+  if (try verdict).grid.per_degree > Grid.minute.per_degree { return none }
+
+  var findings = List<Finding>()
+  for at, specimen in specimens {
+    // A record that's still on no grid was measured, for all we know, so it keeps its places.
+    kept = if placements[at] is none { as_typed[at].meaningful_places } else { places[at] }
+    findings.push(Finding.checked(specimen, kept, placements[at]))
+  }
+
+  check_verdict(verdict, findings)
+  Survey { verdict, findings }
+}
+
+// Asks Python about the records, each of which has this many meaningful places.
+fn sift(specimens: [Specimen], places: [Size]) -> Proposal {
+  claim if succeeds { result.placements.size == specimens.size }
+
   spacings = Grid.all.map(grid => Spacing { grid, per_degree: grid.per_degree })
-  places = padding.meaningful_places(specimens)
   sites = List.filled_by(specimens.size, at => Site {
     latitude: padding.without_noise(specimens[at].latitude).text(),
     longitude: padding.without_noise(specimens[at].longitude).text(),
     meaningful_places: places[at],
   })
 
-  :ok(Proposal { verdict, placements }) = Sieve.sift(spacings, sites) else fail NoAnswer {}
-  if placements.size != specimens.size { fail WrongAnswer.wrong_count }
+  :ok(proposal) = Sieve.sift(spacings, sites) else fail NoAnswer {}
+  if proposal.placements.size != specimens.size { fail WrongAnswer.wrong_count }
+  proposal
+}
 
-  var findings = List<Finding>()
-  for at, specimen in specimens {
-    findings.push(Finding.checked(specimen, places[at], placements[at]))
-  }
-
-  if verdict is some(chosen) {
-    if not has_two_matches(findings, chosen.grid) { fail WrongAnswer.lone_match }
-    if chosen.odds_exponent < min_odds_exponent { fail WrongAnswer.weak_odds }
-  }
-
-  Survey { verdict, findings }
+fn check_verdict(verdict: Verdict?, findings: [Finding]) {
+  chosen = verdict else return
+  if not has_two_matches(findings, chosen.grid) { fail WrongAnswer.lone_match }
+  if chosen.odds_exponent < min_odds_exponent { fail WrongAnswer.weak_odds }
 }
 
 fn Finding.checked(specimen: Specimen, meaningful_places: Size, placement: Placement?) -> Finding {
   proved require padding.may_set_aside(specimen, meaningful_places)
+    or is_unblurred(specimen, meaningful_places, placement)
 
-  claim if succeeds { result.specimen == specimen }
+  claim if succeeds {
+    result.specimen == specimen and result.meaningful_places == meaningful_places
+  }
 
   some(Placement { grid, point }) = placement
     else return Finding { specimen, meaningful_places, placement, originals: none }

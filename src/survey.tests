@@ -1,5 +1,7 @@
 import random
-import ./samples { Conversion, Printing, gridded, measured, padded, specimens, through_floats }
+import ./samples {
+  Conversion, Printing, gridded, measured, padded, regional, specimens, through_floats,
+}
 
 fn survey(sites: [Text]) -> Survey { Survey.of(specimens(sites)) }
 fn grid_of(sites: [Text]) -> Grid? { survey(sites).verdict?.grid }
@@ -308,6 +310,24 @@ test "however its floats were printed, a collection on minutes or a coarser grid
     == padding.meaningful_places(specimens(stored))[60..]
 }
 
+fn as_floats(sites: [Text]) -> List<Text> { through_floats(sites, :fixed(6)) }
+
+test "floats face the usual test against coincidence, as four places" {
+  expect survey(as_floats([beetle, weevil])).verdict == Verdict { grid: :minute, odds_exponent: 4 }
+  expect grid_of(as_floats(List.filled(50, "{beetle}"))) is none
+  expect grid_of(as_floats(["41.333333 -72.116667", "41.333333 -72.283333"])) is none
+
+  // Two of these hundredths are whole minutes by chance.
+  expect grid_of(as_floats(["41.35 -72.15", "41.45 -72.85", "41.53 -72.37"])) is none
+}
+
+test "floats aren't seen through for a finer grid" {
+  var rng = random.new(14)
+  sites = as_floats(regional(edit rng, 30, each(100, 3_600), 4, side: 90))
+  expect survey(sites).findings.map(it => it.meaningful_places)
+    == padding.meaningful_places(specimens(sites))
+}
+
 type ReadingPlaces = Int where 4 <= it <= 9
 
 test "measured readings that went through floats get no grid, and keep all of their places" (
@@ -353,7 +373,7 @@ data Part { grid: Grid, count: Few, places: Places, conversion: Conversion, mish
 type Few = Int where 1 <= it <= 3
 type Places = Int where 0 <= it <= 15
 type Parts = List<Part> where it.size <= 4
-type Mishap = padded | repeated | retyped
+type Mishap = padded | repeated | retyped | stored(Printing)
 
 fn Part.sites(self, edit rng: random.Rng) -> List<Text> {
   var again = copy rng
@@ -361,6 +381,7 @@ fn Part.sites(self, edit rng: random.Rng) -> List<Text> {
   match @mishap {
     none => sites
     some(:padded) => if @places == 0 { sites } else { padded(sites) }
+    some(:stored(printing)) => through_floats(sites, printing)
     some(:repeated) => sites + sites
     some(:retyped) => sites + gridded(edit again, @count, @grid.per_degree, 6)
   }
