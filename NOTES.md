@@ -1,20 +1,9 @@
 # Notes
 
 ## Open questions
-- **Should evenly spaced sites be able to get a grid (rule 4)?** The odds suppose that each site's
-  digits are independent. Ten traps that are 30 m apart, on a diagonal and typed to four places, can
-  keep step with whole seconds, and then get that grid. The digits alone can't tell the two apart.
-- **Should padding count toward a grid that isn't decimal (rule 4)?** It does, if no grid passes
-  without it. So two measured sites that are padded from three places, and all end in 0 or 5 there,
-  get tenths of a minute and not thousandths of a degree. That happens to one such pair in about 700,
-  but the odds that are printed count the zeros. It makes the uncertainty larger, so it's been kept.
 - **Should a site in seconds that ends in zeros keep a grid of its own?** About one in 100 does, as
   `17.920000, 39.912500`, and so counts as padded. Its four places are then too few to stand apart, so
   among GPS readings it gets 16 m and no original, where it had 43 m. In a collection on seconds it follows.
-- **Should very short digits be able to keep a grid against many misses?** Minutes at two places, or
-  half degrees without their zeros, say so little that a tenth to a third of other sites can cost
-  them the grid. They then get what their digits call for: 1400 m for 2400 m, or 14 km for 70 km.
-  Minutes at two places that were then padded, as in `12.330000`, pass for hundredths, and get 1400 m too.
 
 ## Rules that must always hold
 1. Every original that's proposed for my record rounds or truncates back to exactly the digits that

@@ -21,6 +21,10 @@ name, and ignores any others. Export it as text, since a spreadsheet may change 
 | latitude, longitude | decimalLatitude, decimalLongitude | Decimal degrees as typed: `-3.4166`, `3,4166 S` |
 | uncertainty_m | coordinateUncertaintyInMeters | The contributor's uncertainty in meters, or blank |
 
+A stray quote, such as a bare ditto mark, has a table refused, with its line. So does a quoted cell that
+spreads a row over several lines, if the first and the last each have as many cells as the header. Between
+tabs, such a table is read instead with one row to a line, and every quote as an ordinary character.
+
 It exits with 0, or with 1 if it skipped a row that it couldn't read, which it names on standard
 error. 2 means that the input was refused, and 3 that the run didn't finish.
 
@@ -41,11 +45,40 @@ seconds, and counts how often random digits of the same length would match each.
 - **A record stands apart** if it misses that grid (`off_grid`), has far fewer digits than its
   neighbors (`short`), or matches another grid too well for a coincidence in a collection of that
   size (`own_grid`).
+- **Padding is set aside:** zeros after the third place if most of the collection has them, and
+  otherwise two or more on both coordinates, after four places or more of a record's own.
+- **Single-precision floats,** such as `41.333332` for 41°20', are tried again at four places, if most
+  sites have such digits. That's kept if it gives whole minutes or a coarser grid. As with padding, a
+  record gets an original only if that gives back every digit.
 - **The suggested uncertainty** is the diagonal of a grid cell, or of the last digit's, rounded up to
   two figures. A larger stated one is kept. It covers precision alone, so add to it for the datum and
   the size of the locality.
 - **A collection's uncertainty** is that of its grid or its usual digits, or else the largest figure
-  that more than half of its sites need, if that's more.
+  that more than half of its sites need, if that's more. In both, records on no grid whose values are
+  equal are one site, which goes by its longest form.
+
+## Its limits
+- **Evenly spaced sites may get a grid.** Ten traps that are 30 m apart, typed to four places, can keep
+  step with whole seconds. The odds suppose that each site's digits are independent.
+- **Padding may count toward a grid that isn't decimal,** if no grid passes without it. Two measured
+  sites that are padded from three places get tenths of a minute about one time in 700.
+- **Very short digits may lose their grid to a minority.** A tenth to a third of other sites can cost
+  minutes at two places their grid, or half degrees without their zeros. They then get 1400 m for
+  2400 m, or 14 km for 70 km. Minutes that were padded from two places pass for hundredths.
+- **Ditto marks are found by counting cells.** A real note whose first and last lines happen to fit is
+  refused too. Rows that a quote has joined aren't noticed if the first or the last has the wrong
+  number of cells, and the joined row has the right one.
+- **Floats are only seen through to whole minutes or a coarser grid,** where most sites have them, and
+  if they were typed to four places or more. They count as four places against coincidence, so two
+  sites may not be enough. In their shortest form, tenths, halves and the like are just short digits.
+- **A reading that ends in two zeros by chance is widened,** as from 1 m to 14 m. That's about one in
+  10,000. A site in seconds that ends so may lose a grid of its own, and get 16 m for 43 m. A minority
+  with one zero, or with zeros after only three places, isn't taken as padded.
+- **Only equal values make one site on no grid.** `41.5291` and `41.52912` are two. In the test for a
+  grid, a site that's typed in two ways is still two misses.
+- **A tab-separated table is read wholly with its quoting, or wholly without.** After one stray quote,
+  `"Ants"` keeps its quotes and each line of a note is a row, so a quoted heading or a line break in a
+  note can still have the table refused.
 
 ## What's proved
 Nothing is proved about the Python. Its answer is checked on every run, and one that fails stops the
@@ -64,7 +97,8 @@ It's proved that no result skips the check, and that:
   collection, or else is named as skipped. Each collection is analyzed, and each of its records gets
   one result.
 - **Little is set aside.** A match may round a coordinate to twelve places, and then ignore trailing
-  zeros after the third, but nothing else.
+  zeros after the third. The one exception is a record that's taken for a float's print. That may be
+  rounded to four places, if it's then on a grid and its collection is on whole minutes or a coarser one.
 - **A record's cells are true,** in both outputs. They have its name, coordinates and uncertainties,
   and its original, read as degrees, minutes and seconds, rounds or truncates to exactly its digits.
 - **A record's suggestion** is its own figure or its stated one, whichever is larger. If it states
@@ -74,21 +108,24 @@ It's proved that no result skips the check, and that:
   coarser, with the way to its grid point added to each side.
 - **A collection's uncertainty** is the diagonal of its grid's cell, or of its usual digits', at its
   record nearest the equator. It's raised just to the largest figure that more than half of its
-  sites need, where a site counts once, by the smallest of its records' figures.
+  sites need, where a site counts once, by the smallest of its records' figures. Its usual digits are
+  those of its middle site on no grid, where equal values are one site, in its longest form.
 - **A diagonal** is at least its cell's height, and at most 11% and 2 m over its length at the
   equator.
 
 ## What's only tested
 - **That coincidence gives no grid.** That's a matter of odds, so a rare collection will get one.
-  test/coincidence.py runs 7,000 measured collections that crowd into a few kilometers, at three or
-  four places, and compares the odds of 3,000 gridded ones with a slow model's.
-- **The choice of grid,** which records stand apart, and when zeros count as padding.
+  test/coincidence.py runs 11,000 measured collections that crowd into a few kilometers, at three or
+  four places and some through floats, and compares the odds of 3,000 gridded ones with a slow model's.
+- **The choice of grid,** which records stand apart, when zeros count as padding, and which digits
+  are taken for a float's print.
 - **That every collection gets a result,** whatever the order of its rows. The proofs say nothing of
   a run that stops. test/mixed.py runs 6,000 collections in mixed notations, in two orders.
 - **That a diagonal reaches across its cell** at each latitude, which is compared with the WGS 84
   ellipsoid, and turning a coordinate into a float for that.
 - **The rest of reading:** guessing the separator, a row's line number, noticing that a stray quote
-  has joined two lines into one row, and which marks may stand beside a coordinate or group thousands.
+  has joined two lines into one row, turning a tab-separated table's quotes into ordinary characters,
+  and which marks may stand beside a coordinate or group thousands.
 - **The rest of printing:** laying the cells out under their collections, and the report's headings
   and remarks. test/archive.py checks both outputs for some 34,000 made-up records against Python's
   own decimal arithmetic.
