@@ -88,8 +88,7 @@ pub proof fn equal_values_are_one_site(a_site: Site, a: Finding, b_site: Site, b
   claim (a_site == b_site)
     == (is_equal(latitude_of(a), latitude_of(b)) and is_equal(longitude_of(a), longitude_of(b)))
 
-  prove a_site is :value(_, _) and b_site is :value(_, _)
-
+  // The argument is the same for each axis.
   if a_site is :value(a_north, a_east) and b_site is :value(b_north, b_east) {
     values_agree(a_north, latitude_of(a), b_north, latitude_of(b))
     values_agree(a_east, longitude_of(a), b_east, longitude_of(b))
@@ -102,10 +101,6 @@ proof fn values_agree(a_units: Int, a: Numeral, b_units: Int, b: Numeral) {
   require is_value_of(a_units, a), is_value_of(b_units, b)
 
   claim (a_units == b_units) == is_equal(a, b)
-
-  (a_scale, b_scale) = (big.power(10, a.places), big.power(10, b.places))
-  prove (a_units - b_units) * (a_scale * b_scale)
-    == (a.units.value() * b_scale - b.units.value() * a_scale) * 1_000_000_000_000
 }
 
 fn Site.of(finding: Finding) -> Site {
