@@ -205,3 +205,10 @@ test "a run-on quote is noticed whether or not the separators in other cells are
 
   expect Archive.read(header.replace("\n", ",note\n") + rows) fails RunOnQuote { line: 2 }
 }
+
+test "a quote in the header can't take in every row, whichever column it's closed in" {
+  text = header.replace("\n", ",\",note\n") + "A,x,1,2,,Moshi,Camp\nA,y,3,4,,Moshi,\"\n"
+  expect summary(text) fails RunOnQuote { line: 1 }
+  expect summary(text.replace(",", "\t")) == ["A x 1 2 -", "A y 3 4 -"]
+  expect summary(header.replace("\n", ",\"field\nnote\"\n") + "A,x,1,2,,Moshi\n") == ["A x 1 2 -"]
+}
