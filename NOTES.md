@@ -69,6 +69,8 @@
   line and its last, cut at every separator, each have as many cells as the header (rule 5).
 - The row's other quoted cells can't hide that. It's refused too if the lines where that cell begins and
   ends have as many cells as the header, when each of the others counts as one.
+- A header of several lines is also refused if its first line has all five columns, and as many cells
+  as its last.
 - A tab-separated table that's refused with its quoting is read with one row to a line, and every quote
   as an ordinary character. That includes one whose quotes only leave a row with too few cells.
 - If that fails too, the first reason is given where it was a row's length or a lone CR, or where the

@@ -2,7 +2,7 @@
 import csv
 import ./coordinate { Axis }
 import ./numeral { Numeral, shows, unsigned_reading }
-import ./row { Column, Row, are_renamed, column_name, has_cells, runs_on }
+import ./row { Column, Row, are_renamed, column_name, has_cells, header_runs_on, runs_on }
 import ./specimen { Specimen }
 
 pub data MissingColumn { column: Column }
@@ -102,7 +102,7 @@ fn Archive.parse(text: Str, separator: csv.Separator) -> Archive {
 
   spec table = csv.table_of(csv.without_bom(text, true), separator)
   var rows = csv.named_reader(text, separator)
-  if runs_on(rows.names, separator) { fail RunOnQuote { line: rows.line } }
+  if header_runs_on(rows.names, separator) { fail RunOnQuote { line: rows.line } }
   rows.rename_columns(heading => column_name(heading))
   for column in Column.all {
     if not rows.names.has(column.name) { fail MissingColumn { column } }

@@ -210,5 +210,18 @@ test "a quote in the header can't take in every row, whichever column it's close
   text = header.replace("\n", ",\",note\n") + "A,x,1,2,,Moshi,Camp\nA,y,3,4,,Moshi,\"\n"
   expect summary(text) fails RunOnQuote { line: 1 }
   expect summary(text.replace(",", "\t")) == ["A x 1 2 -", "A y 3 4 -"]
-  expect summary(header.replace("\n", ",\"field\nnote\"\n") + "A,x,1,2,,Moshi\n") == ["A x 1 2 -"]
+
+  // Two ditto marks side by side make the second row as short as the joined header.
+  expect summary(text.replace("Moshi,\"", "\",\"").replace("Camp", "\"")) fails RunOnQuote {
+    line: 1,
+  }
+}
+
+test "a quoted heading may have a line break" {
+  position = each(0..=5)
+  text = table_with(["Moshi"], position, ",").replace("note", "\"field\nnote\"")
+  expect summary(text) == records_up_to(1)
+
+  in_middle = "collection,specimen,latitude,\"field\nnote\",longitude,uncertainty_m,id\n"
+  expect summary(in_middle + "A,x,1,Moshi,2,,7\n") == ["A x 1 2 -"]
 }

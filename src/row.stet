@@ -94,6 +94,14 @@ pub fn runs_on(cells: [Text], separator: csv.Separator) -> Bool {
   false
 }
 
+// A header that has taken in a row may have changed its own length by that. So if its first line
+// has all the columns that are used, that line's length counts as the header's too.
+pub fn header_runs_on(headings: [Text], separator: csv.Separator) -> Bool {
+  (first, last) = cells_at_ends(headings.join("{Char(separator)}"), separator) else return false
+  below = headings[min(first, headings.size)..]
+  runs_on(headings, separator) or (first == last and below.all(it => column_name(it).is_empty()))
+}
+
 // Counts the cells on the first line and on the last, if there are several lines.
 fn cells_at_ends(text: Str, separator: csv.Separator) -> (Int, Int)? {
   (first_line, some(rest)) = text.cut('\n') else return none
