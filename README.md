@@ -131,4 +131,4 @@ It's proved that no result skips the check, and that:
   own decimal arithmetic.
 
 A run on 640,000 records takes a minute or two, or up to four if they're one collection in mixed
-notations.
+notations or through floats.
