@@ -1,9 +1,9 @@
 # Notes
 
 ## Open questions
-- **Should a site in seconds that ends in zeros keep a grid of its own?** About one in 100 does, as
-  `17.920000, 39.912500`, and so counts as padded. Its four places are then too few to stand apart, so
-  among GPS readings it gets 16 m and no original, where it had 43 m. In a collection on seconds it follows.
+- **Should a table be filled if the filled one would be refused?** The new column can make a note of
+  several lines pass for two rows that a ditto mark has joined. The first `--fill` is right, so its table
+  is printed. Any later run refuses that table, and so changes nothing.
 
 ## Rules that must always hold
 1. Every original that's proposed for my record rounds or truncates back to exactly the digits that
@@ -17,6 +17,10 @@
 6. If my table can be read, I get a result for every collection, whatever digits its records have,
    and the order of my rows doesn't change it.
 7. My collection's uncertainty is never below what more than half of its sites need.
+8. Filling changes nothing in my table but uncertainties and remarks, and every row comes back in its
+   place.
+9. No uncertainty goes down when I fill my table, and none changes without a remark that gives the old one.
+10. Filling a table that's just been filled changes nothing more.
 
 ## Other rules
 - A record's neighbors are the rest of its collection, however far away they were found.
@@ -78,3 +82,12 @@
 - A record with no name is called by its line number.
 - Coordinates are printed as signed decimals, with all their places.
 - The CSV output begins with a byte-order mark, and has a `'` before a cell that could run as a formula.
+- `--fill` takes a stated zero for a figure when it weighs a record, so one that's off its collection's
+  grid goes by its own digits, and doesn't get the collection's uncertainty.
+- A cell is blank if it has nothing but white space. A new uncertainty replaces the whole cell, with its
+  spaces and its unit, and a remark follows the old one's last space.
+- In a table that's read without quoting, a remark follows any quotes in its cell.
+- Bars are accepted as separators too. There a remark that follows another has its cell quoted, since
+  ` | ` would otherwise split it (rule 8).
+- A row with no coordinates still has the table refused if it has the wrong number of cells.
+- The count of rows includes those that weren't weighed, and is in plain digits.
