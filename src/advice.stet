@@ -171,6 +171,9 @@ fn larger(first: Numeral, second: Numeral) -> Numeral {
 // A record that's off the grid may be a GPS reading. With nobody's word for that, it may as well be
 // a typing error, so it gets the collection's uncertainty.
 fn needed_uncertainty(finding: Finding, standing: Standing, own: Int, for_collection: Int) -> Int {
-  is_unvouched = standing is :off_grid and finding.specimen.stated is none
-  if is_unvouched { max(for_collection, own) } else { own }
+  if is_unvouched(finding, standing) { max(for_collection, own) } else { own }
+}
+
+pub fn is_unvouched(finding: Finding, standing: Standing) -> Bool {
+  standing is :off_grid and finding.specimen.stated is none
 }

@@ -1,0 +1,64 @@
+import random
+import ./advice { Advice }
+import ./grid { Grid }
+import ./samples { gridded, specimens }
+import ./survey { Survey }
+
+const in_minutes: List<Text> = ["41.333333 -72.116667", "41.416667 -72.283333", "41.05 -72.433333"]
+
+fn revisions(sites: [Text]) -> List<Revision?> {
+  Advice.of(Survey.of(specimens(sites))).entries.map(entry => Revision.of(entry))
+}
+
+// The remark on one more record among these.
+fn remark_on(site: Str, neighbors: [Text] = []) -> Text? {
+  var sites = copy neighbors
+  sites.push(site)
+  revisions(sites)[neighbors.size]?.remark
+}
+
+test "a stated figure is replaced just if it's below the suggestion" {
+  stated = each("0.001", "12.5", "2399.99")
+  expect revisions(["41.716667 -72.866667 {stated}"]) == [
+    Revision {
+      meters: "2400",
+      remark: "Uncertainty 2400 m (was {stated}) for whole minutes: likely 41°43'N 72°52'W",
+    },
+  ]
+
+  expect remark_on("41.716667 -72.866667 {each("2400", "2400.0", "2400.01", "5000")}") == none
+  expect remark_on("41.529137 -72.318264 0.5") == "Uncertainty 1 m (was 0.5) for its digits"
+}
+
+test "a blank or a zero is only replaced by 30 m or more" {
+  (stated, was) = each(("", "blank"), ("0", "0"), ("0.00", "0.00"))
+  expect remark_on("41.5291 -72.3183 {stated}") == none
+  expect remark_on("41.529 -72.318 {stated}") == "Uncertainty 140 m (was {was}) for its digits"
+}
+
+test "a suggestion of exactly 30 m is enough" {
+  stated = each(none, Numeral.read("0"))
+  expect is_outdone(stated, Numeral.whole(30)) and not is_outdone(stated, Numeral.whole(29))
+}
+
+test "only a record that's off the grid and states nothing is revised for its collection" {
+  expect remark_on("41.271846 -72.190352", in_minutes)
+    == "Uncertainty 2400 m (was blank) for its collection"
+  expect remark_on("41.271846 -72.190352 0", in_minutes) == none
+  expect remark_on("41.2718 -72.1904 5", in_minutes) == "Uncertainty 14 m (was 5) for its digits"
+}
+
+test "a record with a grid but no original is given its grid alone" {
+  expect remark_on("41.333300 -72.116700", ["41.416700 -72.283300", "41.583300 -72.433300"])
+    == "Uncertainty 2400 m (was blank) for whole minutes"
+}
+
+test "on every grid, a figure is whole and a remark has nothing that needs quotes" (seed: u64) {
+  var rng = random.new(seed)
+  grid = rng.choice(Grid.all) else panic("there are grids")
+  for revision in revisions(gridded(edit rng, 4, grid.per_degree, 7)) {
+    Revision { meters, remark } = revision else panic("every grid's cell is over 30 m")
+    expect meters.bytes.all(c => c.is_digit())
+    expect not remark.bytes.any(c => c is '"' | ',' | ';' | '|' | '\t' | '\r' | '\n')
+  }
+}
