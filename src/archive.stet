@@ -1,6 +1,7 @@
 // Reads the curator's table, and groups its records by collection.
 import csv
 import ./coordinate { Axis }
+import ./dialect { Dialect }
 import ./numeral { Numeral, shows, unsigned_reading }
 import ./row { Column, Row, are_renamed, column_name, has_cells, header_runs_on, runs_on }
 import ./specimen { Specimen }
@@ -17,13 +18,17 @@ pub table Problem | message: Str {
   bad_uncertainty | "the uncertainty isn't a plain number of meters"
 }
 
-pub data Skipped { line: Size, problem: Problem }
+// `has_site` is false if the row's latitude and longitude are both blank.
+pub data Skipped { line: Size, problem: Problem, has_site: Bool }
 
 // What became of one row.
 pub type Outcome = kept(Row, Specimen) | skipped(Row, Problem)
 
 // Collections and their records are in the order that they first appear.
 pub type Archive {
+  pub readonly dialect: Dialect,
+  pub readonly headings: List<Text>,
+  pub readonly row_count: Size = 0,
   pub readonly collections: Map<Text, List<Specimen>> = Map(),
   pub readonly skipped: List<Skipped> = [],
   outcomes: ProofOnly<List<Outcome>> = proof_only([]),
@@ -33,8 +38,9 @@ pub type Archive {
     (@collections.get(name) else []) == kept_under(name, @outcomes)
   }
   claim @skipped == @outcomes.flat_map(it => as_skipped(it))
-  claim every outcome in @outcomes {
-    if outcome is :kept(row, specimen) { is_read_from(specimen, row) }
+  claim @row_count == @outcomes.size
+  claim every at, outcome in @outcomes {
+    if outcome is :kept(row, specimen) { is_read_from(specimen, row) and specimen.row_index == at }
   }
   claim every _, specimens in @collections { not specimens.is_empty() }
 
@@ -47,7 +53,8 @@ spec fn as_kept(outcome: Outcome, name: Text) -> [Specimen] {
 }
 
 spec fn as_skipped(outcome: Outcome) -> [Skipped] {
-  if outcome is :skipped(row, problem) { [Skipped { line: row.line, problem }] } else { [] }
+  :skipped(row, problem) = outcome else return []
+  [Skipped { line: row.line, problem, has_site: row.latitude != "" or row.longitude != "" }]
 }
 
 spec fn Outcome.row(self) -> Row {
@@ -84,8 +91,10 @@ pub fn Archive.read(text: Str) -> Archive {
       or result.has_rows_of(with_plain_quotes(text), '\t')
   }
 
-  Archive.parse(text, csv.guess_separator(text)) catch refusal {
-    Archive.parse(with_plain_quotes(text), '\t') catch again {
+  quoted = Dialect { separator: csv.guess_separator(text), has_quoting: true }
+  plain = Dialect { separator: '\t', has_quoting: false }
+  Archive.parse(text, quoted) catch refusal {
+    Archive.parse(with_plain_quotes(text), plain) catch again {
       // Unless its columns were found and a quote was at fault, the first reason says more.
       if again is MissingColumn(_) { fail refusal }
       if refusal is csv.ParseError { kind: :wrong_cell_count | :bare_cr, .. } { fail refusal }
@@ -97,18 +106,20 @@ pub fn Archive.read(text: Str) -> Archive {
 // Rewrites tab-separated text so that each line is a row, and each quote an ordinary character.
 fn with_plain_quotes(text: Str) -> Text { csv.repair(text, '\t', csv.Leniency { quotes: :off }) }
 
-fn Archive.parse(text: Str, separator: csv.Separator) -> Archive {
-  claim if succeeds { result.has_rows_of(text, separator) }
+// `text` is strict CSV, whichever dialect it was typed in.
+fn Archive.parse(text: Str, dialect: Dialect) -> Archive {
+  claim if succeeds { result.has_rows_of(text, dialect.separator) }
 
+  separator = dialect.separator
   spec table = csv.table_of(csv.without_bom(text, true), separator)
   var rows = csv.named_reader(text, separator)
   if header_runs_on(rows.names, separator) { fail RunOnQuote { line: rows.line } }
+  var archive = Archive { dialect, headings: rows.names }
   rows.rename_columns(heading => column_name(heading))
   for column in Column.all {
     if not rows.names.has(column.name) { fail MissingColumn { column } }
   }
 
-  var archive = Archive {}
   loop {
     invariant rows.separator_byte() == separator and not rows.is_exact()
     invariant archive.outcomes.size < table.size and are_renamed(rows.names, table[0])
@@ -128,8 +139,11 @@ fn Archive.add(edit self, row: Row, groups_with_points: Bool) {
     and outcome.row() == row
     and @outcomes == old @outcomes + [outcome]
 
-  specimen = read_specimen(row, groups_with_points) catch problem {
-    @skipped.push(Skipped { line: row.line, problem })
+  row_index = @row_count
+  @row_count += 1
+  specimen = read_specimen(row, row_index, groups_with_points) catch problem {
+    has_site = not (row.latitude.is_empty() and row.longitude.is_empty())
+    @skipped.push(Skipped { line: row.line, problem, has_site })
     @outcomes = proof_only(@outcomes + [Outcome.skipped(row, problem)])
     return
   }
@@ -138,8 +152,8 @@ fn Archive.add(edit self, row: Row, groups_with_points: Bool) {
   @collections.get_or_insert(row.collection, []).push(specimen)
 }
 
-fn read_specimen(row: Row, groups_with_points: Bool) -> Specimen {
-  claim if succeeds { is_read_from(result, row) }
+fn read_specimen(row: Row, row_index: Size, groups_with_points: Bool) -> Specimen {
+  claim if succeeds { is_read_from(result, row) and result.row_index == row_index }
 
   // 5.000 is taken for five only if the row's coordinates show that a point is its decimal mark.
   claim if succeeds and result.stated?.places == 3 {
@@ -159,6 +173,7 @@ fn read_specimen(row: Row, groups_with_points: Bool) -> Specimen {
   shows_decimal_point =
     coordinates.any(it => it.has('.')) and not coordinates.any(it => it.has(','))
   Specimen {
+    row_index,
     name: if row.specimen.is_empty() { "line {row.line}" } else { row.specimen },
     latitude: Axis.latitude.read(row.latitude) else fail Problem.bad_latitude,
     longitude: Axis.longitude.read(row.longitude) else fail Problem.bad_longitude,

@@ -32,13 +32,34 @@ test "a row that can't be read is listed, and the others are kept" {
     == [(2, :no_collection), (3, :bad_latitude), (4, :bad_longitude)]
 }
 
+test "rows are numbered without blank lines or the line breaks in cells" {
+  archive = Archive.read("\n" + header + "B,\"a\nb\",1,2,\n\nA,c,x,2,\nA,d,1,2,\nB,e,1,2,\n\n")
+  expect archive.collections.values().flat_map(all => all.map(it => Int(it.row_index))) == [0, 3, 2]
+  expect archive.row_count == 4
+}
+
+test "a skipped row has a site unless both of its coordinates are blank" {
+  archive = Archive.read(header + "A,a,,,\n,b, ,\"\",NA\nA,c,,2,\nA,d,1,,\n,e,1,2,\n")
+  expect archive.skipped.map(it => it.has_site) == [false, false, true, true, true]
+}
+
+test "an archive says how its table was read" {
+  expect Archive.read(header.replace(",", ";")).dialect
+    == Dialect { separator: ';', has_quoting: true }
+
+  archive = Archive.read(("\",Note," + header).replace(",", "\t"))
+  expect archive.dialect == Dialect { separator: '\t', has_quoting: false }
+  expect archive.headings[..3] == ["\"", "Note", "collection"]
+}
+
 test "an uncertainty that could be misread is never taken as smaller or as blank" {
   text = each(
     header + "A,x,1,2,{each("2 km", "-5", "unknown", "1e4", "\"5,000\"", "5 000", "m")}\n",
     header.replace(",", ";") + "A;x;1;2;5.000\n",
   )
 
-  expect Archive.read(text).skipped == [Skipped { line: 2, problem: :bad_uncertainty }]
+  expect Archive.read(text).skipped
+    == [Skipped { line: 2, problem: :bad_uncertainty, has_site: true }]
 }
 
 test "each column has to be there exactly once" {
@@ -54,7 +75,8 @@ test "beside a decimal comma, a point may group thousands, whatever separates th
     header + "A,x,\"1,50\",\"2,25\",5.000\n",
   )
 
-  expect Archive.read(text).skipped == [Skipped { line: 2, problem: :bad_uncertainty }]
+  expect Archive.read(text).skipped
+    == [Skipped { line: 2, problem: :bad_uncertainty, has_site: true }]
   expect summary(tabs + "A\tx\t1.50\t2.25\t5.000\nA\ty\t1,50\t2,25\t5.5\n")
     == ["A x 1.50 2.25 5.000", "A y 1.50 2.25 5.5"]
 }
@@ -62,7 +84,7 @@ test "beside a decimal comma, a point may group thousands, whatever separates th
 test "beside whole degrees, a point may group thousands too" {
   tabs = header.replace(",", "\t")
   archive = Archive.read(tabs + "A\tx\t12,333333\t45,116667\t30\nA\ty\t12\t45\t250.000\n")
-  expect archive.skipped == [Skipped { line: 3, problem: :bad_uncertainty }]
+  expect archive.skipped == [Skipped { line: 3, problem: :bad_uncertainty, has_site: true }]
 }
 
 // What a person may type in a column that isn't used.

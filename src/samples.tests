@@ -8,6 +8,7 @@ import ./specimen { Specimen }
 pub fn specimen(site: Str) -> Specimen {
   words = site.words().list()
   Specimen {
+    row_index: 0,
     name: site,
     latitude: Axis.latitude.read(words[0]) else panic("not a latitude"),
     longitude: Axis.longitude.read(words[1]) else panic("not a longitude"),
