@@ -1,0 +1,89 @@
+// Writes new uncertainties and their remarks into the curator's own table, and keeps all the rest.
+import unicode
+import ./archive { Archive }
+import ./dialect { Dialect }
+import ./revision { Revision }
+import ./row { Column, column_name }
+
+pub const remarks_heading = "georeferenceRemarks"
+const byte_order_mark = "\u{feff}"
+
+pub data TwoRemarksColumns {}
+
+// Where a table's two columns are, counted from 0. A remarks column that's added comes last.
+pub type Layout { dialect: Dialect, uncertainty_at: Size, remarks_at: Size, adds_remarks: Bool }
+  claim @uncertainty_at != @remarks_at
+
+pub fn Layout.of(archive: Archive) -> Layout {
+  headings = archive.headings
+  if headings.count(it => is_remarks(it)) > 1 { fail TwoRemarksColumns {} }
+  remarks_at = headings.find_where(it => is_remarks(it))
+  Layout {
+    dialect: archive.dialect,
+    uncertainty_at: headings.find_where(it => column_name(it) == Column.uncertainty_m.name)
+      else panic("the header has every column"),
+    remarks_at: remarks_at else headings.size,
+    adds_remarks: remarks_at is none,
+  }
+}
+
+fn is_remarks(heading: Str) -> Bool {
+  unicode.trim(heading).lower_ascii() == remarks_heading.lower_ascii()
+}
+
+// `table` is the text that the archive was read from, and each of its rows has a revision or none.
+pub fn Layout.fill(self, table: Str, revisions: [Revision?]) -> Text {
+  start = if table.starts_with(byte_order_mark) { byte_order_mark } else { "" }
+  start + @fill_lines(@dialect.lines(table[start.size..]), revisions).join("\n")
+}
+
+fn Layout.fill_lines(self, lines: [Str], revisions: [Revision?]) -> List<Text> {
+  var filled = List<Text>(), rows_above = 0
+  for line in lines {
+    row = line.trim_suffix("\r")
+    if row.is_empty() {
+      filled.push(line)
+      continue
+    }
+
+    new_row = if rows_above == 0 {
+      @with_column(row, remarks_heading)
+    } else {
+      @fill_row(row, revisions[rows_above - 1])
+    }
+
+    filled.push(new_row + line[row.size..])
+    rows_above += 1
+  }
+
+  if rows_above != revisions.size + 1 { panic("the table has the rows that were read") }
+  filled
+}
+
+fn Layout.with_column(self, row: Str, cell: Str) -> Text {
+  if @adds_remarks { "{row}{Char(@dialect.separator)}{cell}" } else { row }
+}
+
+fn Layout.fill_row(self, row: Str, revision: Revision?) -> Text {
+  widened = @with_column(row, "")
+  change = revision else return widened
+  @revise(@dialect.cells(widened), change).join("{Char(@dialect.separator)}")
+}
+
+fn Layout.revise(self, cells: [Str], revision: Revision) -> List<Text> {
+  var revised = cells.map(cell => "{cell}")
+  revised[@uncertainty_at] = @retyped(cells[@uncertainty_at], revision.meters)
+  revised[@remarks_at] = @with_remark(cells[@remarks_at], revision.remark)
+  revised
+}
+
+fn Layout.with_remark(self, cell: Str, remark: Str) -> Text {
+  earlier = @dialect.between_quotes(cell) else cell
+  @retyped(cell, if unicode.trim(earlier).is_empty() { remark } else { "{earlier} | {remark}" })
+}
+
+// A cell keeps its quotes. It only needs new ones if the table is separated by bars.
+fn Layout.retyped(self, cell: Str, text: Str) -> Text {
+  is_quoted = @dialect.between_quotes(cell) is not none or text.has(@dialect.separator)
+  if is_quoted { "\"{text}\"" } else { text }
+}
