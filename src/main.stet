@@ -1,4 +1,4 @@
-// false-precision [--csv] [FILE]
+// false-precision [--csv | --fill] [FILE]
 //
 // Reads a table of specimen records, and reports which coordinates are less precise than they look.
 import cli
@@ -7,7 +7,9 @@ import io
 import system
 import ./advice { Advice }
 import ./archive { Archive, MissingColumn, RunOnQuote, Skipped }
+import ./layout { Layout }
 import ./report
+import ./revision
 import ./sheet
 import ./specimen { Specimen }
 import ./survey { Survey, WrongAnswer }
@@ -17,17 +19,23 @@ import ./survey { Survey, WrongAnswer }
 data Options {
   file: cli.FileOrDash?,
   as_csv: Bool,  // write a row of CSV for each record, in place of the report
-}
+  fill: Bool,    // write the table back, with better uncertainties and a remark on each change
+} where not (as_csv and fill), "--fill can't be used with --csv"
 
-Options is cli.Cli { file as "FILE", as_csv as "--csv" }
+Options is cli.Cli { file as "FILE", as_csv as "--csv", fill as "--fill" }
 
 // Each holds the message for the user.
 type Failure = bad_input(Text) | unfinished(Text)
 
-fn read_archive(file: cli.FileOrDash?) -> Archive {
+const two_remarks = "more than one column is named {layout.remarks_heading}"
+
+fn read_table(file: cli.FileOrDash?) -> Text {
   bytes = io.reader_or_stdin(file?.path()).read_all() catch e { fail Failure.bad_input("{e}") }
-  text = bytes.utf8() else fail Failure.bad_input("the input isn't UTF-8")
-  Archive.read(text) catch e {
+  bytes.into_text() else fail Failure.bad_input("the input isn't UTF-8")
+}
+
+fn read_archive(table: Str) -> Archive {
+  Archive.read(table) catch e {
     fail Failure.bad_input(match e {
       csv.ParseError(error) => "{error}"
       MissingColumn { column } => "no column is named {column.name} or {column.darwin_core}"
@@ -80,7 +88,7 @@ fn name_skipped(all_skipped: [Skipped]) {
 }
 
 // Returns the exit code, which is 1 if a row was skipped.
-fn run(options: Options) -> u8 {
+fn run_report(options: Options) -> u8 {
   // A run that ends well has advised on all that it read, and named the rows that it skipped.
   claim if succeeds {
     any read_archive returned input {
@@ -98,15 +106,31 @@ fn run(options: Options) -> u8 {
     }
   }
 
-  archive = read_archive(options.file)
+  archive = read_archive(read_table(options.file))
   name_skipped(archive.skipped)
   all_advice = advise(archive)
-  output = if options.as_csv { sheet.write(all_advice) } else { report.write(all_advice) }
+  print(if options.as_csv { sheet.write(all_advice) } else { report.write(all_advice) })
+  if archive.skipped.is_empty() { 0 } else { 1 }
+}
+
+// Returns the exit code, which is 1 if a row with a site was skipped.
+fn run_fill(file: cli.FileOrDash?) -> u8 {
+  table = read_table(file)
+  archive = read_archive(table)
+  columns = Layout.of(archive) catch _ { fail Failure.bad_input(two_remarks) }
+  unreadable = archive.skipped.filter(it => it.has_site)
+  name_skipped(unreadable)
+  revisions = revision.by_row(advise(archive), archive.row_count)
+  print(columns.fill(table, revisions))
+  changed = revisions.count(it => it is not none)
+  io.print_error("false-precision: {changed} of {archive.row_count} rows changed")
+  if unreadable.is_empty() { 0 } else { 1 }
+}
+
+fn print(output: Str) {
   io.with_stdout(add => add(output)) catch e {
     fail Failure.unfinished("the output is incomplete: {e.text()}")
   }
-
-  if archive.skipped.is_empty() { 0 } else { 1 }
 }
 
 fn report_error(exit_code: u8, message: Str) -> u8 {
@@ -115,7 +139,7 @@ fn report_error(exit_code: u8, message: Str) -> u8 {
 
 fn main() -> u8 {
   options = cli.read<Options>("false-precision") catch e { return cli.report(e) }
-  run(options) catch failure {
+  (if options.fill { run_fill(options.file) } else { run_report(options) }) catch failure {
     match failure {
       :bad_input(message) => report_error(2, message)
       :unfinished(message) => report_error(3, message)

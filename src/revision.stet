@@ -1,7 +1,7 @@
 // Decides whether filling a table changes a record's uncertainty, and words the remark that says
 // so.
 import big
-import ./advice { Entry, is_unvouched }
+import ./advice { Advice, Entry, is_unvouched }
 import ./numeral { Numeral, is_at_least, signed_reading }
 
 // Publishing 1 m because a coordinate has six places would be false precision of our own.
@@ -9,6 +9,18 @@ const min_meters_for_blank = 30
 
 // What goes in a record's two cells.
 pub data Revision { meters: Text, remark: Text }
+
+// Puts each record's revision at its row. A row that wasn't weighed has none.
+pub fn by_row(all_advice: [(Text, Advice)], row_count: Size) -> List<Revision?> {
+  var revisions = List<Revision?>.filled(row_count, none)
+  for (_, advice) in all_advice {
+    for entry in advice.entries {
+      revisions[entry.finding.specimen.row_index] = Revision.of(entry)
+    }
+  }
+
+  revisions
+}
 
 // Returns none if the record's uncertainty stays as it was typed.
 pub fn Revision.of(entry: Entry) -> Revision? {
