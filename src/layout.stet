@@ -1,4 +1,5 @@
 // Writes new uncertainties and their remarks into the curator's own table, and keeps all the rest.
+import csv
 import unicode
 import ./archive { Archive }
 import ./dialect { Dialect }
@@ -8,15 +9,12 @@ import ./row { Column, column_name }
 pub const remarks_heading = "georeferenceRemarks"
 const byte_order_mark = "\u{feff}"
 
-pub data TwoRemarksColumns {}
-
 // Where a table's two columns are, counted from 0. A remarks column that's added comes last.
 pub type Layout { dialect: Dialect, uncertainty_at: Size, remarks_at: Size, adds_remarks: Bool }
   claim @uncertainty_at != @remarks_at
 
 pub fn Layout.of(archive: Archive) -> Layout {
   headings = archive.headings
-  if headings.count(it => is_remarks(it)) > 1 { fail TwoRemarksColumns {} }
   remarks_at = headings.find_where(it => is_remarks(it))
   Layout {
     dialect: archive.dialect,
@@ -25,6 +23,17 @@ pub fn Layout.of(archive: Archive) -> Layout {
     remarks_at: remarks_at else headings.size,
     adds_remarks: remarks_at is none,
   }
+}
+
+// The reader refuses a heading that's repeated exactly, and doesn't name it. So this is asked
+// before the table is read, of its headings both with their quoting and without.
+pub fn has_two_remarks(table: Str) -> Bool {
+  first_line = table.trim_prefix(byte_order_mark).trim_start().cut('\n').0
+  if first_line.split('\t').filter(it => is_remarks(it)).size > 1 { return true }
+
+  var rows = csv.reader(table, csv.guess_separator(table))
+  has_headings = rows.next() catch _ { false }
+  has_headings and rows.row.count(it => is_remarks(it)) > 1
 }
 
 fn is_remarks(heading: Str) -> Bool {

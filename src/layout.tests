@@ -40,9 +40,11 @@ test "between bars, a second remark is quoted so that it stays one cell" {
     == "{headings}A|x|1|2|2400|\"Map | Why\"\nA|y|1|2|2400|Why\n"
 }
 
-test "a table with two spellings of the remarks heading can be read, but not filled" {
-  archive = Archive.read(
-    "georeferenceRemarks,{header},{each(" georeferenceRemarks", "GEOREFERENCEREMARKS")}"
-  )
-  expect Layout.of(archive) fails TwoRemarksColumns {}
+test "two remarks columns are noticed, however they're spelled or quoted" {
+  (start, separator) = (each("", "\u{feff}", "\r\n"), each(",", ";", "\t"))
+  name = "georeferenceRemarks"
+  (first, second) = (each(name, "\"{name}\""), each(name, "\"{name}\"", " GEOREFERENCEREMARKS"))
+  expect has_two_remarks("{start}{first},{header},{second}\r\n".replace(",", separator))
+  expect not has_two_remarks("{start}{first},{header}\n{second},{name},,,,".replace(",", separator))
+  expect has_two_remarks("{start}{name},3\",{header},{name}\r\n".replace(",", "\t"))
 }

@@ -27,8 +27,6 @@ Options is cli.Cli { file as "FILE", as_csv as "--csv", fill as "--fill" }
 // Each holds the message for the user.
 type Failure = bad_input(Text) | unfinished(Text)
 
-const two_remarks = "more than one column is named {layout.remarks_heading}"
-
 fn read_table(file: cli.FileOrDash?) -> Text {
   bytes = io.reader_or_stdin(file?.path()).read_all() catch e { fail Failure.bad_input("{e}") }
   bytes.into_text() else fail Failure.bad_input("the input isn't UTF-8")
@@ -116,12 +114,15 @@ fn run_report(options: Options) -> u8 {
 // Returns the exit code, which is 1 if a row with a site was skipped.
 fn run_fill(file: cli.FileOrDash?) -> u8 {
   table = read_table(file)
+  if layout.has_two_remarks(table) {
+    fail Failure.bad_input("more than one column is named {layout.remarks_heading}")
+  }
+
   archive = read_archive(table)
-  columns = Layout.of(archive) catch _ { fail Failure.bad_input(two_remarks) }
   unreadable = archive.skipped.filter(it => it.has_site)
   name_skipped(unreadable)
   revisions = revision.by_row(advise(archive), archive.row_count)
-  print(columns.fill(table, revisions))
+  print(Layout.of(archive).fill(table, revisions))
   changed = revisions.count(it => it is not none)
   io.print_error("false-precision: {changed} of {archive.row_count} rows changed")
   if unreadable.is_empty() { 0 } else { 1 }

@@ -788,8 +788,11 @@ test "--fill refuses --csv, two remarks columns, and what the report refuses" wi
 
     two = header.replace("\n", ",georeferenceRemarks,GEOREFERENCEREMARKS\n")
       + "Ants,A-1,41.333333,-72.116667,,,\n"
-    expect run_command("--fill", input: two)
-      == refusal("more than one column is named georeferenceRemarks")
+    for input in [two, two.replace("GEOREFERENCEREMARKS", "georeferenceRemarks")] {
+      expect run_command("--fill", input)
+        == refusal("more than one column is named georeferenceRemarks")
+    }
+
     expect run_command("--csv", input: two).exit_code == 0
 
     for input in ["", "a,b\n", header + "A,x,,\n", header + "A,\",1,2,\nA,\",3,4,\n"] {
