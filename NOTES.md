@@ -3,7 +3,7 @@
 ## Open questions
 - **Should a table be filled if the filled one would be refused?** The new column can make a note of
   several lines pass for two rows that a ditto mark has joined. The first `--fill` is right, so its table
-  is printed. Any later run refuses that table, and so changes nothing.
+  is printed. Between commas or semicolons, any later run refuses that table, and so changes nothing.
 
 ## Rules that must always hold
 1. Every original that's proposed for my record rounds or truncates back to exactly the digits that
@@ -89,5 +89,7 @@
 - In a table that's read without quoting, a remark follows any quotes in its cell.
 - Bars are accepted as separators too. There a remark that follows another has its cell quoted, since
   ` | ` would otherwise split it (rule 8).
+- `--fill` refuses a tab-separated table if the new column would have it read without its quoting, and a
+  second fill would then change it (rule 10).
 - A row with no coordinates still has the table refused if it has the wrong number of cells.
 - The count of rows includes those that weren't weighed, and is in plain digits.

@@ -7,6 +7,7 @@ import io
 import system
 import ./advice { Advice }
 import ./archive { Archive, MissingColumn, RunOnQuote, Skipped }
+import ./dialect { Dialect }
 import ./layout { Layout }
 import ./report
 import ./revision
@@ -121,11 +122,29 @@ fn run_fill(file: cli.FileOrDash?) -> u8 {
   archive = read_archive(table)
   unreadable = archive.skipped.filter(it => it.has_site)
   name_skipped(unreadable)
-  revisions = revision.by_row(advise(archive), archive.row_count)
-  print(Layout.of(archive).fill(table, revisions))
-  changed = revisions.count(it => it is not none)
+  (filled, changed) = fill(table, archive)
+  if would_change_again(filled, archive.dialect) {
+    fail Failure.bad_input(
+      "once this table was filled, the lines of a quoted cell would pass for rows"
+    )
+  }
+
+  print(filled)
   io.print_error("false-precision: {changed} of {archive.row_count} rows changed")
   if unreadable.is_empty() { 0 } else { 1 }
+}
+
+// Returns the filled table, and how many of its rows changed.
+fn fill(table: Str, archive: Archive) -> (Text, Int) {
+  revisions = revision.by_row(advise(archive), archive.row_count)
+  (Layout.of(archive).fill(table, revisions), revisions.count(it => it is not none))
+}
+
+// With one more column, a quoted cell of several lines may look like a run-on quote. Between tabs,
+// a second fill would then read each of its lines as a row, and could write into it.
+fn would_change_again(filled: Str, dialect: Dialect) -> Bool {
+  again = Archive.read(filled) catch _ { return false }
+  again.dialect != dialect and fill(filled, again).0 != filled
 }
 
 fn print(output: Str) {

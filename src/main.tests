@@ -811,3 +811,28 @@ test "--fill prints no table and no count if an analysis doesn't finish" with sc
     }
   })
 }
+
+// With one more column, the note's first line and its last each have as many cells as the header.
+const note_that_nearly_fits =
+  "collection,specimen,latitude,longitude,note,uncertainty_m\nA,x,41.3,-72.1,\"a,,\n,,,,b\",\n"
+
+test "--fill refuses a table if a second fill would write into one of its notes" with scenarios {
+  with_tool(() => {
+    expect run_command("--fill", input: note_that_nearly_fits.replace(",", "\t"))
+      == refusal("once this table was filled, the lines of a quoted cell would pass for rows")
+  })
+}
+
+test "such a table is filled if a second fill would be refused, or change nothing" with scenarios {
+  with_tool(() => {
+    between_commas = run_command("--fill", input: note_that_nearly_fits)
+    expect between_commas.exit_code == 0
+    expect run_command("--fill", input: between_commas.stdout) == run_on_quote(2)
+
+    no_site = note_that_nearly_fits.replace("41.3,-72.1", ",").replace(",", "\t")
+    between_tabs = run_command("--fill", input: no_site)
+    expect between_tabs.exit_code == 0
+    expect run_command("--fill", input: between_tabs.stdout)
+      == filled(between_tabs.stdout, "0 of 2")
+  })
+}
