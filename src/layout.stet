@@ -42,13 +42,53 @@ fn is_remarks(heading: Str) -> Bool {
 
 // `table` is the text that the archive was read from, and each of its rows has a revision or none.
 pub fn Layout.fill(self, table: Str, revisions: [Revision?]) -> Text {
+  claim any Layout.fill_lines(_, lines, given) returned filled {
+    any start in ["", byte_order_mark] {
+      given == revisions
+        and table.bytes == start.bytes + lines.map(it => it.bytes).join("\n")
+        and result.bytes == start.bytes + filled.map(it => it.bytes).join("\n")
+    }
+  }
+
   start = if table.starts_with(byte_order_mark) { byte_order_mark } else { "" }
   start + @fill_lines(@dialect.lines(table[start.size..]), revisions).join("\n")
 }
 
+// A blank line is kept, and any other has its own row, filled, before its own line end.
+spec fn Layout.is_filled(
+  self,
+  line: Str,
+  filled: [u8],
+  rows_above: Int,
+  revisions: [Revision?],
+) -> Bool {
+  row = line.trim_suffix("\r")
+  ending = line.bytes[row.size..]
+  if row.is_empty() { return filled == line.bytes }
+  if rows_above == 0 {
+    return filled == @with_column(row, remarks_heading).bytes + ending
+  }
+
+  revisions.get(rows_above - 1) is some(revision)
+    and filled == @fill_row(row, revision).bytes + ending
+}
+
+spec fn rows_in(lines: [Str]) -> Int { lines.count(line => line != "" and line != "\r") }
+
 fn Layout.fill_lines(self, lines: [Str], revisions: [Revision?]) -> List<Text> {
+  // **Every row in its place.**
+  claim result.size == lines.size and rows_in(lines) == revisions.size + 1
+  claim every at, line in lines {
+    @is_filled(line, result[at], rows_in(lines[..at]), revisions)
+  }
+
   var filled = List<Text>(), rows_above = 0
-  for line in lines {
+  for done, line in lines {
+    invariant filled.size == done and rows_above == rows_in(lines[..done])
+    invariant every at in 0..done {
+      @is_filled(lines[at], filled[at], rows_in(lines[..at]), revisions)
+    }
+
     row = line.trim_suffix("\r")
     if row.is_empty() {
       filled.push(line)
@@ -70,16 +110,41 @@ fn Layout.fill_lines(self, lines: [Str], revisions: [Revision?]) -> List<Text> {
 }
 
 fn Layout.with_column(self, row: Str, cell: Str) -> Text {
+  claim result.bytes
+    == if @adds_remarks { row.bytes + [@dialect.separator] + cell.bytes } else { row.bytes }
+
   if @adds_remarks { "{row}{Char(@dialect.separator)}{cell}" } else { row }
 }
 
 fn Layout.fill_row(self, row: Str, revision: Revision?) -> Text {
+  spec typed = @with_column(row, "")
+  claim if revision is some(change) {
+    result.bytes
+      == @revise(@dialect.cells(typed), change).map(it => it.bytes).join([@dialect.separator])
+  } else {
+    result == typed
+  }
+
   widened = @with_column(row, "")
   change = revision else return widened
   @revise(@dialect.cells(widened), change).join("{Char(@dialect.separator)}")
 }
 
+spec fn holds(cell: [u8], text: [u8]) -> Bool { cell == text or cell == "\"" + text + "\"" }
+
 fn Layout.revise(self, cells: [Str], revision: Revision) -> List<Text> {
+  // **Nothing else changes.**
+  claim result.size == cells.size
+  claim every at, cell in cells {
+    at == @uncertainty_at or at == @remarks_at or result[at] == cell
+  }
+
+  // A new figure always comes with its remark, which only replaces a blank.
+  spec earlier = @dialect.between_quotes(cells[@remarks_at]) else cells[@remarks_at]
+  spec kept = if unicode.trim(earlier).is_empty() { [] } else { earlier.bytes + " | " }
+  claim holds(result[@uncertainty_at], revision.meters)
+  claim holds(result[@remarks_at], kept + revision.remark.bytes)
+
   var revised = cells.map(cell => "{cell}")
   revised[@uncertainty_at] = @retyped(cells[@uncertainty_at], revision.meters)
   revised[@remarks_at] = @with_remark(cells[@remarks_at], revision.remark)

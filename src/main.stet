@@ -114,6 +114,23 @@ fn run_report(options: Options) -> u8 {
 
 // Returns the exit code, which is 1 if a row with a site was skipped.
 fn run_fill(file: cli.FileOrDash?) -> u8 {
+  // Nothing is printed until the whole table is filled.
+  claim before print(output) {
+    any fill(_, _) returned filled { filled.0 == output }
+  }
+
+  // A run that ends well has printed the table that it read, filled, and named each skipped row
+  // that has a site.
+  claim if succeeds {
+    any read_archive(text) returned input {
+      result == (if input.skipped.any(it => it.has_site) { 1 } else { 0 })
+        and any name_skipped(named) returned _ { named == input.skipped.filter(it => it.has_site) }
+        and any fill(typed, given) returned filled {
+          typed == text and identical(given, input) and io.printed() == filled.0.bytes
+        }
+    }
+  }
+
   table = read_table(file)
   if layout.has_two_remarks(table) {
     fail Failure.bad_input("more than one column is named {layout.remarks_heading}")
@@ -136,6 +153,13 @@ fn run_fill(file: cli.FileOrDash?) -> u8 {
 
 // Returns the filled table, and how many of its rows changed.
 fn fill(table: Str, archive: Archive) -> (Text, Int) {
+  claim if succeeds {
+    any advise(given) returned results {
+      identical(given, archive)
+        and result.0 == Layout.of(archive).fill(table, revision.by_row(results, archive.row_count))
+    }
+  }
+
   revisions = revision.by_row(advise(archive), archive.row_count)
   (Layout.of(archive).fill(table, revisions), revisions.count(it => it is not none))
 }

@@ -12,6 +12,12 @@ pub data Revision { meters: Text, remark: Text }
 
 // Puts each record's revision at its row. A row that wasn't weighed has none.
 pub fn by_row(all_advice: [(Text, Advice)], row_count: Size) -> List<Revision?> {
+  // A row is only revised for its own record, whose figure then goes up.
+  claim result.size == row_count
+  claim every at, it in result {
+    if it is some(revision) { is_for_row(revision, at, all_advice) }
+  }
+
   var revisions = List<Revision?>.filled(row_count, none)
   for (_, advice) in all_advice {
     for entry in advice.entries {
@@ -20,6 +26,15 @@ pub fn by_row(all_advice: [(Text, Advice)], row_count: Size) -> List<Revision?> 
   }
 
   revisions
+}
+
+spec fn is_for_row(revision: Revision, row_index: Int, all_advice: [(Text, Advice)]) -> Bool {
+  any pair in all_advice {
+    any entry in pair.1.entries {
+      entry.finding.specimen.row_index == row_index
+        and revision.raises(entry.finding.specimen.stated)
+    }
+  }
 }
 
 // Returns none if the record's uncertainty stays as it was typed.
