@@ -10,6 +10,7 @@ Building needs Linux, Python 3.11 or later and a C compiler. Keep tmp/main.forei
     stet build
     tmp/main examples/museum.csv          # prints the report in examples/museum.txt
     tmp/main --csv < examples/museum.csv  # a row for each record, to open in a spreadsheet
+    tmp/main --fill examples/museum.csv   # your own table, with the uncertainties filled in
 
 The input is UTF-8 CSV, separated by commas, semicolons or tabs. It needs these columns, under either
 name, and ignores any others. Export it as text, since a spreadsheet may change the digits.
@@ -27,6 +28,29 @@ tabs, such a table is read instead with one row to a line, and every quote as an
 
 It exits with 0, or with 1 if it skipped a row that it couldn't read, which it names on standard
 error. 2 means that the input was refused, and 3 that the run didn't finish.
+
+## Filling in your table
+`--fill` prints your table back with better uncertainties, and a remark on each change. All else comes
+back byte for byte. It never writes to the input, so send the output to another file.
+
+    $ tmp/main --fill examples/museum.csv > filled.csv
+    false-precision: 6 of 10 rows changed
+    $ head -4 filled.csv
+    collection,specimen,latitude,longitude,uncertainty_m,georeferenceRemarks
+    Harlow beetles,B-101,-3.333333,37.116667,2700,Uncertainty 2700 m (was blank) for whole minutes: likely 3°20'S 37°07'E
+    Harlow beetles,B-102,-3.416666,37.283333,2700,Uncertainty 2700 m (was 30) for whole minutes: likely 3°25'S 37°17'E
+    Harlow beetles,B-103,-3.05,36.866667,5000,
+
+- **A stated figure** is replaced if it's below the record's suggestion. A blank or a zero is only
+  replaced by 30 m or more. The new figure is in whole meters, and its cell keeps any quotes.
+- **The remark** goes in the column `georeferenceRemarks`, after ` | ` if the cell has text already. If
+  there's no such column, it's added as the last. A table with two is refused, and so is `--csv`.
+- **Its reason** is the record's grid, with its original if it has one. Otherwise it's `its collection`
+  for a record that's off the collection's grid and stated nothing, and `its digits` for any other.
+- **A row with no coordinates** comes back as it was, with no message and no effect on the exit code.
+  Any other row that can't be read comes back too, but is named.
+
+Nothing is put before a cell that looks like a formula, so open the result as warily as the original.
 
 ## How it decides
 Python (src/sieve.py, with `fractions` and `decimal`) tests 13 grids, from whole degrees to whole
@@ -79,6 +103,9 @@ seconds, and counts how often random digits of the same length would match each.
 - **A tab-separated table is read wholly with its quoting, or wholly without.** After one stray quote,
   `"Ants"` keeps its quotes and each line of a note is a row, so a quoted heading or a line break in a
   note can still have the table refused.
+- **A filled table has one more cell to count.** That can make a note of several lines pass for rows, so
+  that a later run refuses the table or, between tabs, reads it without quoting. If a second `--fill`
+  would then change it, the first is refused.
 
 ## What's proved
 Nothing is proved about the Python. Its answer is checked on every run, and one that fails stops the
@@ -99,8 +126,9 @@ It's proved that no result skips the check, and that:
 - **Little is set aside.** A match may round a coordinate to twelve places, and then ignore trailing
   zeros after the third. The one exception is a record that's taken for a float's print. That may be
   rounded to four places, if it's then on a grid and its collection is on whole minutes or a coarser one.
-- **A record's cells are true,** in both outputs. They have its name, coordinates and uncertainties,
-  and its original, read as degrees, minutes and seconds, rounds or truncates to exactly its digits.
+- **A record's cells are true,** in the report and `--csv`. They have its name, coordinates and
+  uncertainties, and its original, read as degrees, minutes and seconds, rounds or truncates to exactly
+  its digits.
 - **A record's suggestion** is its own figure or its stated one, whichever is larger. If it states
   nothing, and is on no grid though its collection is, it gets at least the collection's, unless it
   has far fewer digits.
@@ -112,6 +140,11 @@ It's proved that no result skips the check, and that:
   those of its middle site on no grid, where equal values are one site, in its longest form.
 - **A diagonal** is at least its cell's height, and at most 11% and 2 m over its length at the
   equator.
+- **A fill only raises a record's figure,** to its suggestion, with a remark that begins with the new
+  figure and the old one. A blank or a zero gets no less than 30 m.
+- **A fill keeps the rest.** The table is cut into lines and cells that join back to exactly its bytes.
+  Each comes back in its place, and only a revised row's two cells change, besides any new column.
+  That these are the right cells is only tested.
 
 ## What's only tested
 - **That coincidence gives no grid.** That's a matter of odds, so a rare collection will get one.
@@ -127,8 +160,11 @@ It's proved that no result skips the check, and that:
   has joined two lines into one row, turning a tab-separated table's quotes into ordinary characters,
   and which marks may stand beside a coordinate or group thousands.
 - **The rest of printing:** laying the cells out under their collections, and the report's headings
-  and remarks. test/archive.py checks both outputs for some 34,000 made-up records against Python's
-  own decimal arithmetic.
+  and remarks. test/archive.py checks the report and `--csv` for some 34,000 made-up records against
+  Python's own decimal arithmetic.
+- **The rest of filling:** cutting a table where the reader does, finding its two columns, which cells
+  get quotes, a remark's reason and original, that no record due for a change is missed, the count, and
+  that a second fill changes nothing. test/fill.py compares each byte of 41 tables with a plain model's.
 
 A run on 640,000 records takes a minute or two, or up to four if they're one collection in mixed
-notations or through floats.
+notations or through floats. `--fill` takes about as long.
