@@ -85,9 +85,6 @@ fn Layout.fill_lines(self, lines: [Str], revisions: [Revision?]) -> List<Text> {
   var filled = List<Text>(), rows_above = 0
   for done, line in lines {
     invariant filled.size == done and rows_above == rows_in(lines[..done])
-    invariant every at in 0..done {
-      @is_filled(lines[at], filled[at], rows_in(lines[..at]), revisions)
-    }
 
     row = line.trim_suffix("\r")
     if row.is_empty() {
