@@ -31,7 +31,8 @@ error. 2 means that the input was refused, and 3 that the run didn't finish.
 
 ## Filling in your table
 `--fill` prints your table back with better uncertainties, and a remark on each change. All else comes
-back byte for byte. It never writes to the input, so send the output to another file.
+back byte for byte. It never writes to the input, so send the output to another file. It can't be used
+with `--csv`.
 
     $ tmp/main --fill examples/museum.csv > filled.csv
     false-precision: 6 of 10 rows changed
@@ -44,7 +45,7 @@ back byte for byte. It never writes to the input, so send the output to another 
 - **A stated figure** is replaced if it's below the record's suggestion. A blank or a zero is only
   replaced by 30 m or more. The new figure is in whole meters, and its cell keeps any quotes.
 - **The remark** goes in the column `georeferenceRemarks`, after ` | ` if the cell has text already. If
-  there's no such column, it's added as the last. A table with two is refused, and so is `--csv`.
+  there's no such column, it's added as the last. A table with two is refused.
 - **Its reason** is the record's grid, with its original if it has one. Otherwise it's `its collection`
   for a record that's off the collection's grid and stated nothing, and `its digits` for any other.
 - **A row with no coordinates** comes back as it was, with no message and no effect on the exit code.
