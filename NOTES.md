@@ -1,9 +1,12 @@
 # Notes
 
 ## Open questions
-- **Should a table be filled if the filled one would be refused?** The new column can make a note of
-  several lines pass for two rows that a ditto mark has joined. The first `--fill` is right, so its table
-  is printed. Between commas or semicolons, any later run refuses that table, and so changes nothing.
+- **Should a second `--fill --add 79` add 79 m again?** The ticket adds to every suggestion, and a stated
+  figure that's large enough is its record's suggestion, so each fill would raise the last one's figures.
+  Rule 10 outranks that: a figure stays if its remark says that it has this allowance already. The report,
+  `--csv` and a fill with another allowance still add to it.
+- **Should the allowance go on top of a contributor's larger figure?** It does, as the ticket says "each":
+  a stated 5000 m becomes 5079 m, though the contributor may have allowed for the datum already.
 
 ## Rules that must always hold
 1. Every original that's proposed for my record rounds or truncates back to exactly the digits that
@@ -21,6 +24,7 @@
    place.
 9. No uncertainty goes down when I fill my table, and none changes without a remark that gives the old one.
 10. Filling a table that's just been filled changes nothing more.
+11. An allowance changes no grid, no original and no record's standing.
 
 ## Other rules
 - A record's neighbors are the rest of its collection, however far away they were found.
@@ -93,3 +97,11 @@
   second fill would then change it (rule 10).
 - A row with no coordinates still has the table refused if it has the wrong number of cells.
 - The count of rows includes those that weren't weighed, and is in plain digits.
+- With `--add`, each suggestion is that many meters more than without it, rounded up to a whole meter and
+  no further. A fill goes by the sum, also for the 30 m that a blank or a zero needs.
+- A remark names the allowance after its reason, which is the same as without one, even where the sum
+  comes from a stated figure.
+- Rule 10 is about a fill with the same allowance as the last, or with none. Another allowance is a new
+  request.
+- A figure has its allowance already if one of its row's remarks gives that figure and that allowance,
+  and it's still at least the record's own figure plus the allowance.
