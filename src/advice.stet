@@ -18,6 +18,9 @@ pub type Standing =
 // A record that lost a trailing zero is ten times coarser, so it has to be more than that.
 const short_factor = 10
 
+// Meters that the curator adds to every suggestion, as for an unknown datum.
+pub type Allowance = Int where 1 <= it <= 100_000
+
 // `suggested` is in meters.
 pub type Entry {
   pub readonly finding: Finding,
@@ -28,7 +31,13 @@ pub type Entry {
   claim if @finding.specimen.stated is some(stated) { is_at_least(@suggested, stated) }
 
 // `suggested` is in meters. It's for the collection's usual precision, unless most sites need more.
-pub data Advice { verdict: Verdict?, suggested: Numeral, entries: List<Entry> }
+// It includes `allowance`, and so does each entry's.
+pub data Advice {
+  verdict: Verdict?,
+  suggested: Numeral,
+  entries: List<Entry>,
+  allowance: Allowance? = none,
+}
 
 // It misses its collection's grid, though it has digits enough, and nobody has vouched for it.
 spec fn is_doubtful(finding: Finding, verdict: Verdict?) -> Bool {
@@ -53,6 +62,7 @@ pub fn Advice.of(survey: Survey) -> Advice {
   // Every finding has its entry, in the same order.
   claim result.verdict == survey.verdict and result.entries.size == survey.findings.size
   claim every at, finding in survey.findings { result.entries[at].finding == finding }
+  claim result.allowance is none
 
   // **Enough for most.** At most half of the sites need more than the collection's uncertainty.
   spec all_needs = own_needs(survey)
@@ -89,6 +99,45 @@ pub fn Advice.of(survey: Survey) -> Advice {
   })
 
   Advice { verdict: survey.verdict, suggested: Numeral.whole(suggested), entries }
+}
+
+// `sum` is the least whole number that's this many meters more than `figure`.
+spec fn is_sum(sum: Numeral, figure: Numeral, meters: Int) -> Bool {
+  unit = big.power(10, figure.places)
+  exact = figure.units.value() + meters * unit
+  sum.places == 0 and (sum.units.value() - 1) * unit < exact <= sum.units.value() * unit
+}
+
+// Adds the allowance to the collection's suggestion, and to each record's.
+pub fn Advice.plus(self, meters: Allowance) -> Advice {
+  require @allowance is none
+
+  // **Only the figures change.** Each grid, original and standing is as it was.
+  claim result.verdict == @verdict and result.entries.size == @entries.size
+  claim every at, entry in @entries {
+    result.entries[at].finding == entry.finding and result.entries[at].standing == entry.standing
+  }
+
+  // **That many meters more.**
+  claim result.allowance == meters and is_sum(result.suggested, @suggested, meters)
+  claim every at, entry in @entries {
+    is_sum(result.entries[at].suggested, entry.suggested, meters)
+  }
+
+  Advice {
+    verdict: @verdict,
+    suggested: whole_sum(@suggested, meters),
+    entries: @entries.map(entry => entry.plus(meters)),
+    allowance: meters,
+  }
+}
+
+fn Entry.plus(self, meters: Allowance) -> Entry {
+  Entry { ..self, suggested: whole_sum(@suggested, meters) }
+}
+
+fn whole_sum(figure: Numeral, meters: Allowance) -> Numeral {
+  Numeral { units: figure.ceiling().add_int(meters), places: 0 }
 }
 
 // The diagonal of one of the collection's usual cells, where they're widest.

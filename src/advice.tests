@@ -296,3 +296,24 @@ test "wherever in its cell a specimen was found, the suggestion reaches it" {
     }
   }
 }
+
+test "an allowance is added to each suggestion, which is rounded up to a meter and no further" {
+  (stated, sum) = each(
+    ("", "2779"),
+    ("0", "2779"),
+    ("2699.99", "2779"),
+    ("2700.0", "2779"),
+    ("2700.01", "2780"),
+    ("5000", "5079"),
+    ("99999999999999999999999999", "100000000000000000000000078"),
+  )
+
+  found = advice(in_minutes + ["2.35 45.133333 {stated}"]).plus(79)
+  expect found.suggested.text() == "2779"
+  expect found.entries.map(entry => entry.suggested.text()) == ["2779", "2179", "2779", sum]
+}
+
+test "a record that gets its collection's uncertainty gets the allowance once" {
+  entry = advice(in_minutes + ["2.718281 45.141592"]).plus(100).entries[3]
+  expect (entry.standing, entry.suggested.text()) == (:off_grid, "2800")
+}

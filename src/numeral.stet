@@ -92,6 +92,14 @@ pub fn Numeral.shortened(self, places: Size) -> Numeral {
   Numeral { units: @units.div_rounded(divisor, :half_even) else panic("it isn't zero"), places }
 }
 
+// Rounds up to a whole number.
+pub fn Numeral.ceiling(self) -> big.Integer {
+  spec unit = big.power(10, @places)
+  claim (result.value() - 1) * unit < @units.value() <= result.value() * unit
+
+  @units.div_rounded(@scale(), :ceiling) else panic("it isn't zero")
+}
+
 pub fn Numeral.to_float(self) -> F64 {
   @units.divide_to_float(@scale()) else panic("it fits in a float")
 }

@@ -9,6 +9,9 @@ expect number(".5").text() == "0.5" and number("007.").text() == "7"
 expect number("0.05").negated().text() == "-0.05"
 expect number("1.2999").shortened(2).text() == "1.30" and number("1.2").shortened(2).text() == "1.2"
 
+expect ["12", "12.000", "12.001", "0.5"].map(it => number(it).ceiling().decimal())
+  == ["12", "12", "13", "1"]
+
 test "only digits and one point are a number" {
   expect Numeral.read(each("", ".", "1.2.3", "-1", "+1", "1e3", "1 000", "1_0", "NaN")) is none
 }
