@@ -1,11 +1,11 @@
-// false-precision [--csv | --fill] [FILE]
+// false-precision [--csv | --fill] [--add METERS] [FILE]
 //
 // Reads a table of specimen records, and reports which coordinates are less precise than they look.
 import cli
 import csv
 import io
 import system
-import ./advice { Advice }
+import ./advice { Advice, Allowance }
 import ./archive { Archive, MissingColumn, RunOnQuote, Skipped }
 import ./dialect { Dialect }
 import ./layout { Layout }
@@ -20,10 +20,15 @@ import ./survey { Survey, WrongAnswer }
 data Options {
   file: cli.FileOrDash?,
   as_csv: Bool,  // write a row of CSV for each record, in place of the report
-  fill: Bool,    // write the table back, with better uncertainties and a remark on each change
-} where not (as_csv and fill), "--fill can't be used with --csv"
+  fill: Bool,  // write the table back, with better uncertainties and a remark on each change
+  allowance: Allowance?,  // add this to each suggested uncertainty, as for an unknown datum
+}
+  where not (as_csv and fill), "--fill can't be used with --csv",
+    not (fill and allowance is not none), "--fill can't be used with --add yet"
 
-Options is cli.Cli { file as "FILE", as_csv as "--csv", fill as "--fill" }
+Options is cli.Cli {
+  file as "FILE", as_csv as "--csv", fill as "--fill", allowance as "--add METERS"
+}
 
 // Each holds the message for the user.
 type Failure = bad_input(Text) | unfinished(Text)
@@ -49,13 +54,17 @@ spec fn is_advice_on(advice: Advice, specimens: [Specimen]) -> Bool {
     and every at, entry in advice.entries { entry.finding.specimen == specimens[at] }
 }
 
-fn advise(archive: Archive) -> List<(Text, Advice)> {
+fn advise(archive: Archive, allowance: Allowance?) -> List<(Text, Advice)> {
   // **None left out.** Each collection's advice is under its own name, and on its own records.
   spec collections = archive.collections.entry_list()
   claim if succeeds {
     result.size == collections.size and every at, it in collections {
       result[at].0 == it.key and is_advice_on(result[at].1, it.value)
     }
+  }
+
+  claim if succeeds {
+    every pair in result { pair.1.allowance == allowance }
   }
 
   var all_advice = List<(Text, Advice)>()
@@ -67,7 +76,10 @@ fn advise(archive: Archive) -> List<(Text, Advice)> {
       })
     }
 
-    all_advice.push((collection, Advice.of(survey)))
+    advice = Advice.of(survey)
+    all_advice.push(
+      (collection, if allowance is some(meters) { advice.plus(meters) } else { advice })
+    )
   }
 
   all_advice
@@ -93,8 +105,9 @@ fn run_report(options: Options) -> u8 {
     any read_archive returned input {
       result == (if input.skipped.is_empty() { 0 } else { 1 })
         and any name_skipped(named) returned _ { named == input.skipped }
-        and any advise(given) returned results {
+        and any advise(given, added) returned results {
           identical(given, input)
+            and added == options.allowance
             and (any sheet.write(written) returned text {
               written == results and io.printed() == text.bytes
             }
@@ -107,7 +120,7 @@ fn run_report(options: Options) -> u8 {
 
   archive = read_archive(read_table(options.file))
   name_skipped(archive.skipped)
-  all_advice = advise(archive)
+  all_advice = advise(archive, options.allowance)
   print(if options.as_csv { sheet.write(all_advice) } else { report.write(all_advice) })
   if archive.skipped.is_empty() { 0 } else { 1 }
 }
@@ -154,13 +167,13 @@ fn run_fill(file: cli.FileOrDash?) -> u8 {
 // Returns the filled table, and how many of its rows changed.
 fn fill(table: Str, archive: Archive) -> (Text, Int) {
   claim if succeeds {
-    any advise(given) returned results {
+    any advise(given, _) returned results {
       identical(given, archive)
         and result.0 == Layout.of(archive).fill(table, revision.by_row(results, archive.row_count))
     }
   }
 
-  revisions = revision.by_row(advise(archive), archive.row_count)
+  revisions = revision.by_row(advise(archive, none), archive.row_count)
   (Layout.of(archive).fill(table, revisions), revisions.count(it => it is not none))
 }
 

@@ -597,7 +597,7 @@ test "damaged input is read or refused, and never crashes" (position: u16, new_b
   index = Int(position) % input.size
   if new_byte is some(byte) { input[index] = byte } else { input.truncate(index) }
   archive = Archive.read(input.utf8_lossy()) catch _ { return }
-  expect advise(archive).size == archive.collections.size
+  expect advise(archive, none).size == archive.collections.size
 }
 
 // What --fill gives for a table whose rows can all be read.
@@ -890,4 +890,86 @@ test "whatever was typed, a fill only raises uncertainties and adds remarks, and
 
   again = Archive.read(once) catch _ { return }
   expect (fill(once, again).0 != once) == would_change_again(once, archive.dialect)
+}
+
+const moths_and_ferns = """
+  collection,specimen,latitude,longitude,uncertainty_m
+  Moths,M-1,41.333333,-72.116667,30
+  Moths,M-2,41.416667,-72.283333,
+  Moths,M-3,41.183333,-72.533333,12.5
+  Moths,M-4,41.566667,-72.383333,
+  Moths,M-5,41.271846,-72.190352,
+  Ferns,F-1,41.718264,-72.531907,
+  Ferns,F-2,41.702915,-72.488126,
+
+  """
+
+test "--add raises both suggestions in --csv" with scenarios {
+  with_tool(() => {
+    result = run_command("--csv --add 79", input: moths_and_ferns)
+    expect (result.exit_code, result.stderr) == (0, "")
+    expect result.stdout.lines()[0] == run_command("--csv", input: header).stdout.lines()[0]
+    expect csv.rows(result.stdout, ',')[1..].map(cells => cells.join(",")) == [
+      "Moths,M-1,41.333333,-72.116667,30,2479,follows,whole minutes,41°20'N,72°07'W,whole minutes,2479",
+      "Moths,M-2,41.416667,-72.283333,,2479,follows,whole minutes,41°25'N,72°17'W,whole minutes,2479",
+      "Moths,M-3,41.183333,-72.533333,12.5,2479,follows,whole minutes,41°11'N,72°32'W,whole minutes,2479",
+      "Moths,M-4,41.566667,-72.383333,,2479,follows,whole minutes,41°34'N,72°23'W,whole minutes,2479",
+      "Moths,M-5,41.271846,-72.190352,,2479,off_grid,,,,whole minutes,2479",
+      "Ferns,F-1,41.718264,-72.531907,,80,follows,,,,,80",
+      "Ferns,F-2,41.702915,-72.488126,,80,follows,,,,,80",
+    ]
+
+    largest = run_command("--add 100000 --csv", input: header + "Snails,S-1,42,-72,\n")
+    expect csv.rows(largest.stdout, ',')[1].join(",")
+      == "Snails,S-1,42,-72,,240000,follows,,,,,240000"
+  })
+}
+
+test "the report names the allowance, and has the sums" with scenarios {
+  with_tool(() => {
+    stdout = """
+      Moths: 5 records
+        Grid: whole minutes, at odds of over 1,000,000,000 to 1 against coincidence
+        Suggested uncertainty, from precision plus 100 m: 2500 m
+
+        Records that follow their neighbors:
+          specimen  typed                 likely original  stated m  suggested m
+          M-1       41.333333 -72.116667  41°20'N 72°07'W        30         2500
+          M-2       41.416667 -72.283333  41°25'N 72°17'W         -         2500
+          M-3       41.183333 -72.533333  41°11'N 72°32'W      12.5         2500
+          M-4       41.566667 -72.383333  41°34'N 72°23'W         -         2500
+
+        Records that stand apart:
+          specimen  typed                 likely original  stated m  suggested m
+          M-5       41.271846 -72.190352  -                       -         2500  off the collection's grid
+
+      Ferns: 2 records
+        Grid: none that the collection as a whole supports
+        Suggested uncertainty, from precision plus 100 m: 101 m
+
+        Records that follow their neighbors:
+          specimen  typed                 likely original  stated m  suggested m
+          F-1       41.718264 -72.531907  -                       -          101
+          F-2       41.702915 -72.488126  -                       -          101
+
+      """
+    scenarios.write_file("moths.csv", moths_and_ferns)
+    expect run_command("--add 100 moths.csv") == CommandResult { stdout }
+  })
+}
+
+test "an allowance is a whole number from 1 to 100000" with scenarios {
+  with_tool(() => {
+    for mode in ["", "--csv", "--fill"] {
+      for meters in [
+        "", "0", "-1", "100001", "2.5", "1e3", "1,000", "79m", "99999999999999999999",
+      ] {
+        result = run_command("museum.csv {mode} --add {meters}")
+        expect (result.exit_code, result.stdout) == (2, "") and result.stderr.contains("--add")
+      }
+    }
+
+    expect run_command("museum.csv --add 1").stdout.contains("from precision plus 1 m: 2701 m, but")
+    expect run_command("--help").stdout.contains("--add METERS")
+  })
 }

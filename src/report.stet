@@ -20,7 +20,8 @@ fn section(collection: Str, advice: Advice) -> Text {
   records = advice.entries.size.with_noun("record")
   var text = "{printf.replace_control_chars(collection)}: {records}\n"
   text.add("  Grid: {describe(advice.verdict)}\n")
-  text.add("  Suggested uncertainty, from precision alone: ")
+  added = if advice.allowance is some(meters) { "plus {meters} m" } else { "alone" }
+  text.add("  Suggested uncertainty, from precision {added}: ")
   text.add("{advice.suggested.text()} m{wider_note(advice)}\n")
   text.add(listing("Records that follow their neighbors", advice, is_following: true))
   text.add(listing("Records that stand apart", advice, is_following: false))
