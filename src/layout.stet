@@ -40,6 +40,17 @@ fn is_remarks(heading: Str) -> Bool {
   unicode.trim(heading).lower_ascii() == remarks_heading.lower_ascii()
 }
 
+// Returns each row's remarks, without the quotes around them. `table` is the text that the archive
+// was read from.
+pub fn Layout.remarks(self, table: Str) -> List<Str> {
+  lines = @dialect.lines(table.trim_prefix(byte_order_mark))
+  rows = lines.map(line => line.trim_suffix("\r")).filter(row => not row.is_empty())
+  rows[1..].map(row => {
+    cell = if @adds_remarks { "" } else { @dialect.cells(row)[@remarks_at] }
+    @dialect.between_quotes(cell) else cell
+  })
+}
+
 // `table` is the text that the archive was read from, and each of its rows has a revision or none.
 pub fn Layout.fill(self, table: Str, revisions: [Revision?]) -> Text {
   claim any Layout.fill_lines(_, lines, given) returned filled {

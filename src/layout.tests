@@ -48,3 +48,17 @@ test "two remarks columns are noticed, however they're spelled or quoted" {
   expect not has_two_remarks("{start}{first},{header}\n{second},{name},,,,".replace(",", separator))
   expect has_two_remarks("{start}{name},3\",{header},{name}\r\n".replace(",", "\t"))
 }
+
+fn remarks_in(table: Str) -> List<Str> { Layout.of(Archive.read(table)).remarks(table) }
+
+test "each row has its own remarks, and blank lines have none" {
+  (start, end) = (each("", "\u{feff}", "\u{feff}\n"), each("\n", "\r\n", "\r\n\n"))
+  rows = ["{start}{header},georeferenceRemarks", "A,x,1,2,,Map", "A,y,,,,", "A,z,1,2,,\"a,\nb\""]
+  expect remarks_in(rows.join(end) + each("", end)) == ["Map", "", "a,\nb"]
+  expect remarks_in("{start}{header},note{end}A,x,1,2,,Map{end}") == [""]
+}
+
+test "without quoting, a row's remarks keep their quotes" {
+  expect remarks_in("georeferenceRemarks,{header}\n\"Map\",A,3\",1,2,".replace(",", "\t"))
+    == ["\"Map\""]
+}
