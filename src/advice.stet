@@ -21,10 +21,12 @@ const short_factor = 10
 // Meters that the curator adds to every suggestion, as for an unknown datum.
 pub type Allowance = Int where 1 <= it <= 100_000
 
-// `suggested` is in meters.
+// `needed` is the meters that the record calls for, with any allowance. `suggested` goes by what
+// was stated, if that's more.
 pub type Entry {
   pub readonly finding: Finding,
   pub readonly standing: Standing,
+  pub readonly needed: Int,
   pub readonly suggested: Numeral,
 }
   // **Never reduced.** A suggestion is at least what the contributor stated.
@@ -51,7 +53,8 @@ spec fn is_doubtful(finding: Finding, verdict: Verdict?) -> Bool {
 spec fn is_suggested(entry: Entry, meters: Int) -> Bool {
   opaque
   unit = big.power(10, entry.suggested.places)
-  entry.suggested.units.value() >= meters * unit
+  entry.needed == meters
+    and entry.suggested.units.value() >= meters * unit
     and (entry.suggested == entry.finding.specimen.stated
       or entry.suggested.reading() == Reading { units: meters, places: 0 })
 }
@@ -122,6 +125,7 @@ pub fn Advice.plus(self, meters: Allowance) -> Advice {
   claim result.allowance == meters and is_sum(result.suggested, @suggested, meters)
   claim every at, entry in @entries {
     is_sum(result.entries[at].suggested, entry.suggested, meters)
+      and result.entries[at].needed == entry.needed + meters
   }
 
   Advice {
@@ -133,7 +137,7 @@ pub fn Advice.plus(self, meters: Allowance) -> Advice {
 }
 
 fn Entry.plus(self, meters: Allowance) -> Entry {
-  Entry { ..self, suggested: whole_sum(@suggested, meters) }
+  Entry { ..self, needed: @needed + meters, suggested: whole_sum(@suggested, meters) }
 }
 
 fn whole_sum(figure: Numeral, meters: Allowance) -> Numeral {
@@ -206,7 +210,8 @@ fn Entry.new(finding: Finding, standing: Standing, meters: Int) -> Entry {
   claim result.finding == finding and is_suggested(result, meters)
 
   needed = Numeral.whole(meters)
-  Entry { finding, standing, suggested: larger(finding.specimen.stated else needed, needed) }
+  suggested = larger(finding.specimen.stated else needed, needed)
+  Entry { finding, standing, needed: meters, suggested }
 }
 
 // Returns `first` in a tie.

@@ -22,9 +22,7 @@ data Options {
   as_csv: Bool,  // write a row of CSV for each record, in place of the report
   fill: Bool,  // write the table back, with better uncertainties and a remark on each change
   allowance: Allowance?,  // add this to each suggested uncertainty, as for an unknown datum
-}
-  where not (as_csv and fill), "--fill can't be used with --csv",
-    not (fill and allowance is not none), "--fill can't be used with --add yet"
+} where not (as_csv and fill), "--fill can't be used with --csv"
 
 Options is cli.Cli {
   file as "FILE", as_csv as "--csv", fill as "--fill", allowance as "--add METERS"
@@ -126,10 +124,10 @@ fn run_report(options: Options) -> u8 {
 }
 
 // Returns the exit code, which is 1 if a row with a site was skipped.
-fn run_fill(file: cli.FileOrDash?) -> u8 {
+fn run_fill(options: Options) -> u8 {
   // Nothing is printed until the whole table is filled.
   claim before print(output) {
-    any fill(_, _) returned filled { filled.0 == output }
+    any fill(_, _, _) returned filled { filled.0 == output }
   }
 
   // A run that ends well has printed the table that it read, filled, and named each skipped row
@@ -138,13 +136,16 @@ fn run_fill(file: cli.FileOrDash?) -> u8 {
     any read_archive(text) returned input {
       result == (if input.skipped.any(it => it.has_site) { 1 } else { 0 })
         and any name_skipped(named) returned _ { named == input.skipped.filter(it => it.has_site) }
-        and any fill(typed, given) returned filled {
-          typed == text and identical(given, input) and io.printed() == filled.0.bytes
+        and any fill(typed, given, added) returned filled {
+          typed == text
+            and identical(given, input)
+            and added == options.allowance
+            and io.printed() == filled.0.bytes
         }
     }
   }
 
-  table = read_table(file)
+  table = read_table(options.file)
   if layout.has_two_remarks(table) {
     fail Failure.bad_input("more than one column is named {layout.remarks_heading}")
   }
@@ -152,8 +153,8 @@ fn run_fill(file: cli.FileOrDash?) -> u8 {
   archive = read_archive(table)
   unreadable = archive.skipped.filter(it => it.has_site)
   name_skipped(unreadable)
-  (filled, changed) = fill(table, archive)
-  if would_change_again(filled, archive.dialect) {
+  (filled, changed) = fill(table, archive, options.allowance)
+  if would_change_again(filled, archive.dialect, options.allowance) {
     fail Failure.bad_input(
       "once this table was filled, the lines of a quoted cell would pass for rows"
     )
@@ -165,23 +166,32 @@ fn run_fill(file: cli.FileOrDash?) -> u8 {
 }
 
 // Returns the filled table, and how many of its rows changed.
-fn fill(table: Str, archive: Archive) -> (Text, Int) {
+fn fill(table: Str, archive: Archive, allowance: Allowance?) -> (Text, Int) {
   claim if succeeds {
-    any advise(given, _) returned results {
+    any advise(given, added) returned results {
       identical(given, archive)
-        and result.0 == Layout.of(archive).fill(table, revision.by_row(results, archive.row_count))
+        and added == allowance
+        and result.0 == Layout.of(archive)
+          .fill(table, revision.by_row(results, earlier_remarks(table, archive, allowance)))
     }
   }
 
-  revisions = revision.by_row(advise(archive, none), archive.row_count)
+  revisions =
+    revision.by_row(advise(archive, allowance), earlier_remarks(table, archive, allowance))
   (Layout.of(archive).fill(table, revisions), revisions.count(it => it is not none))
+}
+
+// They only show which figures have the allowance already, so without one they aren't read.
+fn earlier_remarks(table: Str, archive: Archive, allowance: Allowance?) -> List<Str> {
+  if allowance is none { return List<Str>.filled(archive.row_count, "") }
+  Layout.of(archive).remarks(table)
 }
 
 // With one more column, a quoted cell of several lines may look like a run-on quote. Between tabs,
 // a second fill would then read each of its lines as a row, and could write into it.
-fn would_change_again(filled: Str, dialect: Dialect) -> Bool {
+fn would_change_again(filled: Str, dialect: Dialect, allowance: Allowance?) -> Bool {
   again = Archive.read(filled) catch _ { return false }
-  again.dialect != dialect and fill(filled, again).0 != filled
+  again.dialect != dialect and fill(filled, again, allowance).0 != filled
 }
 
 fn print(output: Str) {
@@ -196,7 +206,7 @@ fn report_error(exit_code: u8, message: Str) -> u8 {
 
 fn main() -> u8 {
   options = cli.read<Options>("false-precision") catch e { return cli.report(e) }
-  (if options.fill { run_fill(options.file) } else { run_report(options) }) catch failure {
+  (if options.fill { run_fill(options) } else { run_report(options) }) catch failure {
     match failure {
       :bad_input(message) => report_error(2, message)
       :unfinished(message) => report_error(3, message)

@@ -818,8 +818,10 @@ const note_that_nearly_fits =
 
 test "--fill refuses a table if a second fill would write into one of its notes" with scenarios {
   with_tool(() => {
-    expect run_command("--fill", input: note_that_nearly_fits.replace(",", "\t"))
-      == refusal("once this table was filled, the lines of a quoted cell would pass for rows")
+    for command in ["--fill", "--fill --add 79"] {
+      expect run_command(command, input: note_that_nearly_fits.replace(",", "\t"))
+        == refusal("once this table was filled, the lines of a quoted cell would pass for rows")
+    }
   })
 }
 
@@ -871,7 +873,8 @@ test "whatever was typed, a fill only raises uncertainties and adds remarks, and
 
   table = typed.replace(",", each(",", "\t", "|"))
   archive = Archive.read(table) catch _ { return }
-  (once, changed) = fill(table, archive)
+  allowance: Allowance? = each(none, 79)
+  (once, changed) = fill(table, archive, allowance)
   (before, after) = (cells_in(table, archive.dialect), cells_in(once, archive.dialect))
   expect after.size == before.size
   expect changed == List.filled_by(before.size, at => after[at][5] != before[at][5]).count(it => it)
@@ -889,7 +892,8 @@ test "whatever was typed, a fill only raises uncertainties and adds remarks, and
   }
 
   again = Archive.read(once) catch _ { return }
-  expect (fill(once, again).0 != once) == would_change_again(once, archive.dialect)
+  expect (fill(once, again, allowance).0 != once)
+    == would_change_again(once, archive.dialect, allowance)
 }
 
 const moths_and_ferns = """
@@ -971,5 +975,65 @@ test "an allowance is a whole number from 1 to 100000" with scenarios {
 
     expect run_command("museum.csv --add 1").stdout.contains("from precision plus 1 m: 2701 m, but")
     expect run_command("--help").stdout.contains("--add METERS")
+  })
+}
+
+test "--fill writes the sums and names the allowance, and a second fill changes nothing"
+    with scenarios {
+  with_tool(() => {
+    output = """
+      collection,specimen,latitude,longitude,uncertainty_m,georeferenceRemarks
+      Moths,M-1,41.333333,-72.116667,2479,Uncertainty 2479 m (was 30) for whole minutes plus 79 m: likely 41°20'N 72°07'W
+      Moths,M-2,41.416667,-72.283333,2479,Uncertainty 2479 m (was blank) for whole minutes plus 79 m: likely 41°25'N 72°17'W
+      Moths,M-3,41.183333,-72.533333,2479,Uncertainty 2479 m (was 12.5) for whole minutes plus 79 m: likely 41°11'N 72°32'W
+      Moths,M-4,41.566667,-72.383333,2479,Uncertainty 2479 m (was blank) for whole minutes plus 79 m: likely 41°34'N 72°23'W
+      Moths,M-5,41.271846,-72.190352,2479,Uncertainty 2479 m (was blank) for its collection plus 79 m
+      Ferns,F-1,41.718264,-72.531907,80,Uncertainty 80 m (was blank) for its digits plus 79 m
+      Ferns,F-2,41.702915,-72.488126,80,Uncertainty 80 m (was blank) for its digits plus 79 m
+      Ferns,F-3,,,,
+
+      """
+    expect run_command("--fill --add 79", input: moths_and_ferns + "Ferns,F-3,,,\n")
+      == filled(output, "7 of 8")
+    expect run_command("--fill --add 79", input: output) == filled(output, "0 of 8")
+    expect run_command("--fill", input: output) == filled(output, "0 of 8")
+  })
+}
+
+test "the sum has to reach 30 m to replace a blank or a zero" with scenarios {
+  with_tool(() => {
+    input = [
+      "collectionCode;catalogNumber;decimalLatitude;decimalLongitude;coordinateUncertaintyInMeters;georeferenceRemarks\r\n",
+      "Ferns;F-1;41,7182;-72,5319;\"0\";From the label\r\n",
+      "Ferns;F-2;41,702915;-72,488126;;\r\n",
+      "Ferns;F-3;41,6554;-72,4407;;\r\n",
+    ].join("")
+    output = [
+      "collectionCode;catalogNumber;decimalLatitude;decimalLongitude;coordinateUncertaintyInMeters;georeferenceRemarks\r\n",
+      "Ferns;F-1;41,7182;-72,5319;\"30\";From the label | Uncertainty 30 m (was 0) for its digits plus 16 m\r\n",
+      "Ferns;F-2;41,702915;-72,488126;;\r\n",
+      "Ferns;F-3;41,6554;-72,4407;30;Uncertainty 30 m (was blank) for its digits plus 16 m\r\n",
+    ].join("")
+    expect run_command("--fill --add 15", input) == filled(input, "0 of 3")
+    expect run_command("--fill --add 16", input) == filled(output, "2 of 3")
+    expect run_command("--fill --add 16", input: output) == filled(output, "0 of 3")
+  })
+}
+
+test "a filled table takes a new allowance once, and --csv always adds to it" with scenarios {
+  with_tool(() => {
+    var table = header + "Traps,T-1,41.529,-72.318,\nTraps,T-2,41.471,-72.204,5000\n"
+    for (command, figures) in [
+      ("--fill", "140 5000"),
+      ("--fill --add 79", "219 5079"),
+      ("--fill --add 100", "319 5179"),
+    ] {
+      table = run_command(command, input: table).stdout
+      expect csv.rows(table, ',')[1..].map(cells => cells[4]).join(" ") == figures
+      expect run_command(command, input: table) == filled(table, "0 of 2")
+    }
+
+    sheet = run_command("--csv --add 100", input: table).stdout
+    expect csv.rows(sheet, ',')[1..].map(cells => cells[5]) == ["419", "5279"]
   })
 }

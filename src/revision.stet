@@ -1,7 +1,7 @@
 // Decides whether filling a table changes a record's uncertainty, and words the remark that says
 // so.
 import big
-import ./advice { Advice, Entry, is_unvouched }
+import ./advice { Advice, Allowance, Entry, is_unvouched }
 import ./numeral { Numeral, is_at_least, signed_reading }
 
 // Publishing 1 m because a coordinate has six places would be false precision of our own.
@@ -10,18 +10,20 @@ const min_meters_for_blank = 30
 // What goes in a record's two cells.
 pub data Revision { meters: Text, remark: Text }
 
-// Puts each record's revision at its row. A row that wasn't weighed has none.
-pub fn by_row(all_advice: [(Text, Advice)], row_count: Size) -> List<Revision?> {
+// Puts each record's revision at its row. A row that wasn't weighed has none. `remarks` is what
+// each row has in that column so far.
+pub fn by_row(all_advice: [(Text, Advice)], remarks: [Str]) -> List<Revision?> {
   // A row is only revised for its own record, whose figure then goes up.
-  claim result.size == row_count
+  claim result.size == remarks.size
   claim every at, it in result {
     if it is some(revision) { is_for_row(revision, at, all_advice) }
   }
 
-  var revisions = List<Revision?>.filled(row_count, none)
+  var revisions = List<Revision?>.filled(remarks.size, none)
   for (_, advice) in all_advice {
     for entry in advice.entries {
-      revisions[entry.finding.specimen.row_index] = Revision.of(entry)
+      at = entry.finding.specimen.row_index
+      revisions[at] = Revision.of(entry, advice.allowance, remarks[at])
     }
   }
 
@@ -38,10 +40,12 @@ spec fn is_for_row(revision: Revision, row_index: Int, all_advice: [(Text, Advic
 }
 
 // Returns none if the record's uncertainty stays as it was typed.
-pub fn Revision.of(entry: Entry) -> Revision? {
+pub fn Revision.of(entry: Entry, allowance: Allowance?, remarks: Str) -> Revision? {
   spec old_figure = entry.finding.specimen.stated
   claim (result is not none)
-    == if old_figure is some(meters) and meters.units.value() != 0 {
+    == if allowance is some(added) and has_allowance(entry, added, remarks) {
+      false
+    } else if old_figure is some(meters) and meters.units.value() != 0 {
       not is_at_least(meters, entry.suggested)
     } else {
       is_at_least(entry.suggested, Numeral.whole(30))
@@ -54,9 +58,25 @@ pub fn Revision.of(entry: Entry) -> Revision? {
 
   stated = entry.finding.specimen.stated
   if not is_outdone(stated, entry.suggested) { return none }
+  if allowance is some(added) and has_allowance(entry, added, remarks) { return none }
   meters = entry.suggested.text()
   was = stated?.text() else "blank"
-  Revision { meters, remark: "Uncertainty {meters} m (was {was}) for {reason(entry)}" }
+  Revision { meters, remark: "Uncertainty {meters} m (was {was}) for {reason(entry, allowance)}" }
+}
+
+// Whether an earlier fill wrote the stated figure with this allowance, and it's still enough.
+// Adding to such a figure would make it grow with every fill.
+fn has_allowance(entry: Entry, allowance: Allowance, remarks: Str) -> Bool {
+  // No remark can keep a figure that's too small.
+  claim if result {
+    entry.finding.specimen.stated is some(meters)
+      and is_at_least(meters, Numeral.whole(entry.needed))
+  }
+
+  stated = entry.finding.specimen.stated else return false
+  if stated.is_below(Numeral.whole(entry.needed)) { return false }
+  opening = "Uncertainty {stated.text()} m (was "
+  remarks.split('|').any(it => it.trim().starts_with(opening) and it.contains(plus(allowance)))
 }
 
 // The new figure is larger than the old one, and the remark begins with both.
@@ -74,15 +94,17 @@ fn is_outdone(stated: Numeral?, suggested: Numeral) -> Bool {
   not suggested.is_below(Numeral.whole(min_meters_for_blank))
 }
 
-fn reason(entry: Entry) -> Text {
-  finding = entry.finding
-  grid = finding.grid() else {
-    return if is_unvouched(finding, entry.standing) { "its collection" } else { "its digits" }
-  }
+fn plus(allowance: Allowance?) -> Text {
+  if allowance is some(meters) { " plus {meters} m" } else { "" }
+}
 
-  pair = finding.originals else return grid.title
+fn reason(entry: Entry, allowance: Allowance?) -> Text {
+  finding = entry.finding
+  without_grid = if is_unvouched(finding, entry.standing) { "its collection" } else { "its digits" }
+  cause = "{finding.grid()?.title else without_grid}{plus(allowance)}"
+  pair = finding.originals else return cause
   site = "{pair.latitude.notation(:latitude)} {pair.longitude.notation(:longitude)}"
 
   // With a double prime for seconds, a remark needs no quotes.
-  "{grid.title}: likely {site.replace("\"", "\u{2033}")}"
+  "{cause}: likely {site.replace("\"", "\u{2033}")}"
 }

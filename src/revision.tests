@@ -7,7 +7,7 @@ import ./survey { Survey }
 const in_minutes: List<Text> = ["41.333333 -72.116667", "41.416667 -72.283333", "41.05 -72.433333"]
 
 fn revisions(sites: [Text]) -> List<Revision?> {
-  Advice.of(Survey.of(specimens(sites))).entries.map(entry => Revision.of(entry))
+  Advice.of(Survey.of(specimens(sites))).entries.map(entry => Revision.of(entry, none, ""))
 }
 
 // The remark on one more record among these.
@@ -61,4 +61,42 @@ test "on every grid, a figure is whole and a remark has nothing that needs quote
     expect meters.bytes.all(c => c.is_digit())
     expect not remark.bytes.any(c => c is '"' | ',' | ';' | '|' | '\t' | '\r' | '\n')
   }
+}
+
+// What a fill with 79 m added makes of a record that needs 2400 m without them.
+fn with_79(stated: Str, remarks: Str = "") -> Revision? {
+  advice = Advice.of(Survey.of(specimens(["41.716667 -72.866667 {stated}"]))).plus(79)
+  Revision.of(advice.entries[0], advice.allowance, remarks)
+}
+
+test "an allowance goes on top of a stated figure that's large enough" {
+  (stated, sum) = each(("30", "2479"), ("2400", "2479"), ("2479", "2558"), ("5000.5", "5080"))
+  expect with_79(stated) == Revision {
+    meters: sum,
+    remark: "Uncertainty {sum} m (was {stated}) for whole minutes plus 79 m: likely 41°43'N 72°52'W",
+  }
+}
+
+test "a figure stays if a remark says that it has this allowance" {
+  first = with_79(each("", "0", "30", "5000.5")) else panic("it's revised")
+  (before, after) = (each("", "Map | ", "Map | | ", "a\nb: c | "), each("", " | Checked", "; ok"))
+  expect with_79(first.meters, "{before}{first.remark}{after}") == none
+}
+
+test "a remark on another figure or another allowance doesn't keep this one out" {
+  remarks = each(
+    "Uncertainty 3000 m (was 30) for whole minutes",
+    "Uncertainty 3000 m (was 30) for whole minutes plus {each(7, 179, 790)} m",
+    "Uncertainty 2479 m (was 3000) for whole minutes plus 79 m",
+    "Uncertainty 30000 m (was 30) for whole minutes plus 79 m",
+    "Uncertainty 2479 m (was 30) for its digits plus 79 m | Uncertainty 3000 m (was 2479) for its digits",
+    "3000 m is the radius plus 79 m",
+  )
+
+  expect with_79("3000", remarks)?.meters == "3079"
+}
+
+test "a figure that has its allowance is raised if its record has come to need more" {
+  (stated, sum) = each(("80", "2479"), ("2478", "2557"))
+  expect with_79(stated, "Uncertainty {stated} m (was 1) for its digits plus 79 m")?.meters == sum
 }
