@@ -5,6 +5,7 @@ It shares no code with the program. An argument sets the size of the largest col
 """
 import csv
 import io
+import math
 import os
 import random
 import re
@@ -113,6 +114,13 @@ assert sorted(listed) == sorted(
     )
     for row in rows
 )
+
+# An allowance raises the two suggestions, and changes no other cell.
+output = subprocess.run([os.environ["PROGRAM"], "--csv", "--add", "79", "archive.csv"], check=True, capture_output=True)
+assert list(csv.DictReader(io.StringIO(output.stdout.decode("utf-8-sig")))) == [
+    row | {column: str(math.ceil(Decimal(row[column]) + 79)) for column in ("suggested_m", "collection_suggested_m")}
+    for row in rows
+]
 
 # A coincidence may single out a record in about one collection in a hundred.
 assert measured_strays <= 20, measured_strays

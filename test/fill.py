@@ -1,11 +1,13 @@
 #!/usr/bin/env python3
 """Fills made-up tables with the built program, and compares each byte with a plain model's.
 
-The model follows the rules in README.md, and takes its suggestions from --csv. It never has to read
-a table, since it knows each cell as it was typed. An argument sets the size of the largest table.
+The model follows the rules in README.md, and takes its suggestions from --csv, adding any allowance
+itself. It never has to read a table, since it knows each cell as it was typed. An argument sets the
+size of the largest table.
 """
 import csv
 import io
+import math
 import os
 import random
 import subprocess
@@ -27,8 +29,8 @@ NOTES = ["", "", " ", "Mill pond ", "=1+1", "Añasco, by the mill; wet | shaded"
 rng = random.Random(1)
 
 
-def run(option, table):
-    done = subprocess.run([os.environ["PROGRAM"], option], input=table.encode(), capture_output=True)
+def run(options, table):
+    done = subprocess.run([os.environ["PROGRAM"], *options.split()], input=table.encode(), capture_output=True)
     return done.returncode, done.stdout.decode(), done.stderr.decode().splitlines()
 
 
@@ -55,20 +57,23 @@ def make_rows(count, columns, notes):
     return rows
 
 
-def revision(result):
+def revision(result, allowance):
     stated, suggested = Decimal(result["stated_m"] or 0), Decimal(result["suggested_m"])
+    plus = f" plus {allowance} m" if allowance else ""
+    if allowance:
+        suggested = math.ceil(suggested + allowance)
     if not (stated < suggested if stated else suggested >= 30):
         return None
     if result["original_latitude"]:
-        reason = f"{result['grid']}: likely {result['original_latitude']} {result['original_longitude']}"
+        reason = f"{result['grid']}{plus}: likely {result['original_latitude']} {result['original_longitude']}"
     elif result["grid"]:
-        reason = result["grid"]
+        reason = result["grid"] + plus
     else:
-        reason = "its collection" if result["standing"] == "off_grid" and not result["stated_m"] else "its digits"
+        reason = ("its collection" if result["standing"] == "off_grid" and not result["stated_m"] else "its digits") + plus
     return str(suggested), f"Uncertainty {suggested} m (was {result['stated_m'] or 'blank'}) for {reason}".replace('"', "″")
 
 
-def check(count, separator, has_quoting, has_remarks):
+def check(count, separator, has_quoting, has_remarks, allowance=None):
     columns = [column for column in HEADINGS if has_remarks or column != "remarks"]
     rng.shuffle(columns)
     rows = make_rows(count, columns, NOTES + (["Two\r\nlines", "\n"] if has_quoting else []))
@@ -108,14 +113,15 @@ def check(count, separator, has_quoting, has_remarks):
         if row["specimen"] not in results:
             complaint = next(complaints)
             named += [complaint] if (row["latitude"] + row["longitude"]).strip() else []
-        elif change := revision(results[row["specimen"]]):
+        elif change := revision(results[row["specimen"]], allowance):
             row["stated"], remark = change
             row["remarks"] = f"{row['remarks']} | {remark}" if row["remarks"].strip() else remark
             changed += 1
 
     after, code = table(), 1 if named else 0
-    assert run("--fill", before) == (code, after, named + [f"false-precision: {changed} of {count} rows changed"]), before
-    code_again, again, messages = run("--fill", after)
+    fill = f"--fill --add {allowance}" if allowance else "--fill"
+    assert run(fill, before) == (code, after, named + [f"false-precision: {changed} of {count} rows changed"]), before
+    code_again, again, messages = run(fill, after)
     assert (code_again, again, messages[-1]) == (code, after, f"false-precision: 0 of {count} rows changed"), before
     return changed
 
@@ -127,4 +133,8 @@ total = sum(
 )
 total += check(LARGE, ",", True, False)
 assert total > LARGE // 10
+total += sum(
+    check(200, separator, has_quoting, has_remarks, allowance)
+    for allowance in (1, 16, 100_000) for separator, has_quoting in DIALECTS for has_remarks in (False, True)
+)
 print(f"{total} rows changed as the model says")
