@@ -61,8 +61,12 @@ fn advise(archive: Archive, allowance: Allowance?) -> List<(Text, Advice)> {
     }
   }
 
+  // With an allowance, every collection's advice has it added, and without one, none does.
   claim if succeeds {
-    every pair in result { pair.1.allowance == allowance }
+    every pair in result {
+      pair.1.allowance == allowance
+        and (allowance is none or any Advice.plus(_, _) returned sums { sums == pair.1 })
+    }
   }
 
   var all_advice = List<(Text, Advice)>()
