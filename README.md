@@ -8,9 +8,10 @@ gives the likely original notations, an honest uncertainty, and the records that
 Building needs Linux, Python 3.11 or later and a C compiler. Keep tmp/main.foreign beside the program.
 
     stet build
-    tmp/main examples/museum.csv          # prints the report in examples/museum.txt
-    tmp/main --csv < examples/museum.csv  # a row for each record, to open in a spreadsheet
-    tmp/main --fill examples/museum.csv   # your own table, with the uncertainties filled in
+    tmp/main examples/museum.csv            # prints the report in examples/museum.txt
+    tmp/main --csv < examples/museum.csv    # a row for each record, to open in a spreadsheet
+    tmp/main --fill examples/museum.csv     # your own table, with the uncertainties filled in
+    tmp/main --add 100 examples/museum.csv  # any of those, with 100 m more for the datum
 
 The input is UTF-8 CSV, separated by commas, semicolons or tabs. It needs these columns, under either
 name, and ignores any others. Export it as text, since a spreadsheet may change the digits.
@@ -53,6 +54,24 @@ with `--csv`.
 
 Nothing is put before a cell that looks like a formula, so open the result as warily as the original.
 
+## Allowing for the datum
+`--add METERS` makes every suggestion that many meters more, in the report, `--csv` and `--fill`. METERS
+is a whole number from 1 to 100000. The sum is rounded up to a whole meter and no further. No grid,
+original or standing changes.
+
+    $ tmp/main --add 100 examples/museum.csv | head -3
+    Harlow beetles: 6 records
+      Grid: whole minutes, at odds of over 1,000,000,000 to 1 against coincidence
+      Suggested uncertainty, from precision plus 100 m: 2800 m, but more for 2 records
+
+- **A larger stated figure gets it too,** since that's its record's suggestion: 5000 m becomes 5100 m.
+- **`--fill` goes by the sum,** also for the 30 m that a blank or a zero needs. Its remark names the
+  allowance: `Uncertainty 2800 m (was 30) for whole minutes plus 100 m: likely 3°25'S 37°17'E`.
+- **Filling again with the same allowance changes nothing.** A figure stays if a remark says that it has
+  this allowance, unless its record has come to need more. So keep the remarks.
+- **Any other run with `--add` adds to a filled figure,** as to any stated one. That's a fill with another
+  allowance, the report and `--csv`. To change an allowance, fill your original table again.
+
 ## How it decides
 Python (src/sieve.py, with `fractions` and `decimal`) tests 13 grids, from whole degrees to whole
 seconds, and counts how often random digits of the same length would match each.
@@ -77,7 +96,7 @@ seconds, and counts how often random digits of the same length would match each.
   record gets an original only if that gives back every digit.
 - **The suggested uncertainty** is the diagonal of a grid cell, or of the last digit's, rounded up to
   two figures. A larger stated one is kept. It covers precision alone, so add to it for the datum and
-  the size of the locality.
+  the size of the locality, as `--add` does.
 - **A collection's uncertainty** is that of its grid or its usual digits, or else the largest figure
   that more than half of its sites need, if that's more. In both, records on no grid whose values are
   equal are one site, which goes by its longest form.
@@ -130,17 +149,20 @@ It's proved that no result skips the check, and that:
 - **A record's cells are true,** in the report and `--csv`. They have its name, coordinates and
   uncertainties, and its original, read as degrees, minutes and seconds, rounds or truncates to exactly
   its digits.
-- **A record's suggestion** is its own figure or its stated one, whichever is larger. If it states
-  nothing, and is on no grid though its collection is, it gets at least the collection's, unless it
-  has far fewer digits.
+- **A record's suggestion,** before any allowance, is its own figure or its stated one, whichever is
+  larger. If it states nothing, and is on no grid though its collection is, it gets at least the
+  collection's, unless it has far fewer digits.
 - **A record's own figure** is the diagonal of its grid's cell or its last digit's, whichever is
   coarser, with the way to its grid point added to each side.
-- **A collection's uncertainty** is the diagonal of its grid's cell, or of its usual digits', at its
-  record nearest the equator. It's raised just to the largest figure that more than half of its
-  sites need, where a site counts once, by the smallest of its records' figures. Its usual digits are
-  those of its middle site on no grid, where equal values are one site, in its longest form.
+- **A collection's uncertainty,** before any allowance, is the diagonal of its grid's cell, or of its
+  usual digits', at its record nearest the equator. It's raised just to the largest figure that more than
+  half of its sites need, where a site counts once, by the smallest of its records' figures. Its usual
+  digits are those of its middle site on no grid, where equal values are one site, in its longest form.
 - **A diagonal** is at least its cell's height, and at most 11% and 2 m over its length at the
   equator.
+- **An allowance** makes each suggestion, a record's or a collection's, that many meters more, rounded up
+  to a whole meter. It changes no grid, original or standing. A remark only keeps a figure from getting
+  it if that figure covers the record's own and the allowance. Recognizing the remark is only tested.
 - **A fill only raises a record's figure,** to its suggestion, with a remark that begins with the new
   figure and the old one. A blank or a zero gets no less than 30 m.
 - **A fill keeps the rest.** The table is cut into lines and cells that join back to exactly its bytes.
@@ -164,8 +186,9 @@ It's proved that no result skips the check, and that:
   and remarks. test/archive.py checks the report and `--csv` for some 34,000 made-up records against
   Python's own decimal arithmetic.
 - **The rest of filling:** cutting a table where the reader does, finding its two columns, which cells
-  get quotes, a remark's reason and original, that no record due for a change is missed, the count, and
-  that a second fill changes nothing. test/fill.py compares each byte of 41 tables with a plain model's.
+  get quotes, a remark's reason, allowance and original, that no record due for a change is missed, the
+  count, and that a second fill changes nothing. test/fill.py compares each byte of 71 tables with a plain
+  model's, 30 of them with an allowance.
 
 A run on 640,000 records takes a minute or two, or up to four if they're one collection in mixed
 notations or through floats. `--fill` takes about as long.
