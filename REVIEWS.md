@@ -1,0 +1,85 @@
+# Reviews
+
+## 2027-01-07, of 208aaaa
+**Tried,** through the built program:
+- Collections built from a known grid: all 13, rounded, truncated, padded, stripped of zeros and through
+  floats, with up to 35% of measured sites. Also 9,600 measured collections, and the poles and zero.
+- 6,000 mixed collections in two orders, each filled twice, with and without `--add`. Nothing differed.
+- 1,500 tables with odd quotes, separators and remarks, filled twice. No other cell changed.
+- A table that's cut short, given twice or reached by a link, the program's own output, a full disk, and
+  the edges of `--add`.
+- 40,000 collections (12 s), 100 MB in 255 columns (7 s), and numbers of 200,000 digits.
+
+I saw no panic, no stopped analysis and no original that fails to give back its digits.
+
+### Bugs, worst first
+**1. Floating-point noise in one coordinate hides a record's grid, and its false precision stays.**
+
+    collection,specimen,latitude,longitude,uncertainty_m
+    A,1,41.3333,-72.1167,30
+    A,2,41.2833,-72.4333,30
+    A,3,41.1167,-72.5667,30
+    A,4,41.7333,-72.31669999999999,30
+
+- Right: A-4 is on whole minutes and gets 2400 m, with no original. NOTES.md says that places after the
+  twelfth are rounded away, and that a record that noise has changed gets a grid and an uncertainty. It
+  does get 2400 m as `41.7333,-72.3167`, and with noise in both, as `41.73330000000001,-72.31669999999999`.
+- Seen: `--csv` calls it `off_grid` and suggests 30 m, so `--fill` leaves it alone. Exit 0.
+- NOTES.md does say that `41.333300, -72.1167` isn't padded, but nobody typed any zeros here.
+
+**2. A valid table is refused if it's short and a note has several lines.**
+
+    collection;specimen;latitude;longitude;uncertainty_m;notes
+    A;1;41,333333;-72,116667;;"Mill pond, north bank
+    leg. Smith, 1931
+    det. Jones, 1950"
+    A;2;41,283333;-72,433333;;
+
+- Right: whole minutes and 2400 m for both, as it gives when the note is on one line. README.md accepts
+  semicolons and decimal commas, and no line of the note has as many cells as the header.
+- Seen: exit 2 and `no column is named collection or collectionCode`, for the report, `--csv` and `--fill`.
+  With more copies of the last row, it's refused up to 17 records and read from 18.
+- Short tables are refused between commas too, if their notes' lines have semicolons, and between tabs, if
+  they have commas.
+
+**3. A ditto mark among decimal commas is reported as a missing column.**
+
+    collection;specimen;latitude;longitude;uncertainty_m;notes
+    A;1;41,333333;-72,116667;;pond
+    A;2;41,35;-72,116667;;"
+    A;3;41,283333;-72,433333;;x
+    A;3;41,283333;-72,433333;;x
+    A;3;41,283333;-72,433333;;x
+
+- Right: a refusal that names line 3. README.md says that a bare ditto mark has a table refused "with its
+  line".
+- Seen: exit 2 and `no column is named collection or collectionCode`, with no line, though that column is
+  the first. It's the same with 1,000 copies of the last row.
+
+**4. A table is refused if two columns that aren't used have the same heading.**
+
+    collection,specimen,latitude,longitude,uncertainty_m,notes,notes
+    A,1,41.333333,-72.116667,,a,b
+
+- Right: 2400 m, as with `notes,Notes`. README.md says that it needs five columns "and ignores any others".
+- Seen: exit 2 and `two columns have the same name, on line 1`, which doesn't say which.
+
+### For the owner to decide
+README.md or NOTES.md names each of these gaps. I saw each one, and none gives a warning.
+- **Floats on a finer grid get 1 m.** Forty sites in hundredths of a degree, stored as single-precision
+  floats, get 1 m for 1400 m, and whole seconds get 1 m for about 43 m. So does a lone
+  `41.333332,-72.116669`, for 2400 m.
+- **The longer coordinate speaks for both.** `41,-72.123457` gets 1 m, though its latitude may be 111 km out.
+  So does `41.333333,-72.529137`, whose latitude alone is a whole minute.
+- **A stated zero vouches for a record.** Off a collection's whole minutes, a blank is filled with 2400 m,
+  but a `0` stays `0`. Many databases write 0 for "unknown".
+- **A row can vanish.** If one row ends in a bare `"`, and the next does too but is a cell short, the second
+  is in no result and no message. Exit 0.
+- **`5.000` is five meters** between commas, beside coordinates with decimal points. `--fill` replaces it
+  with 2400, which is a reduction if the contributor meant 5,000.
+- **Allowances pile up.** `--fill --add 100` and then `--fill --add 50` take a stated 5000 m to 5150 m.
+- **A coarse record can hide in a large collection.** `41.000000,-72.000000` among 200 sites in whole minutes
+  gets 2400 m, for 140 km. `41.3333,-72.1167` among 200 measured to four places gets 14 m, for 2400 m.
+- **Short digits can get the wrong grid.** Minutes that were padded from two places get 1400 m for 2400 m.
+  Two sites in padded tenths, `41.500000,-72.500000` and `41.500000,-73.000000`, get half degrees and 70 km
+  for 14 km. Twelve traps that are evenly spaced get whole seconds.
