@@ -128,46 +128,46 @@ seconds, and counts how often random digits of the same length would match each.
   would then change it, the first is refused.
 
 ## What's proved
-Nothing is proved about the Python. Its answer is checked on every run, and one that fails stops the
-run. That check is why, in any run that finishes:
+Nothing is proved about the Python that finds the grids. Its answer is checked on every run, and one that
+fails stops the run. It's proved that no result skips that check, so in any run that finishes:
 
 - Every original gives back its record's digits.
 - A collection has a grid only if two records, with different digits and at different points, match
   it, and the odds that Python gives for it are at least 1,000 to 1.
 
-It's proved that no result skips the check, and that:
+The rules below are proved too, with two gaps. They take the grids as found, so if a grid is missed, a
+figure can be far too small and still meet them. And they don't say that a good table or row is accepted.
 
-- **Numbers are read as typed.** A coordinate keeps its cell's digits and its sign or hemisphere, and
-  a stated uncertainty keeps its digits and is in no unit but meters. A signed decimal on the globe
-  is never refused.
-- **No row is lost before printing.** Each row of the CSV is kept once, with its own name and
-  collection, or else is named as skipped. Each collection is analyzed, and each of its records gets
-  one result.
-- **Little is set aside.** A match may round a coordinate to twelve places, and then ignore trailing
-  zeros after the third. The one exception is a record that's taken for a float's print. That may be
-  rounded to four places, if it's then on a grid and its collection is on whole minutes or a coarser one.
-- **A record's cells are true,** in the report and `--csv`. They have its name, coordinates and
-  uncertainties, and its original, read as degrees, minutes and seconds, rounds or truncates to exactly
-  its digits.
-- **A record's suggestion,** before any allowance, is its own figure or its stated one, whichever is
-  larger. If it states nothing, and is on no grid though its collection is, it gets at least the
-  collection's, unless it has far fewer digits.
-- **A record's own figure** is the diagonal of its grid's cell or its last digit's, whichever is
-  coarser, with the way to its grid point added to each side.
-- **A collection's uncertainty,** before any allowance, is the diagonal of its grid's cell, or of its
-  usual digits', at its record nearest the equator. It's raised just to the largest figure that more than
-  half of its sites need, where a site counts once, by the smallest of its records' figures. Its usual
-  digits are those of its middle site on no grid, where equal values are one site, in its longest form.
+- **A stated uncertainty is never reduced.** No suggestion is below it.
+- **Numbers are read as typed.** A coordinate keeps its digits and its sign or hemisphere. A stated
+  uncertainty keeps its digits, and no other unit is taken for meters. A plain decimal that's on the globe,
+  such as `-3.4166`, always reads as a coordinate.
+- **No row is lost before printing.** Once the table is split into rows, each gets one result, under its
+  own name and collection, or is named as skipped. `--fill` doesn't name one that has no coordinates.
+- **Few digits are ignored:** only places after the twelfth, and trailing zeros after the third. A
+  record that's taken for a single-precision float may also be rounded to four places, but only if it's
+  then on a grid, and its collection is on whole minutes or a coarser one.
+- **A record's line has its own name, coordinates and uncertainties,** in the report and `--csv`. Its
+  original, as printed, rounds or truncates to exactly its digits.
+- **A record's own figure** is the diagonal of its grid's cell or its last digit's, whichever is coarser.
+  The last digit is that of its longer coordinate. On a grid, the cell is widened by the distance from the
+  typed coordinates to the grid's point.
+- **A record's suggestion** is its own figure or its stated one, whichever is larger. If it states nothing
+  and is on no grid, though its collection is, it gets at least the collection's. That doesn't apply to
+  a record with far fewer digits than its neighbors.
+- **A collection's uncertainty** is the diagonal of its grid's cell, at its record nearest the equator.
+  With no grid, it goes by the digits of its middle site, among those on no grid. It's raised to the
+  largest figure that more than half of its sites need, if that's more. A repeated site counts once, by its
+  most precise record.
 - **A diagonal** is at least its cell's height, and at most 11% and 2 m over its length at the
   equator.
-- **An allowance** makes each suggestion, a record's or a collection's, that many meters more, rounded up
-  to a whole meter. It changes no grid, original or standing. A remark only keeps a figure from getting
-  it if that figure covers the record's own and the allowance. Recognizing the remark is only tested.
-- **A fill only raises a record's figure,** to its suggestion, with a remark that begins with the new
-  figure and the old one. A blank or a zero gets no less than 30 m.
-- **A fill keeps the rest.** The table is cut into lines and cells that join back to exactly its bytes.
-  Each comes back in its place, and only a revised row's two cells change, besides any new column.
-  That these are the right cells is only tested.
+- **An allowance** is added to each of those suggestions, and the sum is rounded up to a whole meter. It
+  changes no grid, original or standing. In a fill, no remark can keep a figure that's below the record's
+  own figure plus the allowance.
+- **A fill only raises a figure,** to its record's suggestion, with a remark that begins with the new
+  figure and the old one. A blank or a zero is never replaced by less than 30 m.
+- **A fill keeps the rest,** byte for byte and in order. Besides any new column, it changes just two cells
+  for each figure that it raises. That it picks the right row and cells is only tested.
 
 ## What's only tested
 - **That coincidence gives no grid.** That's a matter of odds, so a rare collection will get one.
@@ -179,16 +179,17 @@ It's proved that no result skips the check, and that:
   a run that stops. test/mixed.py runs 6,000 collections in mixed notations, in two orders.
 - **That a diagonal reaches across its cell** at each latitude, which is compared with the WGS 84
   ellipsoid, and turning a coordinate into a float for that.
-- **The rest of reading:** guessing the separator, a row's line number, noticing that a stray quote
-  has joined two lines into one row, turning a tab-separated table's quotes into ordinary characters,
-  and which marks may stand beside a coordinate or group thousands.
-- **The rest of printing:** laying the cells out under their collections, and the report's headings
-  and remarks. test/archive.py checks the report and `--csv` for some 34,000 made-up records against
-  Python's own decimal arithmetic.
+- **The rest of reading:** that a good table or row is accepted, guessing the separator, a row's line
+  number, noticing that a stray quote has joined two lines into one row, turning a tab-separated table's
+  quotes into ordinary characters, and which marks may stand beside a coordinate or group thousands.
+- **The rest of printing:** laying the cells out under their collections, the grids and standings in
+  `--csv`, and the report's remarks and headings, which include the collection's grid and uncertainty.
+  test/archive.py checks the report and `--csv` for some 34,000 made-up records against Python's own
+  decimal arithmetic.
 - **The rest of filling:** cutting a table where the reader does, finding its two columns, which cells
   get quotes, a remark's reason, allowance and original, that no record due for a change is missed, the
-  count, and that a second fill changes nothing. test/fill.py compares each byte of 71 tables with a plain
-  model's, 30 of them with an allowance.
+  count, recognizing an earlier fill's remark, and that a second fill changes nothing. test/fill.py
+  compares each byte of 71 tables with a plain model's, 30 of them with an allowance.
 
 A run on 640,000 records takes a minute or two, or up to four if they're one collection in mixed
 notations or through floats. `--fill` takes about as long.
