@@ -1037,3 +1037,80 @@ test "a filled table takes a new allowance once, and --csv always adds to it" wi
     expect csv.rows(sheet, ',')[1..].map(cells => cells[5]) == ["419", "5279"]
   })
 }
+
+test "minutes beside hundredths don't pass for tenths of a minute" with scenarios {
+  with_tool(() => {
+    input = """
+      collection,specimen,latitude,longitude,uncertainty_m
+      Ants,A-1,41.333333,-72.116667,30
+      Ants,A-2,41.283333,-72.433333,30
+      Ants,A-3,41.530000,-72.810000,30
+      Ants,A-4,41.670000,-72.290000,30
+
+      """
+    output = """
+      collection,specimen,latitude,longitude,uncertainty_m,georeferenceRemarks
+      Ants,A-1,41.333333,-72.116667,2400,Uncertainty 2400 m (was 30) for whole minutes: likely 41°20'N 72°07'W
+      Ants,A-2,41.283333,-72.433333,2400,Uncertainty 2400 m (was 30) for whole minutes: likely 41°17'N 72°26'W
+      Ants,A-3,41.530000,-72.810000,1400,Uncertainty 1400 m (was 30) for hundredths of a degree: likely 41.53°N 72.81°W
+      Ants,A-4,41.670000,-72.290000,1400,Uncertainty 1400 m (was 30) for hundredths of a degree: likely 41.67°N 72.29°W
+
+      """
+    expect run_command("--fill", input) == filled(output, "4 of 4")
+  })
+}
+
+test "two coarse notations keep their own grids among readings, and a fine one keeps its own"
+    with scenarios {
+  with_tool(() => {
+    input = """
+      collection,specimen,latitude,longitude,uncertainty_m
+      Bees,B-1,41.333333,-72.116667,
+      Bees,B-2,41.283333,-72.433333,
+      Bees,B-3,41.716667,-72.866667,
+      Bees,B-4,41.530000,-72.810000,
+      Bees,B-5,41.670000,-72.290000,
+      Bees,B-6,41.420000,-72.580000,
+      Bees,B-7,41.529137,-72.318264,8
+      Bees,B-8,41.471853,-72.640719,8
+      Ferns,F-1,41.300000,-72.700000,
+      Ferns,F-2,41.900000,-72.100000,
+      Ferns,F-3,41.600000,-73.200000,
+      Ferns,F-4,41.333333,-72.166667,
+      Ferns,F-5,41.833333,-72.666667,
+      Ferns,F-6,41.166667,-73.333333,
+      Ferns,F-7,41.206482,-72.907351,8
+      Ferns,F-8,41.384926,-72.153068,8
+      Moss,M-1,41.338333,-72.121667,
+      Moss,M-2,41.286667,-72.445000,
+      Moss,M-3,41.721667,-72.871667,
+      Moss,M-4,41.548333,-72.303333,
+
+      """
+    output = """
+      collection,specimen,latitude,longitude,uncertainty_m,georeferenceRemarks
+      Bees,B-1,41.333333,-72.116667,2400,Uncertainty 2400 m (was blank) for whole minutes: likely 41°20'N 72°07'W
+      Bees,B-2,41.283333,-72.433333,2400,Uncertainty 2400 m (was blank) for whole minutes: likely 41°17'N 72°26'W
+      Bees,B-3,41.716667,-72.866667,2400,Uncertainty 2400 m (was blank) for whole minutes: likely 41°43'N 72°52'W
+      Bees,B-4,41.530000,-72.810000,1400,Uncertainty 1400 m (was blank) for hundredths of a degree: likely 41.53°N 72.81°W
+      Bees,B-5,41.670000,-72.290000,1400,Uncertainty 1400 m (was blank) for hundredths of a degree: likely 41.67°N 72.29°W
+      Bees,B-6,41.420000,-72.580000,1400,Uncertainty 1400 m (was blank) for hundredths of a degree: likely 41.42°N 72.58°W
+      Bees,B-7,41.529137,-72.318264,8,
+      Bees,B-8,41.471853,-72.640719,8,
+      Ferns,F-1,41.300000,-72.700000,14000,Uncertainty 14000 m (was blank) for tenths of a degree: likely 41.3°N 72.7°W
+      Ferns,F-2,41.900000,-72.100000,14000,Uncertainty 14000 m (was blank) for tenths of a degree: likely 41.9°N 72.1°W
+      Ferns,F-3,41.600000,-73.200000,14000,Uncertainty 14000 m (was blank) for tenths of a degree: likely 41.6°N 73.2°W
+      Ferns,F-4,41.333333,-72.166667,24000,Uncertainty 24000 m (was blank) for tens of minutes: likely 41°20'N 72°10'W
+      Ferns,F-5,41.833333,-72.666667,24000,Uncertainty 24000 m (was blank) for tens of minutes: likely 41°50'N 72°40'W
+      Ferns,F-6,41.166667,-73.333333,24000,Uncertainty 24000 m (was blank) for tens of minutes: likely 41°10'N 73°20'W
+      Ferns,F-7,41.206482,-72.907351,8,
+      Ferns,F-8,41.384926,-72.153068,8,
+      Moss,M-1,41.338333,-72.121667,240,Uncertainty 240 m (was blank) for tenths of a minute: likely 41°20.3'N 72°07.3'W
+      Moss,M-2,41.286667,-72.445000,240,Uncertainty 240 m (was blank) for tenths of a minute: likely 41°17.2'N 72°26.7'W
+      Moss,M-3,41.721667,-72.871667,240,Uncertainty 240 m (was blank) for tenths of a minute: likely 41°43.3'N 72°52.3'W
+      Moss,M-4,41.548333,-72.303333,240,Uncertainty 240 m (was blank) for tenths of a minute: likely 41°32.9'N 72°18.2'W
+
+      """
+    expect run_command("--fill", input) == filled(output, "16 of 20")
+  })
+}
