@@ -132,6 +132,91 @@ test "each part of a mixed collection gets its own grid" {
   expect record_grids(sites) == expected
 }
 
+// The coarser grids that have this point too.
+fn coarser_grids(placement: Placement) -> List<Grid> {
+  Placement { grid, point } = placement
+  Grid.all.filter(coarser => {
+    coarser.per_degree < grid.per_degree
+      and point.latitude * coarser.per_degree % grid.per_degree == 0
+      and point.longitude * coarser.per_degree % grid.per_degree == 0
+  })
+}
+
+data Notation { grid: Grid, count: Minority }
+type Notations = List<Notation> where 2 <= it.size <= 4
+
+test "a grid is only given if some site needs it, and to a collection if two are evidence for it" (
+  notations: Notations,
+  places: LongCut,
+  readings: Strays,
+  seed: u8,
+) {
+  var rng = random.new(seed), sites = measured(edit rng, readings, places)
+  for it in notations {
+    sites.append(gridded(edit rng, it.count, it.grid.per_degree, places))
+  }
+
+  found = survey(sites)
+  placements = found.findings.filter_map(it => it.placement)
+  needed = placements.filter(it => coarser_grids(it).is_empty()).map(it => it.grid)
+  expect placements.all(it => needed.has(it.grid))
+
+  // A site on a coarser grid matches anyway if the collection's has all of that one's lines.
+  grid = found.verdict?.grid else return
+  expect placements.count(it => {
+    it.grid == grid and coarser_grids(it).all(coarser => grid.per_degree % coarser.per_degree != 0)
+  }) >= 2
+}
+
+type Handful = Int where 0 <= it <= 3
+
+test "each of two coarse notations gets its own grid, beside a few readings and finer sites" (
+  cut: Cut,
+  finer: Grid,
+  in_finer: Handful,
+  readings: Handful,
+  seed: u8,
+) {
+  // Neither of a pair has all of the other's lines.
+  pairs: List<(Grid, Grid)> = [
+    (:quarter, :ten_minutes),
+    (:quarter, :tenth),
+    (:ten_minutes, :tenth),
+    (:tenth, :five_minutes),
+    (:ten_minutes, :hundredth),
+    (:five_minutes, :hundredth),
+    (:minute, :hundredth),
+    (:hundredth, :half_minute),
+  ]
+
+  var rng = random.new(seed)
+  (a, b) = rng.choice(pairs) else panic("there are pairs")
+  found = record_grids(
+    gridded(edit rng, 40, a.per_degree, cut)
+      + gridded(edit rng, 40, b.per_degree, cut)
+      + gridded(edit rng, in_finer, finer.per_degree, cut)
+      + measured(edit rng, readings, cut)
+  )
+
+  // A site that fits two grids may get either.
+  expect found[..80].all(it => it is some(grid) and grid.per_degree <= b.per_degree)
+}
+
+test "sites on coarser grids don't make up a finer grid's majority" {
+  var rng = random.new(15)
+  seconds = gridded(edit rng, 10, 3_600, 6)
+  coarse = gridded(edit rng, 5, 60, 6) + gridded(edit rng, 5, each(60, 100), 6)
+  expect grid_of(seconds + coarse + measured(edit rng, 9, 6)) == :second
+  expect grid_of(seconds + coarse + measured(edit rng, 10, 6)) is none
+}
+
+test "a collection that's really on a grid keeps it, with the sites that are round by chance" {
+  var rng = random.new(16)
+  grid = each(Grid.all)
+  found = survey(gridded(edit rng, 200, grid.per_degree, 6))
+  expect found.verdict?.grid == grid and found.findings.all(it => it.grid() == grid)
+}
+
 const in_minutes: List<Text> = [beetle, weevil, "-2.983333 37.433333"]
 const in_seconds: List<Text> = ["-3.271944 37.190278", "-3.128611 36.853056"]
 const in_degrees: List<Text> = ["17.000000 -99.000000"]

@@ -140,6 +140,20 @@ def odds_for(sites, places, per_degree):
     return odds if odds >= 1_000 else None
 
 
+def is_on_coarser_grid(site, places, per_degree):
+    """Returns whether a coarser grid among this one's lines has the site, and under a tenth of all sites."""
+    return any(
+        per_degree % coarser == 0 and chance(places, coarser) ** 2 < 0.1 and None not in point_of(site, places, coarser)
+        for coarser in GRIDS.values() if coarser < per_degree
+    )
+
+
+def passes(sites, places, per_degree):
+    """Sites on coarser grids are no evidence for a grid, though its printed odds include them."""
+    others = [site for site in sites if not is_on_coarser_grid(site, places, per_degree)]
+    return odds_for(sites, places, per_degree) and odds_for(others, places, per_degree)
+
+
 def partly_gridded(places):
     """Returns sites on a few neighboring lines of a grid, and some measured ones among them."""
     per_degree, side = rng.choice(list(GRIDS.values())), rng.choice([2, 3, 6, 20])
@@ -163,17 +177,20 @@ def check_odds():
     ])
     seen = Counter()
     for (sites, places), result in zip(cases, results):
-        passing = {title: odds for title, grid in GRIDS.items() if (odds := odds_for(sites, places, grid))}
         if not result.grid:
+            passing = [title for title, grid in GRIDS.items() if passes(sites, places, grid)]
+
             # A grid that passes is only withheld if its sites stand apart on others.
             assert result.has_own_grids or not passing, (sites, places, passing)
             seen["none"] += 1
             continue
 
-        odds = passing.get(result.grid)
+        per_degree = GRIDS[result.grid]
+        majority = [site for site in sites if None not in point_of(site, places, per_degree)]
+        assert passes(majority, places, per_degree), (sites, places, result)
+
+        odds = odds_for(sites, places, per_degree)
         if odds is None:
-            per_degree = GRIDS[result.grid]
-            majority = [site for site in sites if None not in point_of(site, places, per_degree)]
             odds = odds_for(majority, places, per_degree)
             seen["majority"] += 1
         assert odds and result.odds == 10 ** min(len(str(math.floor(odds))) - 1, 9), (sites, places, result)
