@@ -1,12 +1,9 @@
 # Notes
 
 ## Open questions
-- **Should a second `--fill --add 79` add 79 m again?** The ticket adds to every suggestion, and a stated
-  figure that's large enough is its record's suggestion, so each fill would raise the last one's figures.
-  Rule 10 outranks that: a figure stays if its remark says that it has this allowance already. The report,
-  `--csv` and a fill with another allowance still add to it.
-- **Should the allowance go on top of a contributor's larger figure?** It does, as the ticket says "each":
-  a stated 5000 m becomes 5079 m, though the contributor may have allowed for the datum already.
+- **Should two sites in whole minutes keep their grid if one is on fives of minutes by chance?** They don't.
+  The ticket says both that such a site is no evidence and that a real grid is kept, and the digits can't
+  tell the two apart. Rule 12 is taken to come first, which errs toward the wider figure.
 
 ## Rules that must always hold
 1. Every original that's proposed for my record rounds or truncates back to exactly the digits that
@@ -25,6 +22,7 @@
 9. No uncertainty goes down when I fill my table, and none changes without a remark that gives the old one.
 10. Filling a table that's just been filled changes nothing more.
 11. An allowance changes no grid, no original and no record's standing.
+12. Neither my collection nor a record gets a fine grid only because of sites that are on coarser ones.
 
 ## Other rules
 - A record's neighbors are the rest of its collection, however far away they were found.
@@ -42,6 +40,14 @@
   way. The matches have to outnumber such sites, as well as the misses.
 - The matches that are expected by luck, going by the number of misses, count as misses in a majority.
 - A grid has to pass without the sites that are on coarser ones, but the printed odds include them.
+- For that, a site is on a coarser grid if it matches one that under a tenth of all such digits would.
+- A site that's on two grids, neither of which has all of the other's lines, is evidence for both, so long
+  as some site needs the finer. It may get either.
+- A site that's round by chance stays on a finer grid that two other sites are evidence for, and counts
+  toward its majority. One that stands apart counts neither way.
+- Records also stand apart together, on one coarser grid or several, if luck would give each grid at most
+  a tenth of its sites, and they match at 1,000 to 1 between them. They needn't be a majority. In a
+  collection with no grid, that takes two grids or more.
 - A site that misses a grid and is typed in two ways is two misses.
 - A record matches a grid only if its latitude and its longitude both do.
 - Where several lines of a grid give the same digits, the nearest is proposed.
@@ -99,6 +105,7 @@
 - The count of rows includes those that weren't weighed, and is in plain digits.
 - With `--add`, each suggestion is that many meters more than without it, rounded up to a whole meter and
   no further. A fill goes by the sum, also for the 30 m that a blank or a zero needs.
+- An allowance goes on top of a contributor's larger figure too.
 - A remark names the allowance after its reason, which is the same as without one, even where the sum
   comes from a stated figure.
 - Rule 10 is about a fill with the same allowance as the last, or with none. Another allowance is a new

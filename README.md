@@ -79,6 +79,9 @@ seconds, and counts how often random digits of the same length would match each.
 - **A collection gets a grid** if most of its sites match, at odds of 1,000 to 1 against coincidence
   even without its strongest match and the sites that are on coarser grids. A repeated site or grid
   line counts once, and the matches that luck would give anyway don't count toward the majority.
+- **Sites on coarser grids are no evidence for a finer one,** for a collection or a record. Whole minutes
+  beside hundredths of a degree each get their own grid, though all of them match tenths of a minute. Beside
+  real tenths they still do, if there are too many of them for a coincidence.
 - **The likeliest such grid is taken,** unless more than half of the sites would then stand apart on
   one coarser grid that passes the same test. Then the collection gets that one. Sites whose digits
   are too short to stand apart one by one may do so together.
@@ -104,6 +107,11 @@ seconds, and counts how often random digits of the same length would match each.
 ## Its limits
 - **Evenly spaced sites may get a grid.** Ten traps that are 30 m apart, typed to four places, can keep
   step with whole seconds. The odds suppose that each site's digits are independent.
+- **A very small collection may lose its grid to a round site.** Two sites in whole minutes get no grid for
+  their collection about one time in eight, since one is on a coarser grid by chance, and gets that. For
+  half minutes or fives of minutes it's nearer one time in two, and one in 25 with five sites.
+- **A few coarse sites can hide on a finer grid that's really there.** One or two in whole minutes, beside
+  two or more in tenths of a minute, may be round by chance, and get 240 m.
 - **Padding may count toward a grid that isn't decimal,** if no grid passes without it. Two measured
   sites that are padded from three places get tenths of a minute about one time in 700.
 - **Very short digits may lose their grid to a minority.** A tenth to a third of other sites can cost

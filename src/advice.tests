@@ -53,16 +53,17 @@ test "one much-visited site doesn't set the uncertainty of the others" {
 }
 
 test "the notation that most sites are in sets a collection's grid and uncertainty" {
-  (grid, near_equator, meters) = each(
-    (Grid.degree, "1.000000 45.000000", "160000"),
-    (Grid.minute, "1.116667 45.283333", "2700"),
-    (Grid.second, "1.128611 45.271944", "44"),
+  // A site that's drawn may be on a coarser grid by chance, so two are given that aren't.
+  (grid, near_equator, second, meters) = each(
+    (Grid.degree, "1.000000 45.000000", "30.000000 47.000000", "160000"),
+    (Grid.minute, "1.116667 45.283333", "30.516667 47.800000", "2700"),
+    (Grid.second, "1.128611 45.271944", "30.516944 47.800000", "44"),
   )
 
   (most, rest) = each((2, 1), (3, 2), (60, 40), (51, 50))
   var rng = random.new(3)
-  var sites = gridded(edit rng, most - 1, grid.per_degree, 6)
-  sites.push(near_equator)
+  var sites = gridded(edit rng, most - 2, grid.per_degree, 6)
+  sites.extend([near_equator, second])
   for _ in 0..rest {
     other = rng.choice([1, 60, 3_600, 1_000_000].filter(it => it != grid.per_degree))
       else panic("there are three")
@@ -73,6 +74,12 @@ test "the notation that most sites are in sets a collection's grid and uncertain
   expect found.verdict?.grid == grid and found.suggested.text() == meters
   expect found.entries.find_where(entry => entry.standing != :follows) == most
   expect found.entries.count(entry => entry.standing == :follows) == most
+}
+
+test "a round site doesn't join one in minutes to give their collection that grid" {
+  found = advice(["30.500000 47.800000", "1.116667 45.283333", "5.000000 -26.000000"])
+  expect found.verdict is none
+  expect found.entries.map(entry => entry.finding.grid()) == [some(Grid.tenth), :minute, :degree]
 }
 
 type Count = Int where 1 <= it <= 8

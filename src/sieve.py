@@ -7,7 +7,7 @@ from collections import Counter, defaultdict
 from decimal import Decimal
 from fractions import Fraction
 from functools import cache
-from math import prod
+from math import inf, prod
 from typing import NamedTuple
 
 from stet import Placement, Point, Proposal, Verdict
@@ -21,9 +21,15 @@ MISS_RATE = Fraction(1, 10)
 # Of the sites that are given a grid of their own, the share that may be there by coincidence.
 FALSE_STRAY_RATE = Fraction(1, 100)
 
+# The same share, for sites that also beat coincidence together.
+FALSE_SHARE_RATE = Fraction(1, 10)
+
+# A grid accounts for a site that matches it, unless this share of all sites would match anyway.
+COMMON_MATCH = Fraction(1, 10)
+
 
 class Digits(NamedTuple):
-    """A coordinate, whose value is units / 10**places. A site is a pair of them."""
+    """A coordinate, whose value is units / 10**places."""
 
     units: int
     places: int
@@ -51,6 +57,24 @@ class Digits(NamedTuple):
         else:
             return None
         return -line if self.units < 0 else line
+
+
+class Site(NamedTuple):
+    """Two coordinates, and the lines per degree of the coarsest grid that accounts for them, or infinity."""
+
+    latitude: Digits
+    longitude: Digits
+    coarsest: int | float
+
+    @classmethod
+    def of(cls, spacings, pair):
+        latitude, longitude = pair
+        for spacing in spacings:
+            per_degree = spacing.per_degree
+            is_match = latitude.line(per_degree) is not None and longitude.line(per_degree) is not None
+            if is_match and chance(per_degree, places_of(pair)) < COMMON_MATCH:
+                return cls(latitude, longitude, per_degree)
+        return cls(latitude, longitude, inf)
 
 
 def places_of(site):
@@ -95,29 +119,46 @@ def log10(fraction):
     return (Decimal(fraction.numerator) / fraction.denominator).log10()
 
 
-def odds_exponent(spacing, points, misses, given=None):
-    """Returns log10 of how much likelier the digits are on this grid than by coincidence.
-
-    If the coincidence is that of sites on a finer grid, `given` is its lines per degree.
-    """
+def fresh_lines(points):
+    """Counts the matches by their coordinates' places. A grid line counts once, however many sites lie along it."""
     def longest_first(site):
         return -site[0].places - site[1].places, site
 
-    # A grid line is evidence only once, however many sites lie along it.
-    seen, fresh_places = set(), []
+    seen, counts = set(), Counter()
     for site in sorted(points, key=longest_first):
         lines = {abs(line): digits.places for digits, line in zip(site, points[site])}
-        fresh_places.append(tuple(places for line, places in lines.items() if line not in seen))
+        counts[tuple(places for line, places in lines.items() if line not in seen)] += 1
         seen.update(lines)
+    return counts
 
-    # The strongest match is left out, so that no one record can carry a collection.
-    counts = Counter(fresh_places)
-    if counts:
-        counts[min(counts, key=lambda places: chance(spacing.per_degree, places, given))] -= 1
-    return misses * log10(MISS_RATE) + sum(
+
+def evidence(spacing, counts, given):
+    """Returns log10 of how much likelier these matches are on this grid than by coincidence.
+
+    If the coincidence is that of sites on a finer grid, `given` is its lines per degree.
+    """
+    return sum(
         count * log10((1 - MISS_RATE) / chance(spacing.per_degree, places, given) + MISS_RATE)
         for places, count in counts.items()
     )
+
+
+def odds_exponent(spacing, points, misses, given=None):
+    """Returns the evidence for a collection's grid, less that of its misses."""
+    # The strongest match is left out, so that no one record can carry a collection.
+    counts = fresh_lines(points)
+    if counts:
+        counts[min(counts, key=lambda places: chance(spacing.per_degree, places, given))] -= 1
+    return misses * log10(MISS_RATE) + evidence(spacing, counts, given)
+
+
+def discounted(misses, groups):
+    """Matches that share their lines count for less, so this discounts the misses by as much.
+
+    Each group has the matches of one grid.
+    """
+    lines = sum(len({abs(line) for point in points.values() for line in point}) for points in groups)
+    return Decimal(misses * lines) / (2 * sum(len(set(points.values())) for points in groups))
 
 
 def is_widely_matched(spacing, points, sites):
@@ -137,22 +178,32 @@ def is_widely_matched(spacing, points, sites):
     return len(telling) - lucky > misses.total() + lucky and len(telling) > max(too_short, 1)
 
 
-def vouching(spacing, points, grids):
-    """Returns the matches that are evidence for this grid. A site that's on a coarser one would match anyway."""
-    return {site: point for site, point in points.items() if (grids[site] or spacing).per_degree >= spacing.per_degree}
+def vouching(spacing, points):
+    """Returns the matches that are evidence for this grid. There are none if coarser grids account for them all.
+
+    A site would match anyway if it's on a coarser grid whose lines are all among this one's.
+    """
+    per_degree = spacing.per_degree
+    if all(site.coarsest < per_degree for site in points):
+        return {}
+    return {site: point for site, point in points.items() if site.coarsest >= per_degree or per_degree % site.coarsest}
 
 
 def supported_grids(spacings, sites):
     """Maps each grid that passes the test for a collection's grid to its odds' exponent."""
-    exponents, own_grids = {}, None
+    exponents = {}
     for spacing in spacings:
         points = matches(sites, spacing)
         misses = len(sites) - len(points)
         if not is_widely_matched(spacing, points, sites):
             continue
 
-        own_grids = own_grids or site_grids(spacings, sites, None)
-        if odds_exponent(spacing, vouching(spacing, points, own_grids), misses) < MIN_ODDS_EXPONENT:
+        if odds_exponent(spacing, vouching(spacing, points), misses) < MIN_ODDS_EXPONENT:
+            continue
+
+        # The sites that would stand apart on coarser grids can't make up its majority.
+        apart = {site for site, grid in assign(spacings, set(points), spacing).items() if grid is not spacing}
+        if apart and not is_widely_matched(spacing, matches(sites - apart, spacing), sites - apart):
             continue
 
         if (exponent := odds_exponent(spacing, points, misses)) >= MIN_ODDS_EXPONENT:
@@ -161,52 +212,104 @@ def supported_grids(spacings, sites):
 
 
 def weigh(spacings, meanings):
-    """Returns the supported grids. `meanings` maps sites as they were typed to their meaningful digits."""
+    """Returns the supported grids. `meanings` maps coordinates as they were typed to their sites."""
     supported = supported_grids(spacings, set(meanings.values()))
-    if not supported and any(typed != site for typed, site in meanings.items()):
+    if not supported and any(typed != site[:2] for typed, site in meanings.items()):
         # The padding may itself mark a grid, as it does for thousandths of a degree.
-        return supported_grids(spacings, set(meanings))
+        return supported_grids(spacings, {Site.of(spacings, typed) for typed in meanings})
     return supported
 
 
-def strays(spacing, sites, given):
-    """Returns the sites whose match is too unlikely to turn up among this many, and their weight.
+def is_rare(coincidence, found, among):
+    """This is Benjamini and Hochberg's test: the more such matches there are, the weaker each may be."""
+    return coincidence * among <= FALSE_STRAY_RATE * found
 
-    This is Benjamini and Hochberg's test: the more such matches there are, the weaker each may be.
+
+def strays(spacing, sites, given, test):
+    """Returns the sites whose matches pass the test among this many, and their weight.
+
+    Only those that vouch for the grid are tested. The other matches join them, if they're at two points or more.
     """
-    by_chance = defaultdict(set)
-    for site in matches(sites, spacing):
-        by_chance[chance(spacing.per_degree, places_of(site), given)].add(site)
+    if not any(site.coarsest == spacing.per_degree for site in sites):
+        return set(), 0
 
-    accepted, found, weight = (set(), 0), set(), 0
-    for coincidence, group in sorted(by_chance.items()):
-        found = found | group
-        weight -= len(group) * log10(coincidence)
-        if coincidence * len(sites) <= FALSE_STRAY_RATE * len(found):
-            accepted = found, weight
-    return accepted
+    points = matches([site for site in sites if site.coarsest <= spacing.per_degree], spacing)
+    own = vouching(spacing, points)
+    among = len(sites) - len(points) + len(own)
+    by_places = defaultdict(set)
+    for site in points:
+        by_places[places_of(site)].add(site)
+
+    accepted, found = set(), set()
+    for places in sorted(by_places, key=lambda places: (chance(spacing.per_degree, places, given), places)):
+        found = found | by_places[places]
+        if test(chance(spacing.per_degree, places, given), len(found & own.keys()), among):
+            accepted = found
+
+    if len({own[site] for site in accepted & own.keys()}) < 2:
+        accepted &= own.keys()
+    counts = sorted(Counter(map(places_of, accepted)).items())
+    return accepted, -sum(count * log10(chance(spacing.per_degree, places, given)) for places, count in counts)
 
 
 def coarser_than(usual, spacings):
     return [spacing for spacing in spacings if usual is None or spacing.per_degree < usual.per_degree]
 
 
-def assign(spacings, sites, usual):
-    """Maps each site to `usual`, which may be None, unless it stands out on a coarser grid."""
-    given = usual.per_degree if usual else None
-    coarser = coarser_than(usual, spacings)
-    candidates = [(spacing, *strays(spacing, sites, given)) for spacing in coarser]
+def share_out(spacings, sites, given, test):
+    """Maps grids to their strays. The weightiest go first, and the other grids are tested on what's left."""
+    candidates = [(spacing, *strays(spacing, sites, given, test)) for spacing in spacings]
     best, found, _ = max(candidates, key=lambda candidate: candidate[2], default=(None, None, 0))
     if not found:
-        return dict.fromkeys(sites, usual)
+        return {}
 
-    others = [spacing for spacing in coarser if spacing is not best]
-    return assign(coarser, found, best) | assign(others, sites - found, usual)
+    others = [spacing for spacing in spacings if spacing is not best]
+    return {best: found} | share_out(others, sites - found, given, test)
+
+
+def shares_together(spacings, sites, given):
+    """Maps grids to the sites that they account for between them, if that's too many for a coincidence."""
+    unaccounted = sum(site.coarsest >= (given or inf) for site in sites)
+
+    def is_beyond_luck(coincidence, found, _among):
+        # Each site that they don't account for, and one more, implies so many that match by luck.
+        return coincidence * (unaccounted + 1) <= FALSE_SHARE_RATE * found
+
+    shares = share_out(spacings, sites, given, is_beyond_luck)
+    if not shares:
+        return {}
+
+    points = {spacing: matches(found, spacing) for spacing, found in shares.items()}
+    misses = discounted(len(sites) - sum(map(len, shares.values())), points.values())
+    exponent = sum(evidence(spacing, fresh_lines(points[spacing]), given) for spacing in shares)
+    return shares if exponent + misses * log10(MISS_RATE) >= MIN_ODDS_EXPONENT else {}
+
+
+def assign(spacings, sites, usual, fewest_grids=1):
+    """Maps each site to `usual`, which may be None, unless it stands out on a coarser grid, alone or with others.
+
+    They only stand out together if at least `fewest_grids` are found.
+    """
+    given = usual.per_degree if usual else None
+    coarser = coarser_than(usual, spacings)
+    alone = share_out(coarser, sites, given, is_rare)
+    together = shares_together(coarser, sites.difference(*alone.values()), given)
+    if len(alone) + len(together) < fewest_grids:
+        together = {}
+
+    grids = dict.fromkeys(sites, usual)
+    for spacing, found in [*alone.items(), *together.items()]:
+        grids |= assign(coarser, found, spacing)
+    return grids
 
 
 def site_grids(spacings, sites, usual):
     """Maps each site to its grid or to None, in a collection whose grid is `usual`."""
-    on_grid = set(matches(sites, usual)) if usual else set()
+    if usual is None:
+        # Sites that are together on just one grid are left to the test for the collection's.
+        return assign(spacings, sites, None, fewest_grids=2)
+
+    on_grid = set(matches(sites, usual))
     return assign(spacings, on_grid, usual) | assign(spacings, sites - on_grid, None)
 
 
@@ -239,11 +342,8 @@ def stands_out_together(spacing, grids, usual):
     if not is_widely_matched(spacing, points, grids):
         return False
 
-    # Matches that share their lines count for less, so the misses are discounted by as much.
-    lines = {abs(line) for point in points.values() for line in point}
-    discounted = Decimal(misses * len(lines)) / (2 * len(set(points.values())))
     given = usual.per_degree if usual else None
-    return odds_exponent(spacing, vouching(spacing, points, grids), discounted, given) >= MIN_ODDS_EXPONENT
+    return odds_exponent(spacing, vouching(spacing, points), discounted(misses, [points]), given) >= MIN_ODDS_EXPONENT
 
 
 def majorities(spacings, grids, usual):
@@ -302,7 +402,7 @@ def settle(spacings, meanings):
 def sift(spacings, sites):
     typed = [(Digits.read(site.latitude), Digits.read(site.longitude)) for site in sites]
     meaningful = [
-        (latitude.shortened(site.meaningful_places), longitude.shortened(site.meaningful_places))
+        Site.of(spacings, (latitude.shortened(site.meaningful_places), longitude.shortened(site.meaningful_places)))
         for site, (latitude, longitude) in zip(sites, typed)
     ]
     verdict, grids = settle(spacings, dict(zip(typed, meaningful)))
