@@ -1114,3 +1114,37 @@ test "two coarse notations keep their own grids among readings, and a fine one k
     expect run_command("--fill", input) == filled(output, "16 of 20")
   })
 }
+
+test "padding doesn't hide the grid of latitudes and longitudes that had different lengths"
+    with scenarios {
+  with_tool(() => {
+    expect results([
+      "Wasps,W-1,-33.333300,151.117000,30",
+      "Wasps,W-2,-33.283300,150.433000,30",
+      "Wasps,W-3,-32.116700,151.567000,30",
+      "Wasps,W-4,-34.733300,150.317000,30",
+      "Sedges,S-1,-33.271940,151.190600,",
+      "Sedges,S-2,-33.128610,150.853100,",
+      "Sedges,S-3,-32.385280,151.124400,",
+      "Sedges,S-4,-34.714440,150.575600,",
+      "Sedges,S-5,-33.917780,150.329400,",
+      "Sedges,S-6,-32.810280,151.436900,",
+      "Sedges,S-7,-34.202220,150.764700,",
+      "Sedges,S-8,-33.524720,150.044700,",
+    ])
+      == [
+        "Wasps,W-1,-33.333300,151.117000,30,2500,follows,whole minutes,,,whole minutes,2500",
+        "Wasps,W-2,-33.283300,150.433000,30,2500,follows,whole minutes,,,whole minutes,2500",
+        "Wasps,W-3,-32.116700,151.567000,30,2500,follows,whole minutes,,,whole minutes,2500",
+        "Wasps,W-4,-34.733300,150.317000,30,2500,follows,whole minutes,,,whole minutes,2500",
+        "Sedges,S-1,-33.271940,151.190600,,47,follows,whole seconds,,,whole seconds,47",
+        "Sedges,S-2,-33.128610,150.853100,,47,follows,whole seconds,,,whole seconds,47",
+        "Sedges,S-3,-32.385280,151.124400,,48,follows,whole seconds,,,whole seconds,47",
+        "Sedges,S-4,-34.714440,150.575600,,47,follows,whole seconds,,,whole seconds,47",
+        "Sedges,S-5,-33.917780,150.329400,,47,follows,whole seconds,,,whole seconds,47",
+        "Sedges,S-6,-32.810280,151.436900,,48,follows,whole seconds,,,whole seconds,47",
+        "Sedges,S-7,-34.202220,150.764700,,44,follows,whole seconds,,,whole seconds,47",
+        "Sedges,S-8,-33.524720,150.044700,,44,follows,whole seconds,,,whole seconds,47",
+      ]
+  })
+}
