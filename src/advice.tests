@@ -1,5 +1,5 @@
 import random
-import ./samples { gridded, measured, padded, regional, specimens, stripped }
+import ./samples { gridded, measured, padded, regional, specimens, stripped, uneven, zero_filled }
 
 fn advice(sites: [Text]) -> Advice { Advice.of(Survey.of(specimens(sites))) }
 
@@ -271,6 +271,55 @@ test "padding doesn't make a record look more precise" {
   sites: List<Text> = ["2.333 45.116", "2.716 45.883", "3.266 45.433"]
   found = advice(each(sites, padded(sites)))
   expect found.entries.map(entry => entry.suggested.text()) == ["2800", "2800", "2800"]
+}
+
+// Each record's grid and figure, and then its collection's.
+fn outcomes(sites: [Text]) -> List<(Grid?, Text)> {
+  found = advice(sites)
+  var all = found.entries.map(entry => (entry.finding.grid(), entry.suggested.text()))
+  all.push((found.verdict?.grid, found.suggested.text()))
+  all
+}
+
+type Several = Int where 10 <= it <= 40
+
+test "whatever length each coordinate had, padding changes no grid and no figure" (
+  grid: Grid?,
+  latitude: AnyCut,
+  longitude: AnyCut,
+  count: Several,
+  is_minority: Bool,
+  seed: u8,
+) {
+  // Three places on both aren't padding in a minority, and otherwise mark thousandths of a degree.
+  longest = max(latitude, longitude)
+  if longest == 3 { return }
+
+  // Nobody can tell a coordinate's own last zero from padding.
+  var rng = random.new(seed)
+  sites = uneven(edit rng, 20 * count, grid?.per_degree else 1_000_000_007, [latitude, longitude])
+    .filter(site => not site.words().any(it => it.ends_with("0")))
+    .first_items(count)
+  readings = measured(edit rng, if is_minority { 2 * count } else { 0 }, 10)
+    .filter(site => not site.ends_with("0"))
+  width = longest + if is_minority { 2 } else { 1 }
+  if sites.is_empty() { return }
+  expect outcomes(zero_filled(sites, width) + readings) == outcomes(sites + readings)
+}
+
+test "a coordinate may have had its own length, though its neighbors had none to lose" {
+  var rng = random.new(7)
+  neighbors = padded(gridded(edit rng, 20, 60, 4))
+  site = each("2.333300 45.117000", "2.333000 45.116700", "2.333333 45.117000")
+  expect added(neighbors, site).0 == :follows
+}
+
+test "a padded coordinate's own last zero is still evidence for its grid" {
+  var rng = random.new(8)
+  expect added(measured(edit rng, 100, 6), "2.333300 45.150000") == (:own_grid, "2700")
+
+  sites: List<Text> = ["2.3333 45.1500", "2.4167 45.2833"]
+  expect advice(padded(sites)).verdict == advice(sites).verdict
 }
 
 test "the poles and the date line are no trouble" {

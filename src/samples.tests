@@ -39,6 +39,16 @@ pub fn gridded(
   sites
 }
 
+// The same, with latitudes and longitudes that were cut to different lengths.
+pub fn uneven(edit rng: random.Rng, count: Int, per_degree: Int, places: [Int; 2]) -> List<Text> {
+  north = gridded(edit rng, count, per_degree, places[0])
+  east = gridded(edit rng, count, per_degree, places[1])
+  List.filled_by(
+    count,
+    at => "{north[at].cut(' ').0} {east[at].cut(' ').1 else panic("it has two")}",
+  )
+}
+
 // Random sites whose every digit was measured.
 pub fn measured(edit rng: random.Rng, count: Int, places: Int) -> List<Text> {
   gridded(edit rng, count, Int(10).pow(places), places)
@@ -65,6 +75,13 @@ pub fn regional(
 
 // The same sites, with two more zeros on each coordinate.
 pub fn padded(sites: [Text]) -> List<Text> { sites.map(site => "{site.replace(" ", "00 ")}00") }
+
+// The same sites, with zeros that fill each coordinate to this many places.
+pub fn zero_filled(sites: [Text], places: Int) -> List<Text> {
+  sites.map(site => {
+    site.words().map(it => "{it}".pad_end(it.find_or_end('.') + 1 + places, '0')).join(" ")
+  })
+}
 
 // How a database may print a single-precision float.
 pub type Printing = fixed(FloatPlaces) | shortest | shortest_double

@@ -80,6 +80,15 @@ def typed(sites, places):
     return [tuple(form(f"{degrees:.{places}f}") for degrees in site) for site in sites]
 
 
+def unevenly_padded(sites, places):
+    """Writes the longitudes to one place fewer than the latitudes, and fills both with zeros.
+
+    No site is padded from three places on both, since that rightly marks thousandths of a degree.
+    """
+    texts = [(f"{north:.{places}f}00", f"{east:.{places - 1}f}000") for north, east in sites]
+    return [site for site in texts if site[0][-3] != "0" or places > 4]
+
+
 def through_floats(sites, places):
     """Writes the sites as a database would, that stored them as single-precision floats."""
     def stored(degrees):
@@ -91,11 +100,12 @@ def through_floats(sites, places):
 
 def check_measured(write, lengths):
     collections = [
-        write(measured(count, km), places)
+        sites
         for places in lengths
         for km in (0.1, 0.5, 2, 8)
         for count, times in ((2, 300), (3, 300), (5, 200), (12, 100), (40, 20), (300, 2))
         for _ in range(times)
+        if (sites := write(measured(count, km), places))
     ]
     gridded = [(sites, result) for sites, result in zip(collections, run(collections)) if result.grid]
     assert not gridded, gridded
@@ -204,3 +214,4 @@ def check_odds():
 check_measured(typed, (3, 4))
 check_odds()
 check_measured(through_floats, (4,))
+check_measured(unevenly_padded, (4, 5))
