@@ -59,6 +59,11 @@
   both coordinates have at least two zeros after that place. `41.333300, -72.1167` isn't.
 - A record's padding begins where its own digits end. If that's before the third place, it begins
   where the middle long site's does.
+- Where padding is set aside, each coordinate matches a grid at its own length, of three places or more.
+  In a padded collection that goes for a record with zeros on just one coordinate, too.
+- Zeros that only bring a coordinate up to the other's length are still evidence for a grid, as in
+  `41.333300, -72.150000`, if they cost the site none. But none are if more sites have such zeros that no
+  grid accounts for than have no such zeros.
 - A record may be a single-precision float's print if both coordinates are exactly what such a float
   makes of a whole minute, cut to four places or more, or of any number of four places.
 - If that holds for most of a collection's sites, those of them that are on no grid are rounded to four

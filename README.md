@@ -93,7 +93,8 @@ seconds, and counts how often random digits of the same length would match each.
   neighbors (`short`), or matches another grid too well for a coincidence in a collection of that
   size (`own_grid`).
 - **Padding is set aside:** zeros after the third place if most of the collection has them, and
-  otherwise two or more on both coordinates, after four places or more of a record's own.
+  otherwise two or more on both coordinates, after four places or more of a record's own. Each
+  coordinate may have had its own length, of three places or more, as in `-33.333300,151.117000`.
 - **Single-precision floats,** such as `41.333332` for 41°20', are tried again at four places, if most
   sites have such digits. That's kept if it gives whole minutes or a coarser grid. As with padding, a
   record gets an original only if that gives back every digit.
@@ -125,7 +126,8 @@ seconds, and counts how often random digits of the same length would match each.
   sites may not be enough. In their shortest form, tenths, halves and the like are just short digits.
 - **A reading that ends in two zeros by chance is widened,** as from 1 m to 14 m. That's about one in
   10,000. A site in seconds that ends so may lose a grid of its own, and get 16 m for 43 m. A minority
-  with one zero, or with zeros after only three places, isn't taken as padded.
+  with one zero, or with zeros after only three places, isn't taken as padded. Nor is a collection whose
+  zeros are all on one axis, as in `-33.333333,151.116670`.
 - **Only equal values make one site on no grid.** `41.5291` and `41.52912` are two. In the test for a
   grid, a site that's typed in two ways is still two misses.
 - **A tab-separated table is read wholly with its quoting, or wholly without.** After one stray quote,

@@ -33,11 +33,11 @@ spec fn is_site_of(site: Site, finding: Finding) -> Bool {
 }
 
 spec fn latitude_of(finding: Finding) -> Numeral {
-  finding.specimen.latitude.shortened(finding.meaningful_places)
+  finding.specimen.latitude.shortened(finding.places.meaningful)
 }
 
 spec fn longitude_of(finding: Finding) -> Numeral {
-  finding.specimen.longitude.shortened(finding.meaningful_places)
+  finding.specimen.longitude.shortened(finding.places.meaningful)
 }
 
 spec fn is_value_of(units: Int, digits: Numeral) -> Bool {
@@ -64,7 +64,7 @@ spec fn way_to(line: Line, grid: Grid, typed: Numeral) -> F64 {
 }
 
 pub spec fn cells_per_degree(finding: Finding) -> Int {
-  digits = Int(10).power(finding.meaningful_places)
+  digits = Int(10).power(finding.places.meaningful)
   if finding.placement is some(Placement { grid, .. }) and grid.per_degree < digits {
     grid.per_degree
   } else {
@@ -111,7 +111,7 @@ fn Site.of(finding: Finding) -> Site {
     return :point(point.latitude * step, point.longitude * step)
   }
 
-  places = finding.meaningful_places
+  places = finding.places.meaningful
   :value(value_of(finding.specimen.latitude, places), value_of(finding.specimen.longitude, places))
 }
 
@@ -155,7 +155,7 @@ pub fn ungridded_sites(findings: [Finding]) -> Map<Site, Int> {
 pub fn per_degree(finding: Finding) -> Int {
   claim result == cells_per_degree(finding) and 1 <= result <= 1_000_000_000_000
 
-  digits = Int(10).pow(finding.meaningful_places)
+  digits = Int(10).pow(finding.places.meaningful)
   if finding.grid() is some(grid) { min(grid.per_degree, digits) } else { digits }
 }
 

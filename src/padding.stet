@@ -14,6 +14,14 @@ const min_places = 3
 const min_places_alone = 4
 const min_zeros_alone = 2
 
+// How many of a record's places mean anything. Either coordinate may have had fewer, and been
+// padded to the other's length, so each has the fewest that it may have had.
+pub data Places { meaningful: Size, latitude: Size, longitude: Size }
+
+pub fn Places.even(places: Size) -> Places {
+  Places { meaningful: places, latitude: places, longitude: places }
+}
+
 // What's after `places` is only padding or noise. The numbers are written out here, so that a
 // change to the constants above can't loosen the rule unnoticed.
 spec fn may_stop_at(numeral: Numeral, places: Int) -> Bool {
@@ -26,28 +34,52 @@ spec fn has_zeros_after(numeral: Numeral, places: Int) -> Bool {
   numeral.units.magnitude.value() % big.power(10, numeral.places - places) == 0
 }
 
-pub spec fn may_set_aside(specimen: Specimen, places: Int) -> Bool {
-  places <= min(max(specimen.latitude.places, specimen.longitude.places), 12)
-    and may_stop_at(specimen.latitude, places)
-    and may_stop_at(specimen.longitude, places)
+pub spec fn may_set_aside(specimen: Specimen, places: Places) -> Bool {
+  places.meaningful <= min(max(specimen.latitude.places, specimen.longitude.places), 12)
+    and max(places.latitude, places.longitude) <= places.meaningful
+    and may_stop_at(specimen.latitude, places.meaningful)
+    and may_stop_at(specimen.longitude, places.meaningful)
+    and may_stop_at(specimen.latitude, places.latitude)
+    and may_stop_at(specimen.longitude, places.longitude)
 }
 
 // Noise may hide padding, as in 12.333299999999999, so it's rounded away first.
 pub fn without_noise(numeral: Numeral) -> Numeral { numeral.shortened(max_places) }
 
-// Returns the number of meaningful places for each of a collection's records.
-pub fn meaningful_places(specimens: [Specimen]) -> List<Size> {
+// Returns the places of each of a collection's records.
+pub fn places_of(specimens: [Specimen]) -> List<Places> {
   claim result.size == specimens.size
   claim every at, specimen in specimens { may_set_aside(specimen, result[at]) }
 
   usual = usual_length_if_padded(specimens)
-  specimens.map(specimen => places_to_keep(specimen, usual))
+  specimens.map(specimen => Places.of(specimen, usual))
+}
+
+fn Places.of(specimen: Specimen, usual_if_padded: Size?) -> Places {
+  claim if (usual_if_padded else 3) >= 3 { may_set_aside(specimen, result) }
+
+  meaningful = places_to_keep(specimen, usual_if_padded)
+  is_padded = usual_if_padded is not none or meaningful < typed_places(specimen)
+  Places {
+    meaningful,
+    latitude: min(meaningful, own_length(specimen.latitude, is_padded)),
+    longitude: min(meaningful, own_length(specimen.longitude, is_padded)),
+  }
+}
+
+// The fewest places that this coordinate may have had.
+fn own_length(numeral: Numeral, is_padded: Bool) -> Size {
+  if is_padded {
+    max(last_nonzero_place(without_noise(numeral)), min_places)
+  } else {
+    numeral.places
+  }
 }
 
 // One column may hold numbers of several lengths, so a long record's padding begins where its own
 // digits end. A short one is taken to have had the usual length.
 fn places_to_keep(specimen: Specimen, usual_if_padded: Size?) -> Size {
-  claim if (usual_if_padded else 3) >= 3 { may_set_aside(specimen, result) }
+  claim if (usual_if_padded else 3) >= 3 { may_set_aside(specimen, Places.even(result)) }
 
   typed = typed_places(specimen)
   unpadded = unpadded_places(specimen)

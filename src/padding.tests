@@ -1,6 +1,6 @@
 import ./samples { specimens }
 
-fn places(sites: [Text]) -> List<Size> { meaningful_places(specimens(sites)) }
+fn places(sites: [Text]) -> List<Size> { places_of(specimens(sites)).map(it => it.meaningful) }
 
 expect places([]).is_empty()
 expect places(["12.5 45.116667", "12 45"]) == [6, 0]
@@ -32,4 +32,15 @@ test "the first three places are never padding, and the twelfth is never noise" 
   expect places(["12.331000 45.100000", "1.257000 2.713000", "3.000000 2.000000"]) == [3, 3, 3]
   expect places(["12.330000 45.110000", "1.250000 2.710000"]) == [6, 6]
   expect places(["1.123456789012 2", "1.1234567890123 2"]) == [12, 12]
+}
+
+test "where zeros are padding, each coordinate may have had its own length, of three or more" {
+  (site, latitude, longitude) = each(
+    ("12.333300 45.117000", 4, 3),
+    ("12.500000 45.116700", 3, 4),
+    ("12.333330 45.117000", 6, 6),  // One zero isn't padding in a minority.
+  )
+
+  found = places_of(specimens([site, "3.141592 2.718281"]))[0]
+  expect found == Places { meaningful: max(latitude, longitude), latitude, longitude }
 }

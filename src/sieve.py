@@ -68,17 +68,18 @@ class Site(NamedTuple):
 
     @classmethod
     def of(cls, spacings, pair):
-        latitude, longitude = pair
         for spacing in spacings:
-            per_degree = spacing.per_degree
-            is_match = latitude.line(per_degree) is not None and longitude.line(per_degree) is not None
-            if is_match and chance(per_degree, places_of(pair)) < COMMON_MATCH:
-                return cls(latitude, longitude, per_degree)
-        return cls(latitude, longitude, inf)
+            if is_match(pair, spacing) and chance(spacing.per_degree, places_of(pair)) < COMMON_MATCH:
+                return cls(*pair, spacing.per_degree)
+        return cls(*pair, inf)
 
 
 def places_of(site):
     return site[0].places, site[1].places
+
+
+def is_match(site, spacing):
+    return site[0].line(spacing.per_degree) is not None and site[1].line(spacing.per_degree) is not None
 
 
 def matches(sites, spacing):
@@ -399,11 +400,33 @@ def settle(spacings, meanings):
     return None, site_grids(spacings, set(meanings.values()), None)
 
 
+def choose_lengths(spacings, forms):
+    """Maps each site's two forms to the one that's weighed. The second has each coordinate at its own length.
+
+    The zeros that even out the first may be a coordinate's own, and then they're evidence. They're kept if they
+    cost the site no grid, unless more sites have zeros that no grid accounts for than have none at all.
+    """
+    kept = {
+        (even, own): Site.of(spacings, even)
+        for even, own in forms
+        if even == own or all(is_match(even, spacing) for spacing in spacings if is_match(own, spacing))
+    }
+    without_zeros = sum(even == own for even, own in kept)
+    accounted_for = sum(even != own and site.coarsest < inf for (even, own), site in kept.items())
+    if len(forms) - without_zeros - accounted_for > without_zeros:
+        kept = {(even, own): site for (even, own), site in kept.items() if even == own}
+    return {(even, own): kept.get((even, own)) or Site.of(spacings, own) for even, own in forms}
+
+
+def forms_of(typed, places):
+    latitude, longitude = (digits.shortened(places.meaningful) for digits in typed)
+    return (latitude, longitude), (latitude.shortened(places.latitude), longitude.shortened(places.longitude))
+
+
 def sift(spacings, sites):
     typed = [(Digits.read(site.latitude), Digits.read(site.longitude)) for site in sites]
-    meaningful = [
-        Site.of(spacings, (latitude.shortened(site.meaningful_places), longitude.shortened(site.meaningful_places)))
-        for site, (latitude, longitude) in zip(sites, typed)
-    ]
+    forms = [forms_of(pair, site.places) for pair, site in zip(typed, sites)]
+    chosen = choose_lengths(spacings, set(forms))
+    meaningful = [chosen[each] for each in forms]
     verdict, grids = settle(spacings, dict(zip(typed, meaningful)))
     return Proposal(verdict, [placement(site, grids[site]) for site in meaningful])

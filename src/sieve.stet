@@ -1,17 +1,18 @@
 // Asks which grids could have produced a collection's digits. sieve.py answers the port, and
 // survey.stet checks the answer.
 import ./grid { Grid, Line }
+import ./padding { Places }
 
 pub data Spacing { grid: Grid, per_degree: Int }
 
-// Signed decimal degrees, with as many places as were typed, up to twelve. Only the first
-// `meaningful_places` are evidence.
-pub data Site { latitude: Text, longitude: Text, meaningful_places: Size }
+// Signed decimal degrees, with as many places as were typed, up to twelve. Only the meaningful
+// ones are evidence.
+pub data Site { latitude: Text, longitude: Text, places: Places }
 
 pub data Point { latitude: Line, longitude: Line }
 
-// The grid that a site seems to have come from, and the point on it that gives the site's
-// meaningful digits.
+// The grid that a site seems to have come from, and the point on it that gives each
+// coordinate's own digits.
 pub data Placement { grid: Grid, point: Point }
 
 // The odds for this grid, against coincidence, are at least ten to the power `odds_exponent`.

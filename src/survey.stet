@@ -4,7 +4,7 @@ import ./floats
 import ./grid { Grid }
 import ./numeral { Numeral }
 import ./original { Original, converts_to }
-import ./padding
+import ./padding { Places }
 import ./sieve { Placement, Point, Proposal, Sieve, Site, Spacing, Verdict }
 import ./specimen { Specimen }
 
@@ -14,18 +14,17 @@ pub data Originals { latitude: Original, longitude: Original }
 
 pub type Finding {
   pub readonly specimen: Specimen,
-  pub readonly meaningful_places: Size,
+  pub readonly places: Places,
   pub readonly placement: Placement?,
   pub readonly originals: Originals?,  // There are none if padding or noise changed the digits.
 }
   // Nothing is set aside but zeros after the third place, and places after the twelfth. The one
   // exception is what a float added after the fourth, if the record is on a grid without it.
-  claim padding.may_set_aside(@specimen, @meaningful_places)
-    or is_unblurred(@specimen, @meaningful_places, @placement)
-  // A record's point gives back its meaningful digits.
+  claim padding.may_set_aside(@specimen, @places) or is_unblurred(@specimen, @places, @placement)
+  // A record's point gives back each coordinate's own digits.
   claim if @placement is some(Placement { grid, point }) {
-    converts_to(grid, point.latitude, @specimen.latitude.shortened(@meaningful_places))
-      and converts_to(grid, point.longitude, @specimen.longitude.shortened(@meaningful_places))
+    converts_to(grid, point.latitude, @specimen.latitude.shortened(@places.latitude))
+      and converts_to(grid, point.longitude, @specimen.longitude.shortened(@places.longitude))
   }
   // A record's originals are for all of its own digits.
   claim if @originals is some(pair) {
@@ -41,8 +40,8 @@ pub type Finding {
       and (pair.longitude.grid, pair.longitude.line) == (grid, point.longitude)
   }
 
-spec fn is_unblurred(specimen: Specimen, places: Int, placement: Placement?) -> Bool {
-  places == 4 and placement is not none and floats.may_have_blurred(specimen)
+spec fn is_unblurred(specimen: Specimen, places: Places, placement: Placement?) -> Bool {
+  places == Places.even(4) and placement is not none and floats.may_have_blurred(specimen)
 }
 
 pub fn Finding.grid(self) -> Grid? { @placement?.grid }
@@ -68,7 +67,7 @@ pub type Survey { pub readonly verdict: Verdict?, pub readonly findings: List<Fi
   claim if @verdict is some(verdict) { verdict.odds_exponent >= 3 }
   // That exception is only made in a collection that gets whole minutes or a coarser grid.
   claim (@verdict is some(verdict) and verdict.grid.per_degree <= 60)
-    or every it in @findings { padding.may_set_aside(it.specimen, it.meaningful_places) }
+    or every it in @findings { padding.may_set_aside(it.specimen, it.places) }
 
 // The ways in which Python's answer can fail the check. Each would be a bug in sieve.py.
 pub table WrongAnswer | message: Str {
@@ -87,7 +86,7 @@ spec fn are_findings_on(findings: [Finding], specimens: [Specimen]) -> Bool {
 pub fn Survey.of(specimens: [Specimen]) -> Survey {
   claim if succeeds { are_findings_on(result.findings, specimens) }
 
-  places = padding.meaningful_places(specimens)
+  places = padding.places_of(specimens)
   Proposal { verdict, placements } = sift(specimens, places)
   var findings = List<Finding>()
   for at, specimen in specimens {
@@ -102,7 +101,7 @@ pub fn Survey.of(specimens: [Specimen]) -> Survey {
 // blurred them. Returns none unless the collection then gets whole minutes or a coarser grid.
 fn Survey.through_floats(specimens: [Specimen], as_typed: [Finding]) -> Survey? {
   proved require are_findings_on(as_typed, specimens)
-  proved require every it in as_typed { padding.may_set_aside(it.specimen, it.meaningful_places) }
+  proved require every it in as_typed { padding.may_set_aside(it.specimen, it.places) }
 
   claim if succeeds and result is some(survey) { are_findings_on(survey.findings, specimens) }
 
@@ -110,7 +109,7 @@ fn Survey.through_floats(specimens: [Specimen], as_typed: [Finding]) -> Survey? 
   if not blurred.has(true) or not floats.explain_most(specimens) { return none }
 
   places = List.filled_by(specimens.size, at => {
-    if blurred[at] { floats.safe_places } else { as_typed[at].meaningful_places }
+    if blurred[at] { Places.even(floats.safe_places) } else { as_typed[at].places }
   })
 
   Proposal { verdict, placements } = sift(specimens, places)
@@ -119,7 +118,7 @@ fn Survey.through_floats(specimens: [Specimen], as_typed: [Finding]) -> Survey? 
   var findings = List<Finding>()
   for at, specimen in specimens {
     // A record that's still on no grid was measured, for all we know, so it keeps its places.
-    kept = if placements[at] is none { as_typed[at].meaningful_places } else { places[at] }
+    kept = if placements[at] is none { as_typed[at].places } else { places[at] }
     findings.push(Finding.checked(specimen, kept, placements[at]))
   }
 
@@ -127,15 +126,15 @@ fn Survey.through_floats(specimens: [Specimen], as_typed: [Finding]) -> Survey? 
   Survey { verdict, findings }
 }
 
-// Asks Python about the records, each of which has this many meaningful places.
-fn sift(specimens: [Specimen], places: [Size]) -> Proposal {
+// Asks Python about the records, each of which has these places.
+fn sift(specimens: [Specimen], places: [Places]) -> Proposal {
   claim if succeeds { result.placements.size == specimens.size }
 
   spacings = Grid.all.map(grid => Spacing { grid, per_degree: grid.per_degree })
   sites = List.filled_by(specimens.size, at => Site {
     latitude: padding.without_noise(specimens[at].latitude).text(),
     longitude: padding.without_noise(specimens[at].longitude).text(),
-    meaningful_places: places[at],
+    places: places[at],
   })
 
   :ok(proposal) = Sieve.sift(spacings, sites) else fail NoAnswer {}
@@ -149,23 +148,21 @@ fn check_verdict(verdict: Verdict?, findings: [Finding]) {
   if chosen.odds_exponent < min_odds_exponent { fail WrongAnswer.weak_odds }
 }
 
-fn Finding.checked(specimen: Specimen, meaningful_places: Size, placement: Placement?) -> Finding {
-  proved require padding.may_set_aside(specimen, meaningful_places)
-    or is_unblurred(specimen, meaningful_places, placement)
+fn Finding.checked(specimen: Specimen, places: Places, placement: Placement?) -> Finding {
+  proved require padding.may_set_aside(specimen, places)
+    or is_unblurred(specimen, places, placement)
 
-  claim if succeeds {
-    result.specimen == specimen and result.meaningful_places == meaningful_places
-  }
+  claim if succeeds { result.specimen == specimen and result.places == places }
 
   some(Placement { grid, point }) = placement
-    else return Finding { specimen, meaningful_places, placement, originals: none }
+    else return Finding { specimen, places, placement, originals: none }
 
-  latitude = specimen.latitude.shortened(meaningful_places)
-  longitude = specimen.longitude.shortened(meaningful_places)
+  latitude = specimen.latitude.shortened(places.latitude)
+  longitude = specimen.longitude.shortened(places.longitude)
   if Originals.checked(latitude, longitude, grid, point) is none { fail WrongAnswer.wrong_original }
 
   originals = Originals.checked(specimen.latitude, specimen.longitude, grid, point)
-  Finding { specimen, meaningful_places, placement, originals }
+  Finding { specimen, places, placement, originals }
 }
 
 fn Originals.checked(

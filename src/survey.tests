@@ -391,8 +391,7 @@ test "however its floats were printed, a collection on minutes or a coarser grid
   expect found.findings[..60].all(it => it.grid() is some(own) and own.per_degree <= 60)
 
   // The readings among them keep their places.
-  expect found.findings[60..].map(it => it.meaningful_places)
-    == padding.meaningful_places(specimens(stored))[60..]
+  expect found.findings[60..].map(it => it.places) == padding.places_of(specimens(stored))[60..]
 }
 
 fn as_floats(sites: [Text]) -> List<Text> { through_floats(sites, :fixed(6)) }
@@ -409,8 +408,7 @@ test "floats face the usual test against coincidence, as four places" {
 test "floats aren't seen through for a finer grid" {
   var rng = random.new(14)
   sites = as_floats(regional(edit rng, 30, each(100, 3_600), 4, side: 90))
-  expect survey(sites).findings.map(it => it.meaningful_places)
-    == padding.meaningful_places(specimens(sites))
+  expect survey(sites).findings.map(it => it.places) == padding.places_of(specimens(sites))
 }
 
 type ReadingPlaces = Int where 4 <= it <= 9
@@ -425,8 +423,7 @@ test "measured readings that went through floats get no grid, and keep all of th
   readings = through_floats(measured(edit rng, count, places), printing)
   found = survey(readings)
   expect found.verdict is none
-  expect found.findings.map(it => it.meaningful_places)
-    == padding.meaningful_places(specimens(readings))
+  expect found.findings.map(it => it.places) == padding.places_of(specimens(readings))
 }
 
 type LongCut = Int where 4 <= it <= 10
@@ -446,7 +443,7 @@ test "two more zeros change no record's grid or meaningful places, whatever its 
   plain = survey(sites + neighbors)
   found = survey(padded(sites) + neighbors)
   for at, finding in plain.findings {
-    expect found.findings[at].meaningful_places == finding.meaningful_places
+    expect found.findings[at].places.meaningful == finding.places.meaningful
 
     // A majority's zeros may count toward a grid.
     expect found.findings[at].placement == finding.placement or sites.size > neighbors.size
@@ -454,9 +451,9 @@ test "two more zeros change no record's grid or meaningful places, whatever its 
 }
 
 // Some sites that were written in one notation, and converted in one way.
-data Part { grid: Grid, count: Few, places: Places, conversion: Conversion, mishap: Mishap? }
+data Part { grid: Grid, count: Few, places: AnyPlaces, conversion: Conversion, mishap: Mishap? }
 type Few = Int where 1 <= it <= 3
-type Places = Int where 0 <= it <= 15
+type AnyPlaces = Int where 0 <= it <= 15
 type Parts = List<Part> where it.size <= 4
 type Mishap = padded | repeated | retyped | stored(Printing)
 
@@ -490,7 +487,7 @@ test "more specimens from one site change no grid, and no record's meaningful pl
   expect after.verdict == before.verdict
   for at, finding in before.findings {
     expect after.findings[at].placement == finding.placement
-    expect after.findings[at].meaningful_places == finding.meaningful_places
+    expect after.findings[at].places == finding.places
   }
 }
 
