@@ -1148,3 +1148,38 @@ test "padding doesn't hide the grid of latitudes and longitudes that had differe
       ]
   })
 }
+
+test "noise in one coordinate doesn't hide a record's grid, or lower its figure" with scenarios {
+  with_tool(() => {
+    expect results([
+      "Ants,A-1,41.3333,-72.1167,30",
+      "Ants,A-2,41.2833,-72.4333,30",
+      "Ants,A-3,41.1167,-72.5667,30",
+      "Ants,A-4,41.7333,-72.31669999999999,30",
+      "Bees,B-1,41.333,-72.117,",
+      "Bees,B-2,41.283,-72.433,",
+      "Bees,B-3,41.167,-72.567,",
+      "Bees,B-4,41.533,-72.783,",
+      "Bees,B-5,41.617,-72.683,",
+      "Bees,B-6,41.73300000000001,-72.317,30",
+      "Traps,T-1,41.5291,-72.3183,",
+      "Traps,T-2,41.4719,-72.2047,",
+      "Traps,T-3,41.3862,-72.45209999999999,",
+    ])
+      == [
+        "Ants,A-1,41.3333,-72.1167,30,2400,follows,whole minutes,41°20'N,72°07'W,whole minutes,2400",
+        "Ants,A-2,41.2833,-72.4333,30,2400,follows,whole minutes,41°17'N,72°26'W,whole minutes,2400",
+        "Ants,A-3,41.1167,-72.5667,30,2400,follows,whole minutes,41°07'N,72°34'W,whole minutes,2400",
+        "Ants,A-4,41.7333,-72.31669999999999,30,2400,follows,whole minutes,,,whole minutes,2400",
+        "Bees,B-1,41.333,-72.117,,2400,follows,whole minutes,41°20'N,72°07'W,whole minutes,2400",
+        "Bees,B-2,41.283,-72.433,,2400,follows,whole minutes,41°17'N,72°26'W,whole minutes,2400",
+        "Bees,B-3,41.167,-72.567,,2400,follows,whole minutes,41°10'N,72°34'W,whole minutes,2400",
+        "Bees,B-4,41.533,-72.783,,2400,follows,whole minutes,41°32'N,72°47'W,whole minutes,2400",
+        "Bees,B-5,41.617,-72.683,,2400,follows,whole minutes,41°37'N,72°41'W,whole minutes,2400",
+        "Bees,B-6,41.73300000000001,-72.317,30,2400,follows,whole minutes,,,whole minutes,2400",
+        "Traps,T-1,41.5291,-72.3183,,14,follows,,,,,14",
+        "Traps,T-2,41.4719,-72.2047,,14,follows,,,,,14",
+        "Traps,T-3,41.3862,-72.45209999999999,,14,follows,,,,,14",
+      ]
+  })
+}
