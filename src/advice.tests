@@ -1,5 +1,7 @@
 import random
-import ./samples { gridded, measured, padded, regional, specimens, stripped, uneven, zero_filled }
+import ./samples {
+  Noise, gridded, measured, padded, regional, specimens, stripped, uneven, with_noise, zero_filled,
+}
 
 fn advice(sites: [Text]) -> Advice { Advice.of(Survey.of(specimens(sites))) }
 
@@ -320,6 +322,48 @@ test "a padded coordinate's own last zero is still evidence for its grid" {
 
   sites: List<Text> = ["2.3333 45.1500", "2.4167 45.2833"]
   expect advice(padded(sites)).verdict == advice(sites).verdict
+}
+
+type ShortCut = Int where 2 <= it <= 8
+type Noises = List<[Noise; 2]> where 1 <= it.size <= 5
+
+test "noise in either coordinate costs a record no grid, and doesn't lower its figure" (
+  grid: Grid?,
+  cuts: (AnyCut, ShortCut),
+  is_swapped: Bool,
+  noises: Noises,
+  count: Several,
+  readings: Count,
+  seed: u8,
+) {
+  // Noise hides whether a coordinate had a last zero.
+  var rng = random.new(seed)
+  places: [Int; 2] = if is_swapped { [cuts.1, cuts.0] } else { [cuts.0, cuts.1] }
+  drawn = uneven(edit rng, 20 * count, grid?.per_degree else 1_000_000_007, places)
+    .filter(site => not site.words().any(it => it.ends_with("0")))
+  sites = copy drawn.first_items(count)
+  neighbors = measured(edit rng, readings, 6)
+  noisy = List.filled_by(sites.size, at => with_noise(sites[at], noises[at % noises.size]))
+  (before, after) = (advice(sites + neighbors).entries, advice(noisy + neighbors).entries)
+  for at in 0..sites.size {
+    expect after[at].finding.grid() == before[at].finding.grid()
+      or before[at].finding.grid() is none
+    expect not after[at].suggested.is_below(before[at].suggested)
+  }
+}
+
+test "noise doesn't cost a coordinate that ended in zeros its evidence for a grid" {
+  var rng = random.new(9)
+  site = with_noise("2.3333 45.3000", [each(Noise.all), each(Noise.all)])
+  expect added(measured(edit rng, 100, 6), site) == (:own_grid, "2700")
+}
+
+test "a noisy record isn't confused with one that has twelve places" {
+  var rng = random.new(10)
+  twins: List<Text> = ["2.333 45.117000000000", "2.333 45.11700000000001"]
+  sites = gridded(edit rng, 10, 60, 6)
+  expect outcomes(sites + twins)[10..12] == outcomes(sites + twins.reversed())[10..12].reversed()
+  expect outcomes(sites + twins)[11] == (some(Grid.minute), "2700")
 }
 
 test "the poles and the date line are no trouble" {

@@ -83,6 +83,23 @@ pub fn zero_filled(sites: [Text], places: Int) -> List<Text> {
   })
 }
 
+// What arithmetic may do to a coordinate, after its twelfth place.
+pub table Noise | error: F64? {
+  clean         | none
+  above         | 1e-13
+  below         | -1e-13
+}
+
+pub fn with_noise(site: Str, noises: [Noise; 2]) -> Text {
+  numbers = site.words().list()
+  List
+    .filled_by(2, at => {
+      error = noises[at].error else return "{numbers[at]}"
+      ((numbers[at].to_float() else panic("it's a number")) + error).to_fixed(14)
+    })
+    .join(" ")
+}
+
 // How a database may print a single-precision float.
 pub type Printing = fixed(FloatPlaces) | shortest | shortest_double
 pub type FloatPlaces = Int where 6 <= it <= 20

@@ -89,6 +89,21 @@ def unevenly_padded(sites, places):
     return [site for site in texts if site[0][-3] != "0" or places > 4]
 
 
+def noisy(sites, places):
+    """Writes some of the coordinates with an error after the twelfth place.
+
+    Both of a site's are left clean if it has only three places, since noise then marks thousandths as padding does.
+    """
+    def written(degrees, error):
+        return f"{round(degrees, places) + error:.14f}" if error else f"{degrees:.{places}f}"
+
+    def errors(site):
+        is_short = all(round(degrees, places) == round(degrees, 3) for degrees in site)
+        return [0 if is_short else rng.choice([0, 1e-13, -1e-13]) for _ in site]
+
+    return [tuple(map(written, site, errors(site))) for site in sites]
+
+
 def through_floats(sites, places):
     """Writes the sites as a database would, that stored them as single-precision floats."""
     def stored(degrees):
@@ -215,3 +230,4 @@ check_measured(typed, (3, 4))
 check_odds()
 check_measured(through_floats, (4,))
 check_measured(unevenly_padded, (4, 5))
+check_measured(noisy, (4,))
