@@ -4,6 +4,9 @@
 - **Should two sites in whole minutes keep their grid if one is on fives of minutes by chance?** They don't.
   The ticket says both that such a site is no evidence and that a real grid is kept, and the digits can't
   tell the two apart. Rule 12 is taken to come first, which errs toward the wider figure.
+- **How short may a coordinate with noise have been?** Noise hides whether it had trailing zeros. It's tried
+  at two places or more, since at one it matches nearly any grid. So `41.3333, -72.30000000000001` gets whole
+  minutes, as with `-72.3000`, and not the tens of minutes that it gets with `-72.3`.
 
 ## Rules that must always hold
 1. Every original that's proposed for my record rounds or truncates back to exactly the digits that
@@ -11,8 +14,8 @@
 2. The uncertainty that a contributor stated is never reduced.
 3. One matching record is never enough to give my collection a grid, however often its site is
    repeated.
-4. Digits that match a grid by coincidence don't get my collection a grid, whether or not they went
-   through floats.
+4. Digits that match a grid by coincidence don't get my collection a grid, whether or not they're padded
+   or noisy, or went through floats.
 5. None of my records is silently left out, or reported under another's name.
 6. If my table can be read, I get a result for every collection, whatever digits its records have,
    and the order of my rows doesn't change it.
@@ -52,7 +55,9 @@
 - A record matches a grid only if its latitude and its longitude both do.
 - Where several lines of a grid give the same digits, the nearest is proposed.
 - The longer of a record's two coordinates sets its precision, since trailing zeros get lost.
-- Places after the twelfth are floating-point noise, and are rounded away.
+- Places after the twelfth are floating-point noise, and are rounded away. So are the zeros that this
+  leaves, if the record's own digits run to three places or more. They never count toward a grid if only one
+  of its coordinates has noise.
 - Trailing zeros after the third place or later are then padding, if most of the collection's long
   sites have them. They're set aside, unless no grid passes the test without them.
 - A record is padded whatever its neighbors have, if its own digits run to four places or more, and

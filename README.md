@@ -95,6 +95,8 @@ seconds, and counts how often random digits of the same length would match each.
 - **Padding is set aside:** zeros after the third place if most of the collection has them, and
   otherwise two or more on both coordinates, after four places or more of a record's own. Each
   coordinate may have had its own length, of three places or more, as in `-33.333300,151.117000`.
+- **Noise after the twelfth place is set aside,** in one coordinate or both, as in `-72.31669999999999`. A
+  record with three places or more of its own gets the grid and figure of those places.
 - **Single-precision floats,** such as `41.333332` for 41°20', are tried again at four places, if most
   sites have such digits. That's kept if it gives whole minutes or a coarser grid. As with padding, a
   record gets an original only if that gives back every digit.
@@ -154,9 +156,10 @@ figure can be far too small and still meet them. And they don't say that a good 
   such as `-3.4166`, always reads as a coordinate.
 - **No row is lost before printing.** Once the table is split into rows, each gets one result, under its
   own name and collection, or is named as skipped. `--fill` doesn't name one that has no coordinates.
-- **Few digits are ignored:** only places after the twelfth, and trailing zeros after the third. A
-  record that's taken for a single-precision float may also be rounded to four places, but only if it's
-  then on a grid, and its collection is on whole minutes or a coarser one.
+- **Few digits are ignored:** only places after the twelfth, and trailing zeros after the third. To match a
+  grid, a coordinate that has over twelve places may lose a zero in the third too. A record that's taken
+  for a single-precision float may also be rounded to four places, but only if it's then on a grid, and its
+  collection is on whole minutes or a coarser one.
 - **A record's line has its own name, coordinates and uncertainties,** in the report and `--csv`. Its
   original, as printed, rounds or truncates to exactly its digits.
 - **A record's own figure** is the diagonal of its grid's cell or its last digit's, whichever is coarser.
@@ -181,10 +184,12 @@ figure can be far too small and still meet them. And they don't say that a good 
 
 ## What's only tested
 - **That coincidence gives no grid.** That's a matter of odds, so a rare collection will get one.
-  test/coincidence.py runs 11,000 measured collections that crowd into a few kilometers, at three or
-  four places and some through floats, and compares the odds of 3,000 gridded ones with a slow model's.
-- **The choice of grid,** which records stand apart, when zeros count as padding, and which digits
-  are taken for a float's print.
+  test/coincidence.py runs 22,000 measured collections that crowd into a few kilometers, at three to
+  five places and some padded, noisy or through floats. It compares the odds of 3,000 gridded ones with a
+  slow model's.
+- **The choice of grid,** that none rests on sites that are on coarser ones, which records stand apart,
+  when zeros count as padding, that padding and noise cost no grid, and which digits are taken for a
+  float's print.
 - **That every collection gets a result,** whatever the order of its rows. The proofs say nothing of
   a run that stops. test/mixed.py runs 6,000 collections in mixed notations, in two orders.
 - **That a diagonal reaches across its cell** at each latitude, which is compared with the WGS 84

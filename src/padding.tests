@@ -44,3 +44,17 @@ test "where zeros are padding, each coordinate may have had its own length, of t
   found = places_of(specimens([site, "3.141592 2.718281"]))[0]
   expect found == Places { meaningful: max(latitude, longitude), latitude, longitude }
 }
+
+test "the zeros that noise rounds to are set aside, if the record has three places of its own" {
+  (site, meaningful, latitude, longitude) = each(
+    ("12.7333 45.31669999999999", 4, 4, 4),
+    ("12.73300000000001 45.317", 3, 3, 3),
+    ("12.73300000000001 45.31699999999999", 3, 3, 3),
+    ("12.73330 45.31700000000001", 5, 5, 3),  // The zero that was typed stays.
+    ("12.7333 45.30000000000001", 4, 4, 2),
+    ("12.73 45.31000000000001", 12, 2, 12),
+  )
+
+  found = places_of(specimens([site, "3.141592 2.718281"]))[0]
+  expect found == Places { meaningful, latitude, longitude }
+}

@@ -213,11 +213,11 @@ def supported_grids(spacings, sites):
 
 
 def weigh(spacings, meanings):
-    """Returns the supported grids. `meanings` maps coordinates as they were typed to their sites."""
-    supported = supported_grids(spacings, set(meanings.values()))
-    if not supported and any(typed != site[:2] for typed, site in meanings.items()):
+    """Returns the supported grids. `meanings` pairs coordinates as they were typed with their sites."""
+    supported = supported_grids(spacings, {site for _, site in meanings})
+    if not supported and any(typed != site[:2] for typed, site in meanings):
         # The padding may itself mark a grid, as it does for thousandths of a degree.
-        return supported_grids(spacings, {Site.of(spacings, typed) for typed in meanings})
+        return supported_grids(spacings, {Site.of(spacings, typed) for typed, _ in meanings})
     return supported
 
 
@@ -369,14 +369,14 @@ def follow_majority(spacings, meanings, supported, usual, exponent):
 
     Returns the grid where that ends, its odds' exponent, and each site's grid.
     """
-    grids = site_grids(spacings, set(meanings.values()), usual)
+    grids = site_grids(spacings, {site for _, site in meanings}, usual)
     for spacing, most in majorities(spacings, grids, usual):
         # A fine grid explains the sites on a coarser one too, so it can be likeliest with few of its own.
         if usual and spacing in supported:
             return follow_majority(spacings, meanings, supported, spacing, supported[spacing])
 
         # A line counts once but every miss counts, so the other sites could outweigh any majority.
-        alone = weigh(spacings, {typed: site for typed, site in meanings.items() if site in most})
+        alone = weigh(spacings, {(typed, site) for typed, site in meanings if site in most})
         if spacing in alone:
             points = matches(grids, spacing)
             whole = odds_exponent(spacing, points, len(grids) - len(points))
@@ -397,7 +397,7 @@ def settle(spacings, meanings):
         # The sites that stand apart can't vouch for the collection's grid.
         if len(points_on(usual, grids)) >= 2:
             return Verdict(usual.grid, int(exponent)), grids
-    return None, site_grids(spacings, set(meanings.values()), None)
+    return None, site_grids(spacings, {site for _, site in meanings}, None)
 
 
 def choose_lengths(spacings, forms):
@@ -428,5 +428,5 @@ def sift(spacings, sites):
     forms = [forms_of(pair, site.places) for pair, site in zip(typed, sites)]
     chosen = choose_lengths(spacings, set(forms))
     meaningful = [chosen[each] for each in forms]
-    verdict, grids = settle(spacings, dict(zip(typed, meaningful)))
+    verdict, grids = settle(spacings, set(zip(typed, meaningful)))
     return Proposal(verdict, [placement(site, grids[site]) for site in meaningful])

@@ -131,10 +131,13 @@ fn sift(specimens: [Specimen], places: [Places]) -> Proposal {
   claim if succeeds { result.placements.size == specimens.size }
 
   spacings = Grid.all.map(grid => Spacing { grid, per_degree: grid.per_degree })
-  sites = List.filled_by(specimens.size, at => Site {
-    latitude: padding.without_noise(specimens[at].latitude).text(),
-    longitude: padding.without_noise(specimens[at].longitude).text(),
-    places: places[at],
+  sites = List.filled_by(specimens.size, at => {
+    filled = padding.filled_places(specimens[at], places[at])
+    Site {
+      latitude: specimens[at].latitude.shortened(filled).text(),
+      longitude: specimens[at].longitude.shortened(filled).text(),
+      places: places[at],
+    }
   })
 
   :ok(proposal) = Sieve.sift(spacings, sites) else fail NoAnswer {}
