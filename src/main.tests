@@ -1183,3 +1183,40 @@ test "noise in one coordinate doesn't hide a record's grid, or lower its figure"
       ]
   })
 }
+
+test "a note's commas don't hide the semicolons of a short table" with scenarios {
+  with_tool(() => {
+    input = """
+      collection;specimen;latitude;longitude;uncertainty_m;notes
+      Ants;A-1;41,333333;-72,116667;;"Mill pond, north bank
+      leg. Smith, 1931
+      det. Jones, 1950"
+      Ants;A-2;41,283333;-72,433333;;
+
+      """
+    output = """
+      collection;specimen;latitude;longitude;uncertainty_m;notes;georeferenceRemarks
+      Ants;A-1;41,333333;-72,116667;2400;"Mill pond, north bank
+      leg. Smith, 1931
+      det. Jones, 1950";Uncertainty 2400 m (was blank) for whole minutes: likely 41°20'N 72°07'W
+      Ants;A-2;41,283333;-72,433333;2400;;Uncertainty 2400 m (was blank) for whole minutes: likely 41°17'N 72°26'W
+
+      """
+    expect run_command("--fill", input) == filled(output, "2 of 2")
+  })
+}
+
+test "a ditto mark among decimal commas is refused with its line" with scenarios {
+  with_tool(() => {
+    input = """
+      collection;specimen;latitude;longitude;uncertainty_m;notes
+      Ants;A-1;41,333333;-72,116667;;pond
+      Ants;A-2;41,35;-72,116667;;"
+      Ants;A-3;41,283333;-72,433333;;ridge
+      Ants;A-4;41,283333;-72,433333;;ridge
+      Ants;A-5;41,283333;-72,433333;;ridge
+
+      """
+    expect run_command("--csv", input) == refusal("a quote isn't closed, on line 3")
+  })
+}
