@@ -247,3 +247,51 @@ test "a quoted heading may have a line break" {
   in_middle = "collection,specimen,latitude,\"field\nnote\",longitude,uncertainty_m,id\n"
   expect summary(in_middle + "A,x,1,Moshi,2,,7\n") == ["A x 1 2 -"]
 }
+
+// A note of several lines, each of which has this many of some mark that isn't the separator.
+data LongNote { lines: Position, marks: Position }
+
+// The table has decimal commas where it can, and its last row's note is `last`.
+fn misleading(headings: Str, separator: Str, mark: Str, note: LongNote, last: Str) -> Text {
+  line = "a" + "{mark} b".repeat(note.marks)
+  quoted = "\"{List<Text>.filled(note.lines, line).join("\n")}\""
+  point = if separator == "," { "." } else { "," }
+  rows = [quoted, last].map(it => ["A", "x", "1{point}5", "2{point}5", "", it].join(separator))
+  "{headings.replace(",", separator)}\n{rows.join("\n")}\n"
+}
+
+const marks: List<Text> = [",", ";", "\t", "|"]
+const with_note = "collection,specimen,latitude,longitude,uncertainty_m,note"
+
+test "the headings decide the separator, whatever the rows hold" (note: LongNote) {
+  separator = each(marks)
+  text = misleading(with_note, separator, each(marks.filter(it => it != separator)), note, "")
+  expect Archive.read(text).dialect == Dialect { separator: separator[0], has_quoting: true }
+  expect summary(text) == ["A x 1.5 2.5 -", "A x 1.5 2.5 -"]
+}
+
+// The column that's said to be missing, if that's why the table is refused.
+fn said_missing(text: Str) -> Column? {
+  _ = Archive.read(text) catch refusal {
+    if refusal is MissingColumn { column } { return column }
+  }
+
+  none
+}
+
+test "a column is only said to be missing if the headings lack it" (
+  note: LongNote,
+  last: Note,
+  heading: Note,
+  position: Position,
+  lacking: Column?,
+) {
+  var headings: List<Text> = Column.all.map(it => "{if it == lacking { "other" } else { it.name }}")
+  headings.insert(position, heading.text)
+  separator = each(marks)
+  mark = each(marks.filter(it => it != separator))
+  said = said_missing(misleading(headings.join(","), separator, mark, note, last.text))
+
+  // A stray quote in the headings may be named first.
+  expect said == lacking or (said is none and heading is not :plain | :quoted)
+}

@@ -49,6 +49,11 @@ test "two remarks columns are noticed, however they're spelled or quoted" {
   expect has_two_remarks("{start}{name},3\",{header},{name}\r\n".replace(",", "\t"))
 }
 
+test "a note's commas don't hide two remarks columns between semicolons" {
+  headings = "{header},georeferenceRemarks,GEOREFERENCEREMARKS".replace(",", ";")
+  expect has_two_remarks("{headings}\nA;x;1,5;2,5;;;\"a, b\nc, d\ne, f\"\nA;y;1,5;2,5;;;\n")
+}
+
 fn remarks_in(table: Str) -> List<Str> { Layout.of(Archive.read(table)).remarks(table) }
 
 test "each row has its own remarks, and blank lines have none" {
