@@ -26,6 +26,7 @@
 10. Filling a table that's just been filled changes nothing more.
 11. An allowance changes no grid, no original and no record's standing.
 12. Neither my collection nor a record gets a fine grid only because of sites that are on coarser ones.
+13. I'm never told that a column is missing when my headings have it.
 
 ## Other rules
 - A record's neighbors are the rest of its collection, however far away they were found.
@@ -89,6 +90,8 @@
 - A row is skipped if it has no collection, or a coordinate or uncertainty that can't be read. That
   includes an uncertainty that may be in thousands: `5,000`, or `5.000` between semicolons or in
   a row whose coordinates have a decimal comma or no decimal point.
+- If no separator gives the headings all five columns, the one that gives them the most says which is
+  missing. A column that a stray quote has taken in, on its way to a later line, is refused as that quote.
 - The table is refused if a quoted cell spreads a row or the header over several lines, and its first
   line and its last, cut at every separator, each have as many cells as the header (rule 5).
 - The row's other quoted cells can't hide that. It's refused too if the lines where that cell begins and

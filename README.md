@@ -14,7 +14,8 @@ Building needs Linux, Python 3.11 or later and a C compiler. Keep tmp/main.forei
     tmp/main --add 100 examples/museum.csv  # any of those, with 100 m more for the datum
 
 The input is UTF-8 CSV, separated by commas, semicolons or tabs. It needs these columns, under either
-name, and ignores any others. Export it as text, since a spreadsheet may change the digits.
+name, and ignores any others. The separator is the one under which the headings have them, whatever the
+rows hold. Export it as text, since a spreadsheet may change the digits.
 
 | Column | Darwin Core name | Holds |
 |-|-|-|
@@ -194,9 +195,10 @@ figure can be far too small and still meet them. And they don't say that a good 
   a run that stops. test/mixed.py runs 6,000 collections in mixed notations, in two orders.
 - **That a diagonal reaches across its cell** at each latitude, which is compared with the WGS 84
   ellipsoid, and turning a coordinate into a float for that.
-- **The rest of reading:** that a good table or row is accepted, guessing the separator, a row's line
-  number, noticing that a stray quote has joined two lines into one row, turning a tab-separated table's
-  quotes into ordinary characters, and which marks may stand beside a coordinate or group thousands.
+- **The rest of reading:** that a good table or row is accepted, finding the separator, which column is
+  called missing, a row's line number, noticing that a stray quote has joined two lines into one row, turning
+  a tab-separated table's quotes into ordinary characters, and which marks may stand beside a coordinate or
+  group thousands.
 - **The rest of printing:** laying the cells out under their collections, the grids and standings in
   `--csv`, and the report's remarks and headings, which include the collection's grid and uncertainty.
   test/archive.py checks the report and `--csv` for some 34,000 made-up records against Python's own

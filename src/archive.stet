@@ -3,7 +3,10 @@ import csv
 import ./coordinate { Axis }
 import ./dialect { Dialect }
 import ./numeral { Numeral, shows, unsigned_reading }
-import ./row { Column, Row, are_renamed, column_name, has_cells, header_runs_on, runs_on }
+import ./row {
+  Column, Row, are_renamed, column_name, has_cells, header_runs_on, plain_headings, runs_on,
+  separator_of,
+}
 import ./specimen { Specimen }
 
 pub data MissingColumn { column: Column }
@@ -84,14 +87,13 @@ spec fn Archive.has_rows_of(self, text: [u8], separator: u8) -> Bool {
 }
 
 // Tab-separated exports often have no quoting, so a table that's refused is tried as one of those.
-// The guessed separator has no say in that, since a stray quote can hide the tabs from the guess.
 pub fn Archive.read(text: Str) -> Archive {
   claim if succeeds {
-    result.has_rows_of(text, csv.guess_separator(text))
+    result.has_rows_of(text, separator_of(text))
       or result.has_rows_of(with_plain_quotes(text), '\t')
   }
 
-  quoted = Dialect { separator: csv.guess_separator(text), has_quoting: true }
+  quoted = Dialect { separator: separator_of(text), has_quoting: true }
   plain = Dialect { separator: '\t', has_quoting: false }
   Archive.parse(text, quoted) catch refusal {
     Archive.parse(with_plain_quotes(text), plain) catch again {
@@ -117,7 +119,12 @@ fn Archive.parse(text: Str, dialect: Dialect) -> Archive {
   var archive = Archive { dialect, headings: rows.names }
   rows.rename_columns(heading => column_name(heading))
   for column in Column.all {
-    if not rows.names.has(column.name) { fail MissingColumn { column } }
+    if rows.names.has(column.name) { continue }
+
+    // A stray quote in the headings may have taken this one in, on its way to a later line.
+    is_typed = plain_headings(text, separator).any(it => column_name(it) == column.name)
+    if is_typed and archive.headings.any(it => it.has('\n')) { fail RunOnQuote { line: rows.line } }
+    fail MissingColumn { column }
   }
 
   loop {

@@ -295,3 +295,7 @@ test "a column is only said to be missing if the headings lack it" (
   // A stray quote in the headings may be named first.
   expect said == lacking or (said is none and heading is not :plain | :quoted)
 }
+
+test "a stray quote that takes in the headings after it is refused with its line" {
+  expect Archive.read("\n\",{header}A,x,1,2,\"\n") fails RunOnQuote { line: 2 }
+}

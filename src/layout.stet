@@ -1,10 +1,9 @@
 // Writes new uncertainties and their remarks into the curator's own table, and keeps all the rest.
-import csv
 import unicode
 import ./archive { Archive }
 import ./dialect { Dialect }
 import ./revision { Revision }
-import ./row { Column, column_name }
+import ./row { Column, column_name, headings_of, plain_headings, separator_of }
 
 pub const remarks_heading = "georeferenceRemarks"
 const byte_order_mark = "\u{feff}"
@@ -28,12 +27,8 @@ pub fn Layout.of(archive: Archive) -> Layout {
 // The reader refuses a heading that's repeated exactly, and doesn't name it. So this is asked
 // before the table is read, of its headings both with their quoting and without.
 pub fn has_two_remarks(table: Str) -> Bool {
-  first_line = table.trim_prefix(byte_order_mark).trim_start().cut('\n').0
-  if first_line.split('\t').filter(it => is_remarks(it)).size > 1 { return true }
-
-  var rows = csv.reader(table, csv.guess_separator(table))
-  has_headings = rows.next() catch _ { false }
-  has_headings and rows.row.count(it => is_remarks(it)) > 1
+  plain_headings(table, '\t').count(it => is_remarks(it)) > 1
+    or headings_of(table, separator_of(table)).count(it => is_remarks(it)) > 1
 }
 
 fn is_remarks(heading: Str) -> Bool {

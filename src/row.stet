@@ -109,6 +109,34 @@ fn cells_at_ends(text: Str, separator: csv.Separator) -> (Int, Int)? {
   (first_line.split(separator).count(), last_line.split(separator).count())
 }
 
+// Returns the separator under which the headings have the most of the columns. The rows only break
+// a tie, as when they have none.
+pub fn separator_of(table: Str) -> csv.Separator {
+  separators: List<csv.Separator> = [csv.guess_separator(table), ',', ';', '\t', '|']
+  separators.max_by(it => columns_found(table, it)) else panic("there are separators")
+}
+
+// A stray quote can hide headings from the reader, so they're also counted without quoting. The
+// reader's own count comes second.
+fn columns_found(table: Str, separator: csv.Separator) -> (Int, Int) {
+  as_read = headings_of(table, separator).map(it => column_name(it))
+  as_typed = plain_headings(table, separator).map(it => column_name(it))
+  in_read = Column.all.count(it => as_read.has(it.name))
+  (max(in_read, Column.all.count(it => as_typed.has(it.name))), in_read)
+}
+
+// There are none if the first row can't be read.
+pub fn headings_of(table: Str, separator: csv.Separator) -> List<Text> {
+  var rows = csv.reader(table, separator)
+  has_headings = rows.next() catch _ { false }
+  if has_headings { rows.row } else { [] }
+}
+
+// The table's first line, cut at every separator.
+pub fn plain_headings(table: Str, separator: csv.Separator) -> List<Str> {
+  table.trim_prefix("\u{feff}").trim_start().cut('\n').0.split(separator).list()
+}
+
 // A column that isn't used gets no name, so that it can't clash with another.
 pub fn column_name(heading: Str) -> Text {
   claim every column: Column { result != column.name or is_heading(heading, column) }
