@@ -1220,3 +1220,52 @@ test "a ditto mark among decimal commas is refused with its line" with scenarios
     expect run_command("--csv", input) == refusal("a quote isn't closed, on line 3")
   })
 }
+
+test "a remark gives the stated figure as its reason, if that's the larger" with scenarios {
+  with_tool(() => {
+    input = """
+      collection,specimen,latitude,longitude,uncertainty_m
+      Ants,A-1,41.333333,-72.116667,5000
+      Ants,A-2,41.283333,-72.433333,2400
+      Ants,A-3,41.716667,-72.866667,2400.5
+      Ants,A-4,41.183333,-72.533333,30
+      Moss,M-1,41.501377,-72.144529,5000
+      Moss,M-2,41.471853,-72.640719,1
+
+      """
+    output = """
+      collection,specimen,latitude,longitude,uncertainty_m,georeferenceRemarks
+      Ants,A-1,41.333333,-72.116667,5028,Uncertainty 5028 m (was 5000) for its stated figure plus 28 m: likely 41°20'N 72°07'W
+      Ants,A-2,41.283333,-72.433333,2428,Uncertainty 2428 m (was 2400) for whole minutes plus 28 m: likely 41°17'N 72°26'W
+      Ants,A-3,41.716667,-72.866667,2429,Uncertainty 2429 m (was 2400.5) for its stated figure plus 28 m: likely 41°43'N 72°52'W
+      Ants,A-4,41.183333,-72.533333,2428,Uncertainty 2428 m (was 30) for whole minutes plus 28 m: likely 41°11'N 72°32'W
+      Moss,M-1,41.501377,-72.144529,5028,Uncertainty 5028 m (was 5000) for its stated figure plus 28 m
+      Moss,M-2,41.471853,-72.640719,29,Uncertainty 29 m (was 1) for its digits plus 28 m
+
+      """
+    expect run_command("--fill --add 28", input) == filled(output, "6 of 6")
+    expect run_command("--fill --add 28", input: output) == filled(output, "0 of 6")
+  })
+}
+
+test "a remark in either wording shows that a figure has its allowance" with scenarios {
+  with_tool(() => {
+    input = """
+      collection,specimen,latitude,longitude,uncertainty_m,georeferenceRemarks
+      Ants,A-1,41.333333,-72.116667,5028,Uncertainty 5028 m (was 5000) for whole minutes plus 28 m: likely 41°20'N 72°07'W
+      Ants,A-2,41.283333,-72.433333,2428,Uncertainty 2428 m (was 2400) for whole minutes plus 28 m: likely 41°17'N 72°26'W
+      Ants,A-3,41.716667,-72.866667,2429,Uncertainty 2429 m (was 2400.5) for whole minutes plus 28 m: likely 41°43'N 72°52'W
+      Ants,A-4,41.183333,-72.533333,2428,Uncertainty 2428 m (was 30) for whole minutes plus 28 m: likely 41°11'N 72°32'W
+      Moss,M-1,41.501377,-72.144529,5028,Uncertainty 5028 m (was 5000) for its digits plus 28 m
+      Moss,M-2,41.471853,-72.640719,29,Uncertainty 29 m (was 1) for its digits plus 28 m
+      Bees,B-1,41.333333,-72.116667,5028,Uncertainty 5028 m (was 5000) for its stated figure plus 28 m: likely 41°20'N 72°07'W
+      Bees,B-2,41.283333,-72.433333,2428,Uncertainty 2428 m (was 2400) for whole minutes plus 28 m: likely 41°17'N 72°26'W
+      Bees,B-3,41.716667,-72.866667,2429,Uncertainty 2429 m (was 2400.5) for its stated figure plus 28 m: likely 41°43'N 72°52'W
+      Bees,B-4,41.183333,-72.533333,2428,Uncertainty 2428 m (was 30) for whole minutes plus 28 m: likely 41°11'N 72°32'W
+      Traps,T-1,41.501377,-72.144529,5028,Uncertainty 5028 m (was 5000) for its stated figure plus 28 m
+      Traps,T-2,41.471853,-72.640719,29,Uncertainty 29 m (was 1) for its digits plus 28 m
+
+      """
+    expect run_command("--fill --add 28", input) == filled(input, "0 of 12")
+  })
+}
