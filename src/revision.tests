@@ -100,3 +100,33 @@ test "a figure that has its allowance is raised if its record has come to need m
   (stated, sum) = each(("80", "2479"), ("2478", "2557"))
   expect with_79(stated, "Uncertainty {stated} m (was 1) for its digits plus 79 m")?.meters == sum
 }
+
+data Stated { meters: u16, has_half: Bool }
+type Cut = Int where 0 <= it <= 7
+
+test "a remark's reason, with its allowance, gives the remark's own figure" (
+  grid: Grid?,
+  places: Cut,
+  stated: Stated,
+  allowance: Allowance,
+  seed: u8,
+) {
+  var rng = random.new(seed)
+  sites = gridded(edit rng, 4, grid?.per_degree else 1_000_003, places)
+
+  // A record that states 0 m gets just what its grid or digits call for.
+  unstated = Advice.of(Survey.of(specimens(sites.map(site => "{site} 0")))).entries[0]
+  own = unstated.needed
+  whole = each(Int(stated.meters), own - 1, own)
+  typed = "{whole}{if stated.has_half { ".5" } else { "" }}"
+  advice = Advice.of(Survey.of(specimens(sites.map(site => "{site} {typed}")))).plus(allowance)
+  Revision { meters, remark } = Revision.of(advice.entries[0], allowance, "") else return
+  reason = remark.cut_text(" for ").1?.cut_text(" plus ").0
+  if reason == "its stated figure" {
+    rounded_up = whole + Int(stated.has_half)
+    expect meters == "{rounded_up + allowance}" and rounded_up > own
+  } else {
+    expect meters == "{own + allowance}"
+    expect reason == (unstated.finding.grid()?.title else "its digits")
+  }
+}

@@ -57,20 +57,32 @@ def make_rows(count, columns, notes):
     return rows
 
 
-def revision(result, allowance):
+def revision(result, own, allowance):
+    """`own` is the figure that the record's grid or digits call for."""
     stated, suggested = Decimal(result["stated_m"] or 0), Decimal(result["suggested_m"])
     plus = f" plus {allowance} m" if allowance else ""
     if allowance:
         suggested = math.ceil(suggested + allowance)
     if not (stated < suggested if stated else suggested >= 30):
         return None
-    if result["original_latitude"]:
-        reason = f"{result['grid']}{plus}: likely {result['original_latitude']} {result['original_longitude']}"
+    if stated > own:
+        reason = "its stated figure"
     elif result["grid"]:
-        reason = result["grid"] + plus
+        reason = result["grid"]
     else:
-        reason = ("its collection" if result["standing"] == "off_grid" and not result["stated_m"] else "its digits") + plus
+        reason = "its collection" if result["standing"] == "off_grid" and not result["stated_m"] else "its digits"
+    reason += plus
+    if result["original_latitude"]:
+        reason += f": likely {result['original_latitude']} {result['original_longitude']}"
     return str(suggested), f"Uncertainty {suggested} m (was {result['stated_m'] or 'blank'}) for {reason}".replace('"', "″")
+
+
+def own_figures(results):
+    """Asks about the same records with 0 m stated, so that each gets what its grid or digits call for."""
+    table = "collection,specimen,latitude,longitude,uncertainty_m\n" + "".join(
+        f"{row['collection']},{row['specimen']},{row['latitude']},{row['longitude']},0\n" for row in results
+    )
+    return {row["specimen"]: int(row["suggested_m"]) for row in csv.DictReader(io.StringIO(run("--csv", table)[1][1:]))}
 
 
 def check(count, separator, has_quoting, has_remarks, allowance=None):
@@ -102,6 +114,7 @@ def check(count, separator, has_quoting, has_remarks, allowance=None):
     code, sheet, complaints = run("--csv", before)
     assert code in (0, 1), (before, complaints)
     results = {row["specimen"]: row for row in csv.DictReader(io.StringIO(sheet[1:]))}
+    own = own_figures(results.values())
 
     if not has_remarks:
         columns.append("remarks")
@@ -113,7 +126,7 @@ def check(count, separator, has_quoting, has_remarks, allowance=None):
         if row["specimen"] not in results:
             complaint = next(complaints)
             named += [complaint] if (row["latitude"] + row["longitude"]).strip() else []
-        elif change := revision(results[row["specimen"]], allowance):
+        elif change := revision(results[row["specimen"]], own[row["specimen"]], allowance):
             row["stated"], remark = change
             row["remarks"] = f"{row['remarks']} | {remark}" if row["remarks"].strip() else remark
             changed += 1
