@@ -119,8 +119,8 @@
 - With `--add`, each suggestion is that many meters more than without it, rounded up to a whole meter and
   no further. A fill goes by the sum, also for the 30 m that a blank or a zero needs.
 - An allowance goes on top of a contributor's larger figure too.
-- A remark names the allowance after its reason, which is the same as without one, even where the sum
-  comes from a stated figure.
+- A remark names the allowance after its reason. Whatever reason it gives, it shows that its figure has
+  that allowance.
 - Rule 10 is about a fill with the same allowance as the last, or with none. Another allowance is a new
   request.
 - A figure has its allowance already if one of its row's remarks gives that figure and that allowance,

@@ -66,6 +66,8 @@ original or standing changes.
       Suggested uncertainty, from precision plus 100 m: 2800 m, but more for 2 records
 
 - **A larger stated figure gets it too,** since that's its record's suggestion: 5000 m becomes 5100 m.
+  In a fill, the reason is then `its stated figure`, and any original follows. One that only equals what the
+  record's grid or digits call for keeps their reason.
 - **`--fill` goes by the sum,** also for the 30 m that a blank or a zero needs. Its remark names the
   allowance: `Uncertainty 2800 m (was 30) for whole minutes plus 100 m: likely 3°25'S 37°17'E`.
 - **Filling again with the same allowance changes nothing.** A figure stays if a remark says that it has

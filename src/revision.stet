@@ -98,11 +98,20 @@ fn plus(allowance: Allowance?) -> Text {
   if allowance is some(meters) { " plus {meters} m" } else { "" }
 }
 
+// Names what the new figure comes from, before any allowance.
+fn source(entry: Entry, allowance: Allowance?) -> Str {
+  called_for = Numeral.whole(entry.needed - (allowance else 0))
+  if entry.finding.specimen.stated is some(stated) and called_for.is_below(stated) {
+    return "its stated figure"
+  }
+
+  if entry.finding.grid() is some(grid) { return grid.title }
+  if is_unvouched(entry.finding, entry.standing) { "its collection" } else { "its digits" }
+}
+
 fn reason(entry: Entry, allowance: Allowance?) -> Text {
-  finding = entry.finding
-  without_grid = if is_unvouched(finding, entry.standing) { "its collection" } else { "its digits" }
-  cause = "{finding.grid()?.title else without_grid}{plus(allowance)}"
-  pair = finding.originals else return cause
+  cause = "{source(entry, allowance)}{plus(allowance)}"
+  pair = entry.finding.originals else return cause
   site = "{pair.latitude.notation(:latitude)} {pair.longitude.notation(:longitude)}"
 
   // With a double prime for seconds, a remark needs no quotes.

@@ -70,10 +70,16 @@ fn with_79(stated: Str, remarks: Str = "") -> Revision? {
 }
 
 test "an allowance goes on top of a stated figure that's large enough" {
-  (stated, sum) = each(("30", "2479"), ("2400", "2479"), ("2479", "2558"), ("5000.5", "5080"))
+  (stated, sum, why) = each(
+    ("30", "2479", "whole minutes"),
+    ("2400", "2479", "whole minutes"),
+    ("2479", "2558", "its stated figure"),
+    ("5000.5", "5080", "its stated figure"),
+  )
+
   expect with_79(stated) == Revision {
     meters: sum,
-    remark: "Uncertainty {sum} m (was {stated}) for whole minutes plus 79 m: likely 41°43'N 72°52'W",
+    remark: "Uncertainty {sum} m (was {stated}) for {why} plus 79 m: likely 41°43'N 72°52'W",
   }
 }
 
