@@ -43,12 +43,14 @@
 - A site that's too short to miss a grid, as any three places are for whole seconds, counts neither
   way. The matches have to outnumber such sites, as well as the misses.
 - The matches that are expected by luck, going by the number of misses, count as misses in a majority.
-- A grid has to pass without the sites that are on coarser ones, but the printed odds include them.
-- For that, a site is on a coarser grid if it matches one that under a tenth of all such digits would.
-- A site that's on two grids, neither of which has all of the other's lines, is evidence for both, so long
-  as some site needs the finer. It may get either.
-- A site that's round by chance stays on a finer grid that two other sites are evidence for, and counts
-  toward its majority. One that stands apart counts neither way.
+- A grid has to pass without the sites that would get coarser ones if the collection had none, but the
+  printed odds include them.
+- A grid also needs sites of its own: two for a collection, and one for a record. A site isn't its own if
+  it matches a coarser grid that under a tenth of all such digits would.
+- A site that's on two grids, neither of which has all of the other's lines, counts for both, so long as
+  some site needs the finer. It may get either.
+- A site that's round by chance stays on a finer grid that has two of its own, and counts toward its
+  majority. One that stands apart counts neither way.
 - Records also stand apart together, on one coarser grid or several, if luck would give each grid at most
   a tenth of its sites, and they match at 1,000 to 1 between them. They needn't be a majority. In a
   collection with no grid, that takes two grids or more.

@@ -179,8 +179,8 @@ def is_widely_matched(spacing, points, sites):
     return len(telling) - lucky > misses.total() + lucky and len(telling) > max(too_short, 1)
 
 
-def vouching(spacing, points):
-    """Returns the matches that are evidence for this grid. There are none if coarser grids account for them all.
+def own_matches(spacing, points):
+    """Returns the matches that wouldn't match anyway. There are none if coarser grids account for them all.
 
     A site would match anyway if it's on a coarser grid whose lines are all among this one's.
     """
@@ -190,16 +190,24 @@ def vouching(spacing, points):
     return {site: point for site, point in points.items() if site.coarsest >= per_degree or per_degree % site.coarsest}
 
 
+def vouching(spacing, points, grids):
+    """Returns the matches that are evidence for a collection's grid, where `grids` is what they'd get without it."""
+    if len(set(own_matches(spacing, points).values())) < 2:
+        return {}
+    return {site: point for site, point in points.items() if (grids[site] or spacing).per_degree >= spacing.per_degree}
+
+
 def supported_grids(spacings, sites):
     """Maps each grid that passes the test for a collection's grid to its odds' exponent."""
-    exponents = {}
+    exponents, own_grids = {}, None
     for spacing in spacings:
         points = matches(sites, spacing)
         misses = len(sites) - len(points)
         if not is_widely_matched(spacing, points, sites):
             continue
 
-        if odds_exponent(spacing, vouching(spacing, points), misses) < MIN_ODDS_EXPONENT:
+        own_grids = own_grids or site_grids(spacings, sites, None)
+        if odds_exponent(spacing, vouching(spacing, points, own_grids), misses) < MIN_ODDS_EXPONENT:
             continue
 
         # The sites that would stand apart on coarser grids can't make up its majority.
@@ -229,13 +237,13 @@ def is_rare(coincidence, found, among):
 def strays(spacing, sites, given, test):
     """Returns the sites whose matches pass the test among this many, and their weight.
 
-    Only those that vouch for the grid are tested. The other matches join them, if they're at two points or more.
+    Only the grid's own matches are tested. The others join them, if they're at two points or more.
     """
     if not any(site.coarsest == spacing.per_degree for site in sites):
         return set(), 0
 
     points = matches([site for site in sites if site.coarsest <= spacing.per_degree], spacing)
-    own = vouching(spacing, points)
+    own = own_matches(spacing, points)
     among = len(sites) - len(points) + len(own)
     by_places = defaultdict(set)
     for site in points:
@@ -339,12 +347,12 @@ def has_most_sites(spacing, grids):
 def stands_out_together(spacing, grids, usual):
     """Returns whether most sites match this grid, too well for a coincidence on the grid `usual` or on none."""
     points = matches(grids, spacing)
-    misses = len(grids) - len(points)
     if not is_widely_matched(spacing, points, grids):
         return False
 
+    misses = discounted(len(grids) - len(points), [points])
     given = usual.per_degree if usual else None
-    return odds_exponent(spacing, vouching(spacing, points), discounted(misses, [points]), given) >= MIN_ODDS_EXPONENT
+    return odds_exponent(spacing, vouching(spacing, points, grids), misses, given) >= MIN_ODDS_EXPONENT
 
 
 def majorities(spacings, grids, usual):

@@ -217,6 +217,23 @@ test "a collection that's really on a grid keeps it, with the sites that are rou
   expect found.verdict?.grid == grid and found.findings.all(it => it.grid() == grid)
 }
 
+test "a site that's round by chance, and would get no grid for it, is still evidence" {
+  // The last matches tenths of a minute, as one in 16 of such digits would.
+  expect grid_of([
+    "42.0292 -72.9431",
+    "42.7289 -72.9178",
+    "42.2961 -72.9106",
+    "42.4236 -72.0986",
+    "42.3839 -72.7642",
+    "42.4411 -72.5756",
+    "42.3294 -72.713",
+    "42.2817 -72.203",
+  ]) == :second
+
+  // The second matches whole minutes, as one in 156 would.
+  expect grid_of(["2.875 30.425", "2.867 30.450", "2.892 30.417", "2.858 30.408"]) == :half_minute
+}
+
 const in_minutes: List<Text> = [beetle, weevil, "-2.983333 37.433333"]
 const in_seconds: List<Text> = ["-3.271944 37.190278", "-3.128611 36.853056"]
 const in_degrees: List<Text> = ["17.000000 -99.000000"]

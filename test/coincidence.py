@@ -173,10 +173,10 @@ def is_on_coarser_grid(site, places, per_degree):
     )
 
 
-def passes(sites, places, per_degree):
-    """Sites on coarser grids are no evidence for a grid, though its printed odds include them."""
-    others = [site for site in sites if not is_on_coarser_grid(site, places, per_degree)]
-    return odds_for(sites, places, per_degree) and odds_for(others, places, per_degree)
+def has_two_own(sites, places, per_degree):
+    """Sites on coarser grids would match anyway, so a grid needs two others."""
+    points = {point_of(site, places, per_degree) for site in sites if not is_on_coarser_grid(site, places, per_degree)}
+    return sum(None not in point for point in points) >= 2
 
 
 def partly_gridded(places):
@@ -202,9 +202,10 @@ def check_odds():
     ])
     seen = Counter()
     for (sites, places), result in zip(cases, results):
+        passing = [
+            title for title, grid in GRIDS.items() if odds_for(sites, places, grid) and has_two_own(sites, places, grid)
+        ]
         if not result.grid:
-            passing = [title for title, grid in GRIDS.items() if passes(sites, places, grid)]
-
             # A grid that passes is only withheld if its sites stand apart on others.
             assert result.has_own_grids or not passing, (sites, places, passing)
             seen["none"] += 1
@@ -212,7 +213,7 @@ def check_odds():
 
         per_degree = GRIDS[result.grid]
         majority = [site for site in sites if None not in point_of(site, places, per_degree)]
-        assert passes(majority, places, per_degree), (sites, places, result)
+        assert has_two_own(sites, places, per_degree), (sites, places, result)
 
         odds = odds_for(sites, places, per_degree)
         if odds is None:
