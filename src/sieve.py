@@ -38,7 +38,7 @@ class Digits(NamedTuple):
     def read(cls, text):
         typed = Decimal(text)
         places = -typed.as_tuple().exponent
-        return cls(int(Fraction(typed) * 10**places), places)
+        return cls(int(typed.scaleb(places)), places)
 
     def shortened(self, places):
         if self.places <= places:
@@ -60,36 +60,40 @@ class Digits(NamedTuple):
 
 
 class Site(NamedTuple):
-    """Two coordinates, and the lines per degree of the coarsest grid that accounts for them, or infinity."""
+    """Two coordinates, and the grids that could have produced them, each as its lines per degree.
+
+    `coarsest` is the coarsest of those that accounts for them, or infinity.
+    """
 
     latitude: Digits
     longitude: Digits
+    grids: tuple[int, ...]
     coarsest: int | float
 
     @classmethod
     def of(cls, spacings, pair):
-        for spacing in spacings:
-            if is_match(pair, spacing) and chance(spacing.per_degree, places_of(pair)) < COMMON_MATCH:
-                return cls(*pair, spacing.per_degree)
-        return cls(*pair, inf)
+        latitude, longitude = pair
+        grids = tuple(
+            spacing.per_degree for spacing in spacings
+            if latitude.line(spacing.per_degree) is not None and longitude.line(spacing.per_degree) is not None
+        )
+        return cls(latitude, longitude, *with_coarsest(grids, places_of(pair)))
+
+
+@cache
+def with_coarsest(grids, places):
+    """This is cached, so that a large collection's sites share their answers."""
+    return grids, next((each for each in grids if chance(each, places) < COMMON_MATCH), inf)
 
 
 def places_of(site):
     return site[0].places, site[1].places
 
 
-def is_match(site, spacing):
-    return site[0].line(spacing.per_degree) is not None and site[1].line(spacing.per_degree) is not None
-
-
 def matches(sites, spacing):
     """Maps each site that the grid could have produced to its point on the grid."""
-    points = {}
-    for site in sites:
-        latitude = site[0].line(spacing.per_degree)
-        if latitude is not None and (longitude := site[1].line(spacing.per_degree)) is not None:
-            points[site] = (latitude, longitude)
-    return points
+    per_degree = spacing.per_degree
+    return {site: (site[0].line(per_degree), site[1].line(per_degree)) for site in sites if per_degree in site.grids}
 
 
 @cache
@@ -179,20 +183,26 @@ def is_widely_matched(spacing, points, sites):
     return len(telling) - lucky > misses.total() + lucky and len(telling) > max(too_short, 1)
 
 
-def own_matches(spacing, points):
+def own_matches(spacing, matched):
     """Returns the matches that wouldn't match anyway. There are none if coarser grids account for them all.
 
     A site would match anyway if it's on a coarser grid whose lines are all among this one's.
     """
     per_degree = spacing.per_degree
-    if all(site.coarsest < per_degree for site in points):
-        return {}
-    return {site: point for site, point in points.items() if site.coarsest >= per_degree or per_degree % site.coarsest}
+    if all(site.coarsest < per_degree for site in matched):
+        return set()
+    return {site for site in matched if site.coarsest >= per_degree or per_degree % site.coarsest}
+
+
+def has_two_points(spacing, matched):
+    points = (matches([site], spacing)[site] for site in matched)
+    first = next(points, None)
+    return any(point != first for point in points)
 
 
 def vouching(spacing, points, grids):
     """Returns the matches that are evidence for a collection's grid, where `grids` is what they'd get without it."""
-    if len(set(own_matches(spacing, points).values())) < 2:
+    if not has_two_points(spacing, own_matches(spacing, points)):
         return {}
     return {site: point for site, point in points.items() if (grids[site] or spacing).per_degree >= spacing.per_degree}
 
@@ -239,24 +249,21 @@ def strays(spacing, sites, given, test):
 
     Only the grid's own matches are tested. The others join them, if they're at two points or more.
     """
-    if not any(site.coarsest == spacing.per_degree for site in sites):
-        return set(), 0
-
-    points = matches([site for site in sites if site.coarsest <= spacing.per_degree], spacing)
-    own = own_matches(spacing, points)
-    among = len(sites) - len(points) + len(own)
+    matched = [site for site in sites if site.coarsest <= spacing.per_degree and spacing.per_degree in site.grids]
+    own = own_matches(spacing, matched)
+    among = len(sites) - len(matched) + len(own)
     by_places = defaultdict(set)
-    for site in points:
+    for site in matched:
         by_places[places_of(site)].add(site)
 
     accepted, found = set(), set()
     for places in sorted(by_places, key=lambda places: (chance(spacing.per_degree, places, given), places)):
         found = found | by_places[places]
-        if test(chance(spacing.per_degree, places, given), len(found & own.keys()), among):
+        if test(chance(spacing.per_degree, places, given), len(found & own), among):
             accepted = found
 
-    if len({own[site] for site in accepted & own.keys()}) < 2:
-        accepted &= own.keys()
+    if not has_two_points(spacing, accepted & own):
+        accepted &= own
     counts = sorted(Counter(map(places_of, accepted)).items())
     return accepted, -sum(count * log10(chance(spacing.per_degree, places, given)) for places, count in counts)
 
@@ -267,7 +274,8 @@ def coarser_than(usual, spacings):
 
 def share_out(spacings, sites, given, test):
     """Maps grids to their strays. The weightiest go first, and the other grids are tested on what's left."""
-    candidates = [(spacing, *strays(spacing, sites, given, test)) for spacing in spacings]
+    needed = {site.coarsest for site in sites}
+    candidates = [(each, *strays(each, sites, given, test)) for each in spacings if each.per_degree in needed]
     best, found, _ = max(candidates, key=lambda candidate: candidate[2], default=(None, None, 0))
     if not found:
         return {}
@@ -414,16 +422,13 @@ def choose_lengths(spacings, forms):
     The zeros that even out the first may be a coordinate's own, and then they're evidence. They're kept if they
     cost the site no grid, unless more sites have zeros that no grid accounts for than have none at all.
     """
-    kept = {
-        (even, own): Site.of(spacings, even)
-        for even, own in forms
-        if even == own or all(is_match(even, spacing) for spacing in spacings if is_match(own, spacing))
-    }
-    without_zeros = sum(even == own for even, own in kept)
-    accounted_for = sum(even != own and site.coarsest < inf for (even, own), site in kept.items())
-    if len(forms) - without_zeros - accounted_for > without_zeros:
-        kept = {(even, own): site for (even, own), site in kept.items() if even == own}
-    return {(even, own): kept.get((even, own)) or Site.of(spacings, own) for even, own in forms}
+    sites = {pair: Site.of(spacings, pair) for pair in {pair for both in forms for pair in both}}
+    uneven = [(even, own) for even, own in forms if even != own]
+    kept = {(even, own) for even, own in uneven if sites[even].grids == sites[own].grids}
+    accounted_for = sum(sites[even].coarsest < inf for even, _ in kept)
+    if len(uneven) - accounted_for > len(forms) - len(uneven):
+        kept = set()
+    return {(even, own): sites[even if (even, own) in kept else own] for even, own in forms}
 
 
 def forms_of(typed, places):
