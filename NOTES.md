@@ -59,8 +59,8 @@
 - Where several lines of a grid give the same digits, the nearest is proposed.
 - The longer of a record's two coordinates sets its precision, since trailing zeros get lost.
 - Places after the twelfth are floating-point noise, and are rounded away. So are the zeros that this
-  leaves, if the record's own digits run to three places or more. They never count toward a grid if only one
-  of its coordinates has noise.
+  leaves, if the record's own digits run to three places or more. If only one coordinate has noise, those
+  beyond the other's length never count toward a grid.
 - Trailing zeros after the third place or later are then padding, if most of the collection's long
   sites have them. They're set aside, unless no grid passes the test without them.
 - A record is padded whatever its neighbors have, if its own digits run to four places or more, and
