@@ -70,8 +70,8 @@
 - Where padding is set aside, each coordinate matches a grid at its own length, of three places or more.
   In a padded collection that goes for a record with zeros on just one coordinate, too.
 - Zeros that only bring a coordinate up to the other's length are still evidence for a grid, as in
-  `41.333300, -72.150000`, if they cost the site none. But none are if more sites have such zeros that no
-  grid accounts for than have no such zeros.
+  `41.333300, -72.150000`, if they cost the site no grid, or leave it one that's under twice as fine. But none
+  are if more sites of that length have such zeros that no grid accounts for than have no such zeros.
 - A record may be a single-precision float's print if both coordinates are exactly what such a float
   makes of a whole minute, cut to four places or more, or of any number of four places.
 - If that holds for most of a collection's sites, those of them that are on no grid are rounded to four

@@ -275,6 +275,13 @@ test "padding doesn't make a record look more precise" {
   expect found.entries.map(entry => entry.suggested.text()) == ["2800", "2800", "2800"]
 }
 
+test "readings of another length don't make a minority's padding count as its own zeros" {
+  var rng = random.new(11)
+  readings = measured(edit rng, 20, 10)
+  sites: List<Text> = ["2.315 45.271944", "2.717 45.128611", "3.123 44.385278"]
+  expect outcomes(zero_filled(sites, 8) + readings) == outcomes(sites + readings)
+}
+
 // Each record's grid and figure, and then its collection's.
 fn outcomes(sites: [Text]) -> List<(Grid?, Text)> {
   found = advice(sites)
@@ -320,6 +327,9 @@ test "a padded coordinate's own last zero is still evidence for its grid" {
   var rng = random.new(8)
   expect added(measured(edit rng, 100, 6), "2.333300 45.150000") == (:own_grid, "2700")
 
+  // At three places, this latitude would match tens of seconds by chance.
+  expect added(measured(edit rng, 20, 7), "2.3050000 45.1083300") == (:own_grid, "270")
+
   sites: List<Text> = ["2.3333 45.1500", "2.4167 45.2833"]
   expect advice(padded(sites)).verdict == advice(sites).verdict
 }
@@ -346,8 +356,10 @@ test "noise in either coordinate costs a record no grid, and doesn't lower its f
   noisy = List.filled_by(sites.size, at => with_noise(sites[at], noises[at % noises.size]))
   (before, after) = (advice(sites + neighbors).entries, advice(noisy + neighbors).entries)
   for at in 0..sites.size {
-    expect after[at].finding.grid() == before[at].finding.grid()
-      or before[at].finding.grid() is none
+    if before[at].finding.grid() is some(had) {
+      expect after[at].finding.grid() is some(has) and has.per_degree <= had.per_degree
+    }
+
     expect not after[at].suggested.is_below(before[at].suggested)
   }
 }
