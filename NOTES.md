@@ -37,7 +37,8 @@
   collection's. In that count, records at one point of a grid are one site, however many places they
   were typed to.
 - Sites stand apart together if they match at 1,000 to 1 against a coincidence on the finer grid, or on
-  none. There the misses are discounted as much as the matches are for sharing their lines.
+  none. There the misses are discounted as much as the matches are for sharing their lines. A miss costs
+  ten to one, or three to one if it's on the finer grid.
 - Such a grid's odds are those of the whole collection if they reach 1,000 to 1. Otherwise they're
   those of its majority alone.
 - A site that's too short to miss a grid, as any three places are for whole seconds, counts neither

@@ -117,7 +117,7 @@ seconds, and counts how often random digits of the same length would match each.
   their collection about one time in eight, since one is on a coarser grid by chance, and gets that. For
   half minutes or fives of minutes it's nearer one time in two, and one in 25 with five sites.
 - **A few coarse sites can hide on a finer grid that's really there.** Beside two or more sites in tenths of
-  a minute, those in whole minutes get 240 m if they're under about a third, or there are only two.
+  a minute, those in whole minutes get 240 m if they're under about a fifth, or there are only two.
 - **Padding may count toward a grid that isn't decimal,** if no grid passes without it. Two measured
   sites that are padded from three places get tenths of a minute about one time in 700.
 - **Very short digits may lose their grid to a minority.** A tenth to a third of other sites can cost

@@ -157,6 +157,14 @@ test "a grid that three sites in five came from is found, however they were type
   }
 }
 
+test "a majority that has lost its zeros keeps its grid beside one that's twice as fine" {
+  (grid, others) = each((Grid.ten_minutes, 132), (Grid.ten_minutes, 200), (Grid.minute, 200))
+  var rng = random.new(57)
+  sites = regional(edit rng, 300, grid.per_degree, 3, side: 40)
+    + gridded(edit rng, others, 2 * grid.per_degree, 3)
+  expect advice(stripped(sites)).verdict?.grid == grid
+}
+
 type Side = Int where 2 <= it <= 6
 type Places = Int where 4 <= it <= 7
 

@@ -18,6 +18,9 @@ MIN_ODDS_EXPONENT = 3
 # The share of a gridded collection's sites that are expected to miss the grid.
 MISS_RATE = Fraction(1, 10)
 
+# The same share, where the misses are on a finer grid. They're another notation, and not just slips.
+FINER_MISS_RATE = Fraction(1, 3)
+
 # Of the sites that are given a grid of their own, the share that may be there by coincidence.
 FALSE_STRAY_RATE = Fraction(1, 100)
 
@@ -137,13 +140,17 @@ def fresh_lines(points):
     return counts
 
 
+def miss_rate(given):
+    return FINER_MISS_RATE if given else MISS_RATE
+
+
 def evidence(spacing, counts, given):
     """Returns log10 of how much likelier these matches are on this grid than by coincidence.
 
     If the coincidence is that of sites on a finer grid, `given` is its lines per degree.
     """
     return sum(
-        count * log10((1 - MISS_RATE) / chance(spacing.per_degree, places, given) + MISS_RATE)
+        count * log10((1 - miss_rate(given)) / chance(spacing.per_degree, places, given) + miss_rate(given))
         for places, count in counts.items()
     )
 
@@ -154,7 +161,7 @@ def odds_exponent(spacing, points, misses, given=None):
     counts = fresh_lines(points)
     if counts:
         counts[min(counts, key=lambda places: chance(spacing.per_degree, places, given))] -= 1
-    return misses * log10(MISS_RATE) + evidence(spacing, counts, given)
+    return misses * log10(miss_rate(given)) + evidence(spacing, counts, given)
 
 
 def discounted(misses, groups):
@@ -299,7 +306,7 @@ def shares_together(spacings, sites, given):
     points = {spacing: matches(found, spacing) for spacing, found in shares.items()}
     misses = discounted(len(sites) - sum(map(len, shares.values())), points.values())
     exponent = sum(evidence(spacing, fresh_lines(points[spacing]), given) for spacing in shares)
-    return shares if exponent + misses * log10(MISS_RATE) >= MIN_ODDS_EXPONENT else {}
+    return shares if exponent + misses * log10(miss_rate(given)) >= MIN_ODDS_EXPONENT else {}
 
 
 def assign(spacings, sites, usual, fewest_grids=1):
