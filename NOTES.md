@@ -44,6 +44,7 @@
 - A site that's too short to miss a grid, as any three places are for whole seconds, counts neither
   way. The matches have to outnumber such sites, as well as the misses.
 - The matches that are expected by luck, going by the number of misses, count as misses in a majority.
+  Where the majority would leave a finer grid, that's the luck of sites on that grid.
 - A grid has to pass without the sites that would get coarser ones if the collection had none, but the
   printed odds include them.
 - A grid also needs sites of its own: two for a collection, and one for a record. A site isn't its own if

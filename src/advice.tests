@@ -165,6 +165,12 @@ test "a majority that has lost its zeros keeps its grid beside one that's twice 
   expect advice(stripped(sites)).verdict?.grid == grid
 }
 
+test "sites that are round by chance don't give a coarse minority the collection's grid" {
+  var rng = random.new(0)
+  sites = regional(edit rng, 300, 120, 3, side: 40) + gridded(edit rng, 164, 60, 3)
+  expect advice(sites).verdict?.grid == :half_minute
+}
+
 type Side = Int where 2 <= it <= 6
 type Places = Int where 4 <= it <= 7
 

@@ -173,7 +173,7 @@ def discounted(misses, groups):
     return Decimal(misses * lines) / (2 * sum(len(set(points.values())) for points in groups))
 
 
-def is_widely_matched(spacing, points, sites):
+def is_widely_matched(spacing, points, sites, given=None):
     """Returns whether most sites are on the grid, after allowing for those that match by coincidence.
 
     Sites that are too short to miss it count neither way, and the matches have to outnumber them too.
@@ -182,7 +182,7 @@ def is_widely_matched(spacing, points, sites):
         return False
 
     telling = {point for site, point in points.items() if chance(spacing.per_degree, places_of(site)) < 1}
-    misses = Counter(chance(spacing.per_degree, places_of(site)) for site in sites if site not in points)
+    misses = Counter(chance(spacing.per_degree, places_of(site), given) for site in sites if site not in points)
 
     # Each miss implies so many sites that are off the grid too, and only match by luck.
     lucky = sum(count * each / (1 - each) for each, count in misses.items())
@@ -362,11 +362,11 @@ def has_most_sites(spacing, grids):
 def stands_out_together(spacing, grids, usual):
     """Returns whether most sites match this grid, too well for a coincidence on the grid `usual` or on none."""
     points = matches(grids, spacing)
-    if not is_widely_matched(spacing, points, grids):
+    given = usual.per_degree if usual else None
+    if not is_widely_matched(spacing, points, grids, given):
         return False
 
     misses = discounted(len(grids) - len(points), [points])
-    given = usual.per_degree if usual else None
     return odds_exponent(spacing, vouching(spacing, points, grids), misses, given) >= MIN_ODDS_EXPONENT
 
 
