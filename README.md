@@ -1,21 +1,78 @@
 # False Precision in Coordinates
 
-A museum record that ends in .333333 may locate a beetle only to the nearest mile. This command
-spots coordinates whose long decimals came from coarse degrees and minutes. For each collection it
-gives the likely original notations, an honest uncertainty, and the records that stand apart.
+A museum record that ends in .333333 may locate a beetle only to the nearest mile, because someone turned
+20 minutes into decimals. This command finds such records in a curator's table. For each collection, it gives
+the likely original notations, an honest uncertainty, and the records that don't follow their neighbors.
 
-## Running it
-Building needs Linux, Python 3.11 or later and a C compiler. Keep tmp/main.foreign beside the program.
+## Checking a table
+You need Stet, Linux, Python 3.11 or later and a C compiler. Run `stet build` in this folder to make the
+program, tmp/main. If you move it, keep tmp/main.foreign beside it. Then give it a table:
 
-    stet build
-    tmp/main examples/museum.csv            # prints the report in examples/museum.txt
-    tmp/main --csv < examples/museum.csv    # a row for each record, to open in a spreadsheet
-    tmp/main --fill examples/museum.csv     # your own table, with the uncertainties filled in
-    tmp/main --add 100 examples/museum.csv  # any of those, with 100 m more for the datum
+    $ cat examples/museum.csv
+    collection,specimen,latitude,longitude,uncertainty_m
+    Harlow beetles,B-101,-3.333333,37.116667,
+    Harlow beetles,B-102,-3.416666,37.283333,30
+    Harlow beetles,B-103,-3.05,36.866667,5000
+    Harlow beetles,B-104,-2.983333,37.433333,
+    Harlow beetles,B-105,-3.271846,37.190352,
+    Harlow beetles,B-106,-3.000000,37.000000,
+    Coastal survey,C-1,50.718264,-3.531907,8
+    Coastal survey,C-2,50.702915,-3.488126,8
+    Coastal survey,C-3,50.683333,-3.466667,8
+    Coastal survey,C-4,50.655471,-3.440738,
+    $ tmp/main examples/museum.csv
+    Harlow beetles: 6 records
+      Grid: whole minutes, at odds of over 1,000,000,000 to 1 against coincidence
+      Suggested uncertainty, from precision alone: 2700 m, but more for 2 records
 
-The input is UTF-8 CSV, separated by commas, semicolons or tabs. It needs these columns, under either
-name, and ignores any others. The separator is the one under which the headings have them, whatever the
-rows hold. Export it as text, since a spreadsheet may change the digits.
+      Records that follow their neighbors:
+        specimen  typed                likely original  stated m  suggested m
+        B-101     -3.333333 37.116667  3°20'S 37°07'E          -         2700
+        B-102     -3.416666 37.283333  3°25'S 37°17'E         30         2700
+        B-103     -3.05 36.866667      3°03'S 36°52'E       5000         5000
+        B-104     -2.983333 37.433333  2°59'S 37°26'E          -         2700
+
+      Records that stand apart:
+        specimen  typed                likely original  stated m  suggested m
+        B-105     -3.271846 37.190352  -                       -         2700  off the collection's grid
+        B-106     -3.000000 37.000000  3°S 37°E                -       160000  on whole degrees
+
+    Coastal survey: 4 records
+      Grid: none that the collection as a whole supports
+      Suggested uncertainty, from precision alone: 1 m, but more for 3 records
+
+      Records that follow their neighbors:
+        specimen  typed                likely original  stated m  suggested m
+        C-1       50.718264 -3.531907  -                       8            8
+        C-2       50.702915 -3.488126  -                       8            8
+        C-4       50.655471 -3.440738  -                       -            1
+
+      Records that stand apart:
+        specimen  typed                likely original  stated m  suggested m
+        C-3       50.683333 -3.466667  50°41'N 3°28'W          8         2300  on whole minutes
+
+The report and this page use a few words of their own.
+
+- A **grid** is the step that coordinates were first written in. There are 13, from whole degrees to whole seconds.
+- A **site** is one place, however many records come from it. A collection gets a grid if most of its sites
+  match it, at odds of at least 1,000 to 1 against coincidence.
+- A record's **neighbors** are the rest of its collection. It **stands apart** from them if it misses their
+  grid, is on a grid of its own, or has far fewer digits.
+- The **suggested uncertainty** is the whole diagonal of a grid's cell, or of the last digit's, since nobody knows
+  whether the collector rounded or truncated. It's rounded up to two figures, and a larger stated one is kept.
+  A record that misses the grid and states nothing, like B-105, gets at least its collection's.
+- Software can add **padding** (`41.333300`) or **noise** (`-72.31669999999999`), or blur digits by storing them as
+  single-precision **floats** (`41.333332`). The command sets those digits aside. Such a record can get a grid
+  and an uncertainty, but it gets an original only if that gives back every digit.
+
+With `--csv`, the command prints a row for each record instead, to open in a spreadsheet. With no file, it reads
+standard input. It exits with 0, or with 1 if it skipped a row that it couldn't read, which it names on standard
+error. A 2 means that the input was refused, and a 3 that the run didn't finish. A table of 640,000 records takes
+from one to four minutes.
+
+## Preparing your table
+Export the table as UTF-8 text, since a spreadsheet may change the digits. Commas, semicolons, tabs or bars (`|`)
+may separate its cells. It needs these columns, under either name, and may have others.
 
 | Column | Darwin Core name | Holds |
 |-|-|-|
@@ -24,191 +81,103 @@ rows hold. Export it as text, since a spreadsheet may change the digits.
 | latitude, longitude | decimalLatitude, decimalLongitude | Decimal degrees as typed: `-3.4166`, `3,4166 S` |
 | uncertainty_m | coordinateUncertaintyInMeters | The contributor's uncertainty in meters, or blank |
 
-A stray quote, such as a bare ditto mark, has a table refused, with its line. So does a quoted cell that
-spreads a row over several lines, if the first and the last each have as many cells as the header. Between
-tabs, such a table is read instead with one row to a line, and every quote as an ordinary character.
-
-It exits with 0, or with 1 if it skipped a row that it couldn't read, which it names on standard
-error. 2 means that the input was refused, and 3 that the run didn't finish.
+A stray quote, such as a bare ditto mark, has the table refused, and the message says where it is. A tab-separated
+table is read without quoting instead, so that each line is a row and each quote an ordinary character.
 
 ## Filling in your table
-`--fill` prints your table back with better uncertainties, and a remark on each change. All else comes
-back byte for byte. It never writes to the input, so send the output to another file. It can't be used
-with `--csv`.
+`--fill` prints your table back with better uncertainties, and changes nothing else but the remarks. It never
+writes to the input, and it can't be used with `--csv`.
 
-    $ tmp/main --fill examples/museum.csv > filled.csv
+    $ tmp/main --fill examples/museum.csv > tmp/filled.csv
     false-precision: 6 of 10 rows changed
-    $ head -4 filled.csv
+    $ head -3 tmp/filled.csv
     collection,specimen,latitude,longitude,uncertainty_m,georeferenceRemarks
     Harlow beetles,B-101,-3.333333,37.116667,2700,Uncertainty 2700 m (was blank) for whole minutes: likely 3°20'S 37°07'E
     Harlow beetles,B-102,-3.416666,37.283333,2700,Uncertainty 2700 m (was 30) for whole minutes: likely 3°25'S 37°17'E
-    Harlow beetles,B-103,-3.05,36.866667,5000,
 
-- **A stated figure** is replaced if it's below the record's suggestion. A blank or a zero is only
-  replaced by 30 m or more. The new figure is in whole meters, and its cell keeps any quotes.
-- **The remark** goes in the column `georeferenceRemarks`, after ` | ` if the cell has text already. If
-  there's no such column, it's added as the last. A table with two is refused.
-- **Its reason** is the record's grid, with its original if it has one. Otherwise it's `its collection`
-  for a record that's off the collection's grid and stated nothing, and `its digits` for any other.
-- **A row with no coordinates** comes back as it was, with no message and no effect on the exit code.
-  Any other row that can't be read comes back too, but is named.
-
-Nothing is put before a cell that looks like a formula, so open the result as warily as the original.
+A stated figure is replaced if it's below the suggestion, but a blank or a zero only by 30 m or more. Each change
+gets a remark in `georeferenceRemarks`, which is added as the last column if it's missing. A skipped row comes back
+as it was. So does a cell that looks like a formula, so open the result as warily as the original.
 
 ## Allowing for the datum
-`--add METERS` makes every suggestion that many meters more, in the report, `--csv` and `--fill`. METERS
-is a whole number from 1 to 100000. The sum is rounded up to a whole meter and no further. No grid,
-original or standing changes.
+A suggestion covers precision alone. To allow for the datum or the size of a locality, give `--add METERS` with a
+whole number from 1 to 100000. It adds that allowance to every suggestion, in the report, `--csv` or `--fill`, and
+rounds up to a whole meter. With `--add 100`, B-101 gets 2800 m, and B-103's stated 5000 m becomes 5100 m.
 
-    $ tmp/main --add 100 examples/museum.csv | head -3
-    Harlow beetles: 6 records
-      Grid: whole minutes, at odds of over 1,000,000,000 to 1 against coincidence
-      Suggested uncertainty, from precision plus 100 m: 2800 m, but more for 2 records
-
-- **A larger stated figure gets it too,** since that's its record's suggestion: 5000 m becomes 5100 m.
-  In a fill, the reason is then `its stated figure`, and any original follows. One that only equals what the
-  record's grid or digits call for keeps their reason.
-- **`--fill` goes by the sum,** also for the 30 m that a blank or a zero needs. Its remark names the
-  allowance: `Uncertainty 2800 m (was 30) for whole minutes plus 100 m: likely 3°25'S 37°17'E`.
-- **Filling again with the same allowance changes nothing.** A figure stays if a remark says that it has
-  this allowance, unless its record has come to need more. So keep the remarks.
-- **Any other run with `--add` adds to a filled figure,** as to any stated one. That's a fill with another
-  allowance, the report and `--csv`. To change an allowance, fill your original table again.
-
-## How it decides
-Python (src/sieve.py, with `fractions` and `decimal`) tests 13 grids, from whole degrees to whole
-seconds, and counts how often random digits of the same length would match each.
-
-- **A collection gets a grid** if most of its sites match, at odds of 1,000 to 1 against coincidence
-  even without its strongest match and the sites that are on coarser grids. A repeated site or grid
-  line counts once, and the matches that luck would give anyway don't count toward the majority.
-- **Sites on coarser grids are no evidence for a finer one,** for a collection or a record. Whole minutes
-  beside hundredths of a degree each get their own grid, though all of them match tenths of a minute. Beside
-  real tenths they still do, if there are too many of them for a coincidence.
-- **The likeliest such grid is taken,** unless more than half of the sites would then stand apart on
-  one coarser grid that passes the same test. Then the collection gets that one. Sites whose digits
-  are too short to stand apart one by one may do so together.
-- **The other sites can't outvote such a majority.** It's enough that its sites pass the test by
-  themselves, whether the collection would otherwise have a finer grid or none.
-- **It has no grid after all** if fewer than two separate sites are left on it, once those that stand
-  apart are taken out. Its records may still get grids and originals of their own.
-- **A record stands apart** if it misses that grid (`off_grid`), has far fewer digits than its
-  neighbors (`short`), or matches another grid too well for a coincidence in a collection of that
-  size (`own_grid`).
-- **Padding is set aside:** zeros after the third place if most of the collection has them, and
-  otherwise two or more on both coordinates, after four places or more of a record's own. Each
-  coordinate may have had its own length, of three places or more, as in `-33.333300,151.117000`.
-- **Noise after the twelfth place is set aside,** in one coordinate or both, as in `-72.31669999999999`. A
-  record with three places or more of its own gets the grid and figure of those places.
-- **Single-precision floats,** such as `41.333332` for 41°20', are tried again at four places, if most
-  sites have such digits. That's kept if it gives whole minutes or a coarser grid. As with padding, a
-  record gets an original only if that gives back every digit.
-- **The suggested uncertainty** is the diagonal of a grid cell, or of the last digit's, rounded up to
-  two figures. A larger stated one is kept. It covers precision alone, so add to it for the datum and
-  the size of the locality, as `--add` does.
-- **A collection's uncertainty** is that of its grid or its usual digits, or else the largest figure
-  that more than half of its sites need, if that's more. In both, records on no grid whose values are
-  equal are one site, which goes by its longest form.
+A fill's remarks name the allowance, so keep them: they're why filling again with the same one changes nothing.
+Any other run with `--add` adds to the filled figures. To change an allowance, fill your original table again.
 
 ## Its limits
-- **Evenly spaced sites may get a grid.** Ten traps that are 30 m apart, typed to four places, can keep
-  step with whole seconds. The odds suppose that each site's digits are independent.
-- **A very small collection may lose its grid to a round site.** Two sites in whole minutes get no grid for
-  their collection about one time in eight, since one is on a coarser grid by chance, and gets that. For
-  half minutes or fives of minutes it's nearer one time in two, and one in 25 with five sites.
-- **A few coarse sites can hide on a finer grid that's really there.** Beside two or more sites in tenths of
-  a minute, those in whole minutes get 240 m if they're under about a fifth, or there are only two.
-- **Padding may count toward a grid that isn't decimal,** if no grid passes without it. Two measured
-  sites that are padded from three places get tenths of a minute about one time in 700.
-- **Very short digits may lose their grid to a minority.** A tenth to a third of other sites can cost
-  minutes at two places their grid, or half degrees without their zeros. They then get 1400 m for
-  2400 m, or 14 km for 70 km. Minutes that were padded from two places pass for hundredths.
-- **Ditto marks are found by counting cells.** A real note whose first and last lines happen to fit is
-  refused too. Rows that a quote has joined aren't noticed if the first or the last has the wrong
-  number of cells, and the joined row has the right one.
-- **Floats are only seen through to whole minutes or a coarser grid,** where most sites have them, and
-  if they were typed to four places or more. They count as four places against coincidence, so two
-  sites may not be enough. In their shortest form, tenths, halves and the like are just short digits.
-- **A reading that ends in two zeros by chance is widened,** as from 1 m to 14 m. That's about one in
-  10,000. A site in seconds that ends so may lose a grid of its own, and get 16 m for 43 m. A minority
-  with one zero, or with zeros after only three places, isn't taken as padded. Nor is a collection whose
-  zeros are all on one axis, as in `-33.333333,151.116670`.
-- **Only equal values make one site on no grid.** `41.5291` and `41.52912` are two. In the test for a
-  grid, a site that's typed in two ways is still two misses.
-- **A tab-separated table is read wholly with its quoting, or wholly without.** After one stray quote,
-  `"Ants"` keeps its quotes and each line of a note is a row, so a quoted heading or a line break in a
-  note can still have the table refused.
-- **A filled table has one more cell to count.** That can make a note of several lines pass for rows, so
-  that a later run refuses the table or, between tabs, reads it without quoting. If a second `--fill`
-  would then change it, the first is refused.
+**A figure can be too small.**
+- Centers of cells, hundredths of a minute and tenths of a second aren't grids.
+- The longer coordinate speaks for both, since trailing zeros get lost. So `41,-72.123457` gets 1 m.
+- A lone coarse record can hide in a large collection. Beside two or more sites in tenths of a minute, those in
+  whole minutes get 240 m if they're under about a fifth of the sites, or there are only two.
+- A tenth to a third of other sites can cost very short digits their grid. Minutes at two places then get 1400 m
+  for 2400 m, and half degrees without their zeros get 14 km for 70 km.
+- Padding is missed if it's all on one axis, or if a minority has just one zero, or zeros after only three places.
+  Minutes that were padded from two places pass for hundredths.
+- Floats are seen through only to whole minutes or a coarser grid, where most sites have them, and if they were typed
+  to four places or more. Two sites may not be enough. Floats that were cut off aren't seen through, and in their
+  shortest form, tenths and halves are just short digits.
+
+**Chance can give a grid, or take one away.**
+- Evenly spaced sites may get a grid. Ten traps that are 30 m apart can keep step with whole seconds.
+- A very small collection may lose its grid to a site that's round by chance. With two sites, that's about one time in
+  eight for whole minutes, and one in two for half minutes or fives of minutes, which falls to one in 25 with five.
+- Two measured sites that are padded from three places get tenths of a minute about one time in 700.
+- About one reading in 10,000 ends in two zeros on both coordinates, and passes for padded. It may get 14 m for 1 m,
+  and a site in seconds may lose a grid of its own, and get 16 m for 43 m.
+
+**Some values are taken literally.**
+- A stated `0` off the grid stays, and `0.000000,0.000000` is a site. A row with `NA` for its uncertainty is skipped.
+- `5.000` beside decimal points is five meters, except between semicolons, where its row is skipped.
+- `41.5,-72.1` among whole minutes gets 14000 m for its digits, though its remark names the grid.
+- On no grid, only equal values make one site, so `41.5291` and `41.52912` are two.
+
+**A table can be refused or misread, and a run can stop.**
+- Two columns with one heading have a table refused, even unused ones. So do `collection` and `collectionCode` together.
+- Ditto marks are found by counting cells. A real note of several lines is refused if its first and last lines pass for
+  rows, which can start to happen once `--fill` has added a column. Rows that a quote has joined go unnoticed if one of
+  them has the wrong number of cells and the joined row has the right one.
+- One stray quote turns off the quoting of a whole tab-separated table. `"Ants"` then keeps its quotes, and a quoted
+  heading or a note of several lines can have the table refused.
+- If Python is killed or runs out of memory, the exit code is 101.
 
 ## What's proved
-Nothing is proved about the Python that finds the grids. Its answer is checked on every run, and one that
-fails stops the run. It's proved that no result skips that check, so in any run that finishes:
+The command is written in Stet, whose compiler proves claims about it, but Python searches for the grids. Nothing is
+proved about that search. Its answer is checked on every run, and it's proved that no result skips the check:
 
-- Every original gives back its record's digits.
-- A collection has a grid only if two records, with different digits and at different points, match
-  it, and the odds that Python gives for it are at least 1,000 to 1.
+- Every original, as it's printed in the report or `--csv`, rounds or truncates to exactly its record's digits.
+- A collection has a grid only if two different sites match it, and Python gives odds of at least 1,000 to 1.
 
-The rules below are proved too, with two gaps. They take the grids as found, so if a grid is missed, a
-figure can be far too small and still meet them. And they don't say that a good table or row is accepted.
+The rules below are proved too. They take the grids as found, so if one is missed, a figure can still be far too small.
 
-- **A stated uncertainty is never reduced.** No suggestion is below it.
-- **Numbers are read as typed.** A coordinate keeps its digits and its sign or hemisphere. A stated
-  uncertainty keeps its digits, and no other unit is taken for meters. A plain decimal that's on the globe,
-  such as `-3.4166`, always reads as a coordinate.
-- **No row is lost before printing.** Once the table is split into rows, each gets one result, under its
-  own name and collection, or is named as skipped. `--fill` doesn't name one that has no coordinates.
-- **Few digits are ignored:** only places after the twelfth, and trailing zeros after the third. To match a
-  grid, a coordinate that has over twelve places may lose a zero in the third too. A record that's taken
-  for a single-precision float may also be rounded to four places, but only if it's then on a grid, and its
-  collection is on whole minutes or a coarser one.
-- **A record's line has its own name, coordinates and uncertainties,** in the report and `--csv`. Its
-  original, as printed, rounds or truncates to exactly its digits.
-- **A record's own figure** is the diagonal of its grid's cell or its last digit's, whichever is coarser.
-  The last digit is that of its longer coordinate. On a grid, the cell is widened by the distance from the
-  typed coordinates to the grid's point.
-- **A record's suggestion** is its own figure or its stated one, whichever is larger. If it states nothing
-  and is on no grid, though its collection is, it gets at least the collection's. That doesn't apply to
-  a record with far fewer digits than its neighbors.
-- **A collection's uncertainty** is the diagonal of its grid's cell, at its record nearest the equator.
-  With no grid, it goes by the digits of its middle site, among those on no grid. It's raised to the
-  largest figure that more than half of its sites need, if that's more. A repeated site counts once, by its
-  most precise record.
-- **A diagonal** is at least its cell's height, and at most 11% and 2 m over its length at the
-  equator.
-- **An allowance** is added to each of those suggestions, and the sum is rounded up to a whole meter. It
-  changes no grid, original or standing. In a fill, no remark can keep a figure that's below the record's
-  own figure plus the allowance.
-- **A fill only raises a figure,** to its record's suggestion, with a remark that begins with the new
-  figure and the old one. A blank or a zero is never replaced by less than 30 m.
-- **A fill keeps the rest,** byte for byte and in order. Besides any new column, it changes just two cells
-  for each figure that it raises. That it picks the right row and cells is only tested.
+- No suggestion is below the uncertainty that was stated.
+- A number that's read keeps its digits and its sign, and no other unit is taken for meters. A plain decimal that's on
+  the globe always reads as a coordinate.
+- Once the table is split into rows, each gets one result under its own name and collection, or is named as skipped,
+  except that `--fill` doesn't name one with no coordinates. A record is printed with its own values.
+- The only digits that are set aside are places after the twelfth, and trailing zeros after the third, or the second
+  under noise. A float may also be rounded to four places, if it's then on a grid, in a collection on whole minutes or
+  a coarser one.
+- Each suggestion is the diagonal or the stated figure that this page and NOTES.md describe, and a collection's is never
+  below what most of its sites need. A diagonal is at least its cell's height, and at most 11% and 2 m over its length
+  at the equator.
+- An allowance is added to each suggestion, and changes nothing else. No remark can make a fill keep a figure that's
+  below what its record calls for plus the allowance.
+- A fill only raises a figure, to its suggestion, with a remark that begins with the new figure and the old one. It never
+  puts less than 30 m in place of a blank or a zero. Apart from those two cells and any new column, it keeps every byte.
 
 ## What's only tested
-- **That coincidence gives no grid.** That's a matter of odds, so a rare collection will get one.
-  test/coincidence.py runs 22,000 measured collections that crowd into a few kilometers, at three to
-  five places and some padded, noisy or through floats. It compares the odds of 3,000 gridded ones with a
-  slow model's.
-- **The choice of grid,** that none rests on sites that are on coarser ones, which records stand apart,
-  when zeros count as padding, that padding and noise cost no grid, and which digits are taken for a
-  float's print.
-- **That every collection gets a result,** whatever the order of its rows. The proofs say nothing of
-  a run that stops. test/mixed.py runs 6,000 collections in mixed notations, in two orders.
-- **That a diagonal reaches across its cell** at each latitude, which is compared with the WGS 84
-  ellipsoid, and turning a coordinate into a float for that.
-- **The rest of reading:** that a good table or row is accepted, finding the separator, which column is
-  called missing, a row's line number, noticing that a stray quote has joined two lines into one row, turning
-  a tab-separated table's quotes into ordinary characters, and which marks may stand beside a coordinate or
-  group thousands.
-- **The rest of printing:** laying the cells out under their collections, the grids and standings in
-  `--csv`, and the report's remarks and headings, which include the collection's grid and uncertainty.
-  test/archive.py checks the report and `--csv` for some 34,000 made-up records against Python's own
-  decimal arithmetic.
-- **The rest of filling:** cutting a table where the reader does, finding its two columns, which cells
-  get quotes, a remark's reason, allowance and original, that no record due for a change is missed, the
-  count, recognizing an earlier fill's remark, and that a second fill changes nothing. test/fill.py
-  compares each byte of 71 tables with a plain model's, 30 of them with an allowance.
+- The search is only tested: the choice of grid, which records stand apart, and which digits are padding or a float's.
+  That coincidence gives no grid is a matter of odds, and is tried on 22,000 measured collections.
+- Tests alone show that a good table or row is accepted, and that every collection gets a result in any order of its rows.
+- Finding the separator, a missing column, a line number or a stray quote is only tested. So are reading a table without
+  quoting, and which marks may stand beside a number.
+- That a diagonal reaches across its cell at each latitude is tested against the WGS 84 ellipsoid.
+- The layout of the report and `--csv` is only tested, as are the grids, standings and headings that they print.
+- Tests alone show that a fill picks the right rows and cells, misses none, and quotes and counts them rightly. The same
+  goes for the rest of a remark's wording, recognizing an earlier remark, and that a second fill changes nothing.
 
-A run on 640,000 records takes a minute or two, or up to four if they're one collection in mixed
-notations or through floats. `--fill` takes about as long.
+`stet prove --thorough` runs the proofs, and `stet test --thorough --scripts` the tests. NOTES.md has the finer rules.
