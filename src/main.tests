@@ -1269,3 +1269,203 @@ test "a remark in either wording shows that a figure has its allowance" with sce
     expect run_command("--fill --add 28", input) == filled(input, "0 of 12")
   })
 }
+
+test "three sites are enough for each of the less usual grids" with scenarios {
+  with_tool(() => {
+    expect results([
+      "Oaks,O-1,41.500000,-72.500000,",
+      "Oaks,O-2,42.500000,-73.000000,",
+      "Oaks,O-3,43.000000,-74.500000,",
+      "Elms,E-1,41.250000,-72.750000,",
+      "Elms,E-2,42.750000,-73.250000,",
+      "Elms,E-3,43.250000,-74.500000,",
+      "Firs,F-1,41.083333,-72.416667,",
+      "Firs,F-2,41.583333,-72.916667,",
+      "Firs,F-3,42.416667,-73.083333,",
+      "Yews,Y-1,41.341667,-72.125000,",
+      "Yews,Y-2,41.291667,-72.441667,",
+      "Yews,Y-3,41.725000,-72.858333,",
+      "Bays,B-1,41.336111,-72.122222,",
+      "Bays,B-2,41.294444,-72.447222,",
+      "Bays,B-3,41.719444,-72.877778,",
+      "Figs,F-1,41.529000,-72.318000,",
+      "Figs,F-2,41.471000,-72.204000,",
+      "Figs,F-3,41.386000,-72.452000,",
+    ])
+      == [
+        "Oaks,O-1,41.500000,-72.500000,,70000,follows,half degrees,41°30'N,72°30'W,half degrees,70000",
+        "Oaks,O-2,42.500000,-73.000000,,70000,follows,half degrees,42°30'N,73°00'W,half degrees,70000",
+        "Oaks,O-3,43.000000,-74.500000,,70000,follows,half degrees,43°00'N,74°30'W,half degrees,70000",
+        "Elms,E-1,41.250000,-72.750000,,35000,follows,quarter degrees,41°15'N,72°45'W,quarter degrees,35000",
+        "Elms,E-2,42.750000,-73.250000,,35000,follows,quarter degrees,42°45'N,73°15'W,quarter degrees,35000",
+        "Elms,E-3,43.250000,-74.500000,,35000,follows,quarter degrees,43°15'N,74°30'W,quarter degrees,35000",
+        "Firs,F-1,41.083333,-72.416667,,12000,follows,fives of minutes,41°05'N,72°25'W,fives of minutes,12000",
+        "Firs,F-2,41.583333,-72.916667,,12000,follows,fives of minutes,41°35'N,72°55'W,fives of minutes,12000",
+        "Firs,F-3,42.416667,-73.083333,,12000,follows,fives of minutes,42°25'N,73°05'W,fives of minutes,12000",
+        "Yews,Y-1,41.341667,-72.125000,,1200,follows,half minutes,41°20'30\"N,72°07'30\"W,half minutes,1200",
+        "Yews,Y-2,41.291667,-72.441667,,1200,follows,half minutes,41°17'30\"N,72°26'30\"W,half minutes,1200",
+        "Yews,Y-3,41.725000,-72.858333,,1200,follows,half minutes,41°43'30\"N,72°51'30\"W,half minutes,1200",
+        "Bays,B-1,41.336111,-72.122222,,390,follows,tens of seconds,41°20'10\"N,72°07'20\"W,tens of seconds,390",
+        "Bays,B-2,41.294444,-72.447222,,390,follows,tens of seconds,41°17'40\"N,72°26'50\"W,tens of seconds,390",
+        "Bays,B-3,41.719444,-72.877778,,390,follows,tens of seconds,41°43'10\"N,72°52'40\"W,tens of seconds,390",
+        "Figs,F-1,41.529000,-72.318000,,140,follows,thousandths of a degree,41.529°N,72.318°W,thousandths of a degree,140",
+        "Figs,F-2,41.471000,-72.204000,,140,follows,thousandths of a degree,41.471°N,72.204°W,thousandths of a degree,140",
+        "Figs,F-3,41.386000,-72.452000,,140,follows,thousandths of a degree,41.386°N,72.452°W,thousandths of a degree,140",
+      ]
+  })
+}
+
+test "the report says why a record has no original, or stands apart" with scenarios {
+  with_tool(() => {
+    input = """
+      collection,specimen,latitude,longitude,uncertainty_m
+      Ants,A-1,41.333333,-72.116667,
+      Ants,A-2,41.283333,-72.433333,30
+      Ants,,41.716667,-72.866667,
+      Ants,A-4,41.183300,-72.533300,
+      Ants,A-5,42,-72,
+      Ants,A-6,41.271846,-72.190352,8
+
+      """
+    stdout = """
+      Ants: 6 records
+        Grid: whole minutes, at odds of over 1,000,000,000 to 1 against coincidence
+        Suggested uncertainty, from precision alone: 2400 m, but more for 1 record
+
+        Records that follow their neighbors:
+          specimen  typed                 likely original  stated m  suggested m
+          A-1       41.333333 -72.116667  41°20'N 72°07'W         -         2400
+          A-2       41.283333 -72.433333  41°17'N 72°26'W        30         2400
+          line 4    41.716667 -72.866667  41°43'N 72°52'W         -         2400
+          A-4       41.183300 -72.533300  -                       -         2400  on whole minutes, but for padding or noise
+
+        Records that stand apart:
+          specimen  typed                 likely original  stated m  suggested m
+          A-5       42 -72                42°00'N 72°00'W         -       140000  far fewer digits than its neighbors
+          A-6       41.271846 -72.190352  -                       8            8  off the collection's grid
+
+      """
+    expect run_command("-", input) == CommandResult { stdout }
+  })
+}
+
+test "hemispheres, signs and units are read, up to the poles and the date line" with scenarios {
+  with_tool(() => {
+    expect results([
+      "Bees,=B-1,3.333333 S,E 37.116667,",
+      "Bees,B-2,−3.416667°,+37.283333°,30 m",
+      "Bees,B-3,s2.983333,37.433333e,5000m",
+      "Ice,I-1,90,-180,",
+      "Ice,I-2,-90,180,",
+    ])
+      == [
+        "Bees,'=B-1,-3.333333,37.116667,,2700,follows,whole minutes,3°20'S,37°07'E,whole minutes,2700",
+        "Bees,B-2,-3.416667,37.283333,30,2700,follows,whole minutes,3°25'S,37°17'E,whole minutes,2700",
+        "Bees,B-3,-2.983333,37.433333,5000,5000,follows,whole minutes,2°59'S,37°26'E,whole minutes,2700",
+        "Ice,I-1,90,-180,,120000,follows,,,,,120000",
+        "Ice,I-2,-90,180,,120000,follows,,,,,120000",
+      ]
+  })
+}
+
+test "each skipped row is named with its fault, and has no say in its collection" with scenarios {
+  with_tool(() => {
+    input = """
+      collection,specimen,latitude,longitude,uncertainty_m
+      Ants,A-1,41.333333,-72.116667,
+      Ants,A-2,41.416667,-72.283333,"5,000"
+      Ants,A-3,41.583333,-72.433333,NA
+      ,A-4,41.183333,-72.533333,
+      Ants,A-5,90.5,-72.533333,
+      Ants,A-6,41.716667,-72.866667,
+
+      """
+    stderr = """
+      false-precision: line 3 is skipped: the uncertainty isn't a plain number of meters
+      false-precision: line 4 is skipped: the uncertainty isn't a plain number of meters
+      false-precision: line 5 is skipped: it names no collection
+      false-precision: line 6 is skipped: the latitude isn't decimal degrees from -90 to 90
+
+      """
+    result = run_command("--csv", input)
+    expect (result.exit_code, result.stderr) == (1, stderr)
+    expect csv.rows(result.stdout, ',')[1..].map(cells => cells.join(",")) == [
+      "Ants,A-1,41.333333,-72.116667,,2400,follows,whole minutes,41°20'N,72°07'W,whole minutes,2400",
+      "Ants,A-6,41.716667,-72.866667,,2400,follows,whole minutes,41°43'N,72°52'W,whole minutes,2400",
+    ]
+  })
+}
+
+test "--fill says which column is missing between semicolons" with scenarios {
+  with_tool(() => {
+    input = """
+      collection;specimen;latitude;longitude;uncertainty_km
+      Ants;A-1;41,333333;-72,116667;2
+
+      """
+    expect run_command("--fill", input)
+      == refusal("no column is named uncertainty_m or coordinateUncertaintyInMeters")
+  })
+}
+
+test "--fill quotes a second remark between bars" with scenarios {
+  with_tool(() => {
+    input = """
+      collection|specimen|latitude|longitude|uncertainty_m|georeferenceRemarks
+      Ants|A-1|41.333333|-72.116667||From the label
+      Ants|A-2|41.716667|-72.866667|30|
+
+      """
+    output = """
+      collection|specimen|latitude|longitude|uncertainty_m|georeferenceRemarks
+      Ants|A-1|41.333333|-72.116667|2400|"From the label | Uncertainty 2400 m (was blank) for whole minutes: likely 41°20'N 72°07'W"
+      Ants|A-2|41.716667|-72.866667|2400|Uncertainty 2400 m (was 30) for whole minutes: likely 41°43'N 72°52'W
+
+      """
+    expect run_command("--fill", input) == filled(output, "2 of 2")
+  })
+}
+
+test "a round site costs a pair its grid, and noise is never tried at one place" with scenarios {
+  with_tool(() => {
+    expect results([
+      "Ants,A-1,41.333333,-72.116667,",
+      "Ants,A-2,41.583333,-72.416667,",
+      "Bees,B-1,41.3333,-72.30000000000001,",
+      "Wasps,W-1,41.73330000000001,-72.31669999999999,",
+    ])
+      == [
+        "Ants,A-1,41.333333,-72.116667,,2400,own_grid,whole minutes,41°20'N,72°07'W,,2400",
+        "Ants,A-2,41.583333,-72.416667,,12000,own_grid,fives of minutes,41°35'N,72°25'W,,2400",
+        "Bees,B-1,41.3333,-72.30000000000001,,2400,own_grid,whole minutes,,,,2400",
+        "Wasps,W-1,41.73330000000001,-72.31669999999999,,2400,own_grid,whole minutes,,,,2400",
+      ]
+  })
+}
+
+test "each row's own remarks decide whether it has the allowance, among blank lines and notes"
+    with scenarios {
+  with_tool(() => {
+    input = [
+      "\u{feff}georeferenceRemarks,collection,specimen,latitude,longitude,uncertainty_m\r\n",
+      "\r\n",
+      "\"Map,\r\n",
+      "sheet 4 | Uncertainty 2500 m (was 30) for whole minutes plus 100 m: likely 41°20'N 72°07'W\",Ants,A-1,41.333333,-72.116667,2500\r\n",
+      "\r\n",
+      ",Ants,A-2,,,\r\n",
+      "Uncertainty 2450 m (was blank) for whole minutes plus 50 m,Ants,A-3,41.716667,-72.866667,2450\r\n",
+      ",Ants,A-4,41.283333,-72.433333,",
+    ].join("")
+    output = [
+      "\u{feff}georeferenceRemarks,collection,specimen,latitude,longitude,uncertainty_m\r\n",
+      "\r\n",
+      "\"Map,\r\n",
+      "sheet 4 | Uncertainty 2500 m (was 30) for whole minutes plus 100 m: likely 41°20'N 72°07'W\",Ants,A-1,41.333333,-72.116667,2500\r\n",
+      "\r\n",
+      ",Ants,A-2,,,\r\n",
+      "Uncertainty 2450 m (was blank) for whole minutes plus 50 m | Uncertainty 2550 m (was 2450) for its stated figure plus 100 m: likely 41°43'N 72°52'W,Ants,A-3,41.716667,-72.866667,2550\r\n",
+      "Uncertainty 2500 m (was blank) for whole minutes plus 100 m: likely 41°17'N 72°26'W,Ants,A-4,41.283333,-72.433333,2500",
+    ].join("")
+    expect run_command("--fill --add 100", input) == filled(output, "2 of 4")
+  })
+}
