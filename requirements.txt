@@ -1,1 +1,2 @@
 # The glue uses only Python's standard library.
+# files: src/search

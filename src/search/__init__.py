@@ -1,0 +1,1 @@
+"""Finds the grid behind a collection's digits, and weighs it against coincidence."""
