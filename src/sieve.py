@@ -1,14 +1,23 @@
 """Answers the port in sieve.stet. The search itself is in search/."""
-from search.collection import placement, settle
+from search.chances import NO_GRID
+from search.collection import settle
 from search.forms import choose_lengths, forms_of
-from search.sites import Digits
-from stet import Proposal
+from search.sites import Digits, Form
+from stet import Placement, Point, Proposal, Verdict
 
 
 def sift(spacings, sites):
-    typed = [(Digits.read(site.latitude), Digits.read(site.longitude)) for site in sites]
-    forms = [forms_of(pair, site.places) for pair, site in zip(typed, sites)]
-    chosen = choose_lengths(spacings, set(forms))
+    names = {spacing.per_degree: spacing.grid for spacing in spacings}
+    all_grids = list(names)
+    typed = [Form(Digits.read(site.latitude), Digits.read(site.longitude)) for site in sites]
+    forms = [forms_of(form, site.places) for form, site in zip(typed, sites)]
+    chosen = choose_lengths(all_grids, set(forms))
     meaningful = [chosen[each] for each in forms]
-    verdict, grids = settle(spacings, set(zip(typed, meaningful)))
-    return Proposal(verdict, [placement(site, grids[site]) for site in meaningful])
+    usual, exponent, assigned = settle(all_grids, set(zip(typed, meaningful)))
+
+    def placement(site):
+        grid = assigned[site]
+        return None if grid == NO_GRID else Placement(names[grid], Point(*site.point_on(grid)))
+
+    verdict = None if usual == NO_GRID else Verdict(names[usual], int(exponent))
+    return Proposal(verdict, [placement(site) for site in meaningful])

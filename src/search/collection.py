@@ -1,14 +1,12 @@
 """Chooses the collection's grid."""
 from collections import Counter
 
-from stet import Placement, Point, Verdict
-
-from .chances import MIN_ODDS_EXPONENT, chance, discounted, odds_exponent
-from .sites import Site, has_two_points, matches, own_matches, places_of
+from .chances import MIN_ODDS_EXPONENT, NO_GRID, chance, discounted, odds_exponent
+from .sites import Site, has_two_points, matches, own_matches
 from .strays import assign, coarser_than, site_grids
 
 
-def is_widely_matched(spacing, points, sites, given=None):
+def is_widely_matched(grid, points, sites, usual=NO_GRID):
     """Returns whether most sites are on the grid, after allowing for those that match by coincidence.
 
     Sites that are too short to miss it count neither way, and the matches have to outnumber them too.
@@ -16,8 +14,8 @@ def is_widely_matched(spacing, points, sites, given=None):
     if 2 * len(points) <= len(sites):
         return False
 
-    telling = {point for site, point in points.items() if chance(spacing.per_degree, places_of(site)) < 1}
-    misses = Counter(chance(spacing.per_degree, places_of(site), given) for site in sites if site not in points)
+    telling = {point for site, point in points.items() if chance(grid, site.form.places) < 1}
+    misses = Counter(chance(grid, site.form.places, usual) for site in sites if site not in points)
 
     # Each miss implies so many sites that are off the grid too, and only match by luck.
     lucky = sum(count * each / (1 - each) for each, count in misses.items())
@@ -25,126 +23,128 @@ def is_widely_matched(spacing, points, sites, given=None):
     return len(telling) - lucky > misses.total() + lucky and len(telling) > max(too_short, 1)
 
 
-def vouching(spacing, points, grids):
-    """Returns the matches that are evidence for a collection's grid, where `grids` is what they'd get without it."""
-    if not has_two_points(spacing, own_matches(spacing, points)):
+def vouching(grid, points, assigned):
+    """Returns the matches that are evidence for a collection's grid, where `assigned` is what they'd get without it."""
+    if not has_two_points(grid, own_matches(grid, points)):
         return {}
-    return {site: point for site, point in points.items() if (grids[site] or spacing).per_degree >= spacing.per_degree}
+    return {site: point for site, point in points.items() if assigned[site] >= grid}
 
 
-def supported_grids(spacings, sites):
+def supported_grids(all_grids, sites):
     """Maps each grid that passes the test for a collection's grid to its odds' exponent."""
     exponents, own_grids = {}, None
-    for spacing in spacings:
-        points = matches(sites, spacing)
+    for grid in all_grids:
+        points = matches(sites, grid)
         misses = len(sites) - len(points)
-        if not is_widely_matched(spacing, points, sites):
+        if not is_widely_matched(grid, points, sites):
             continue
 
-        own_grids = own_grids or site_grids(spacings, sites, None)
-        if odds_exponent(spacing, vouching(spacing, points, own_grids), misses) < MIN_ODDS_EXPONENT:
+        own_grids = own_grids or site_grids(all_grids, sites, NO_GRID)
+        if odds_exponent(grid, vouching(grid, points, own_grids), misses) < MIN_ODDS_EXPONENT:
             continue
 
         # The sites that would stand apart on coarser grids can't make up its majority.
-        apart = {site for site, grid in assign(spacings, set(points), spacing).items() if grid is not spacing}
-        if apart and not is_widely_matched(spacing, matches(sites - apart, spacing), sites - apart):
+        apart = {site for site, its_grid in assign(all_grids, set(points), grid).items() if its_grid != grid}
+        if apart and not is_widely_matched(grid, matches(sites - apart, grid), sites - apart):
             continue
 
-        if (exponent := odds_exponent(spacing, points, misses)) >= MIN_ODDS_EXPONENT:
-            exponents[spacing] = exponent
+        if (exponent := odds_exponent(grid, points, misses)) >= MIN_ODDS_EXPONENT:
+            exponents[grid] = exponent
     return exponents
 
 
-def weigh(spacings, meanings):
+def weigh(all_grids, meanings):
     """Returns the supported grids. `meanings` pairs coordinates as they were typed with their sites."""
-    supported = supported_grids(spacings, {site for _, site in meanings})
-    if not supported and any(typed != site[:2] for typed, site in meanings):
+    supported = supported_grids(all_grids, {site for _, site in meanings})
+    if not supported and any(typed != site.form for typed, site in meanings):
         # The padding may itself mark a grid, as it does for thousandths of a degree.
-        return supported_grids(spacings, {Site.of(spacings, typed) for typed, _ in meanings})
+        return supported_grids(all_grids, {Site.of(all_grids, typed) for typed, _ in meanings})
     return supported
 
 
-def points_on(spacing, grids):
+def points_on(grid, assigned):
     """Returns the separate points of the sites that were given this grid."""
-    return set(matches([site for site, grid in grids.items() if grid is spacing], spacing).values())
+    return set(matches([site for site, its_grid in assigned.items() if its_grid == grid], grid).values())
 
 
-def placement(site, spacing):
-    return Placement(spacing.grid, Point(*matches([site], spacing)[site])) if spacing else None
+def identity(site, its_grid, grid):
+    """Returns what the sites at one point share, when they're counted for or against this grid."""
+    if grid in site.grids:
+        return grid, site.point_on(grid)
+    return site if its_grid == NO_GRID else (its_grid, site.point_on(its_grid))
 
 
-def has_most_sites(spacing, grids):
+def has_most_sites(grid, assigned):
     """Returns whether more than half of the sites were given this grid.
 
     Sites at one point count once, even if they were typed to different numbers of places.
     """
-    twice_its_own, separate = 2 * len(points_on(spacing, grids)), set()
-    for site, grid in grids.items():
+    twice_its_own, separate = 2 * len(points_on(grid, assigned)), set()
+    for site, its_grid in assigned.items():
         if len(separate) >= twice_its_own:
             break
-        separate.add(matches([site], spacing).get(site) or placement(site, grid) or site)
+        separate.add(identity(site, its_grid, grid))
     return len(separate) < twice_its_own
 
 
-def stands_out_together(spacing, grids, usual):
+def stands_out_together(grid, assigned, usual):
     """Returns whether most sites match this grid, too well for a coincidence on the grid `usual` or on none."""
-    points = matches(grids, spacing)
-    given = usual.per_degree if usual else None
-    if not is_widely_matched(spacing, points, grids, given):
+    points = matches(assigned, grid)
+    if not is_widely_matched(grid, points, assigned, usual):
         return False
 
-    misses = discounted(len(grids) - len(points), [points])
-    return odds_exponent(spacing, vouching(spacing, points, grids), misses, given) >= MIN_ODDS_EXPONENT
+    misses = discounted(len(assigned) - len(points), [points])
+    return odds_exponent(grid, vouching(grid, points, assigned), misses, usual) >= MIN_ODDS_EXPONENT
 
 
-def majorities(spacings, grids, usual):
+def majorities(all_grids, assigned, usual):
     """Yields each grid coarser than `usual` that most sites are on, and those sites.
 
     They may stand apart on it one by one. If their digits are too short for that, they may do so together.
     """
-    coarser = coarser_than(usual, spacings)
-    for spacing in coarser:
-        if has_most_sites(spacing, grids):
-            yield spacing, {site for site, grid in grids.items() if grid is spacing}
+    coarser = coarser_than(usual, all_grids)
+    for grid in coarser:
+        if has_most_sites(grid, assigned):
+            yield grid, {site for site, its_grid in assigned.items() if its_grid == grid}
 
-    for spacing in coarser:
-        if stands_out_together(spacing, grids, usual):
-            if_chosen = site_grids(spacings, set(grids), spacing)
-            if has_most_sites(spacing, if_chosen):
-                yield spacing, {site for site, grid in if_chosen.items() if grid is spacing}
+    for grid in coarser:
+        if stands_out_together(grid, assigned, usual):
+            if_chosen = site_grids(all_grids, set(assigned), grid)
+            if has_most_sites(grid, if_chosen):
+                yield grid, {site for site, its_grid in if_chosen.items() if its_grid == grid}
 
 
-def follow_majority(spacings, meanings, supported, usual, exponent):
-    """Moves from the grid `usual`, which may be None, to a coarser one while most sites are on it.
+def follow_majority(all_grids, meanings, supported, usual, exponent):
+    """Moves from the grid `usual` to a coarser one while most sites are on it.
 
     Returns the grid where that ends, its odds' exponent, and each site's grid.
     """
-    grids = site_grids(spacings, {site for _, site in meanings}, usual)
-    for spacing, most in majorities(spacings, grids, usual):
+    assigned = site_grids(all_grids, {site for _, site in meanings}, usual)
+    for grid, most in majorities(all_grids, assigned, usual):
         # A fine grid explains the sites on a coarser one too, so it can be likeliest with few of its own.
-        if usual and spacing in supported:
-            return follow_majority(spacings, meanings, supported, spacing, supported[spacing])
+        if usual != NO_GRID and grid in supported:
+            return follow_majority(all_grids, meanings, supported, grid, supported[grid])
 
         # A line counts once but every miss counts, so the other sites could outweigh any majority.
-        alone = weigh(spacings, {(typed, site) for typed, site in meanings if site in most})
-        if spacing in alone:
-            points = matches(grids, spacing)
-            whole = odds_exponent(spacing, points, len(grids) - len(points))
-            exponent = whole if whole >= MIN_ODDS_EXPONENT else alone[spacing]
-            return follow_majority(spacings, meanings, supported, spacing, exponent)
-    return usual, exponent, grids
+        alone = weigh(all_grids, {(typed, site) for typed, site in meanings if site in most})
+        if grid in alone:
+            points = matches(assigned, grid)
+            whole = odds_exponent(grid, points, len(assigned) - len(points))
+            exponent = whole if whole >= MIN_ODDS_EXPONENT else alone[grid]
+            return follow_majority(all_grids, meanings, supported, grid, exponent)
+    return usual, exponent, assigned
 
 
-def settle(spacings, meanings):
-    """Returns the collection's verdict or None, and each site's grid."""
-    supported = weigh(spacings, meanings)
-    likeliest = max(supported, key=supported.get, default=None)
-    for start in (likeliest, None):
-        usual, exponent, grids = follow_majority(spacings, meanings, supported, start, supported.get(start))
-        if usual is None:
-            return None, grids
+def settle(all_grids, meanings):
+    """Returns the collection's grid, its odds' exponent and each site's grid."""
+    supported = weigh(all_grids, meanings)
+    likeliest = max(supported, key=supported.get, default=NO_GRID)
+    for start in (likeliest, NO_GRID):
+        usual, exponent, assigned = follow_majority(all_grids, meanings, supported, start, supported.get(start))
+        if usual == NO_GRID:
+            return NO_GRID, None, assigned
 
         # The sites that stand apart can't vouch for the collection's grid.
-        if len(points_on(usual, grids)) >= 2:
-            return Verdict(usual.grid, int(exponent)), grids
-    return None, site_grids(spacings, {site for _, site in meanings}, None)
+        if len(points_on(usual, assigned)) >= 2:
+            return usual, exponent, assigned
+    return NO_GRID, None, site_grids(all_grids, {site for _, site in meanings}, NO_GRID)

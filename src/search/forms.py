@@ -1,8 +1,8 @@
 """Chooses the length at which each record is weighed."""
 from collections import Counter
-from math import inf
 
-from .sites import Site, places_of
+from .chances import NO_GRID
+from .sites import Site
 
 
 def may_be_own_zeros(even, own):
@@ -10,27 +10,27 @@ def may_be_own_zeros(even, own):
     return even.grids == own.grids or even.coarsest < 2 * own.coarsest
 
 
-def choose_lengths(spacings, forms):
+def choose_lengths(all_grids, forms):
     """Maps each site's two forms to the one that's weighed. The second has each coordinate at its own length.
 
     The zeros that even out the first may be a coordinate's own, and then they're evidence. But none are taken so
     if, among the sites of that length, more have zeros that no grid accounts for than have none at all.
     """
-    sites = {pair: Site.of(spacings, pair) for pair in {pair for both in forms for pair in both}}
+    sites = {form: Site.of(all_grids, form) for form in {form for both in forms for form in both}}
     kept = {(even, own) for even, own in forms if may_be_own_zeros(sites[even], sites[own])}
     unevenness = Counter()
     for even, own in forms:
         if even == own:
-            unevenness[max(places_of(even))] -= 1
-        elif (even, own) not in kept or sites[even].coarsest == inf:
-            unevenness[max(places_of(even))] += 1
+            unevenness[max(even.places)] -= 1
+        elif (even, own) not in kept or sites[even].coarsest == NO_GRID:
+            unevenness[max(even.places)] += 1
 
     return {
-        (even, own): sites[even if (even, own) in kept and unevenness[max(places_of(even))] <= 0 else own]
+        (even, own): sites[even if (even, own) in kept and unevenness[max(even.places)] <= 0 else own]
         for even, own in forms
     }
 
 
 def forms_of(typed, places):
-    latitude, longitude = (digits.shortened(places.meaningful) for digits in typed)
-    return (latitude, longitude), (latitude.shortened(places.latitude), longitude.shortened(places.longitude))
+    even = typed.shortened(places.meaningful, places.meaningful)
+    return even, even.shortened(places.latitude, places.longitude)

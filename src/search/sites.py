@@ -1,11 +1,11 @@
 """A site's digits, and the grids that could have produced them."""
+from collections import Counter
 from decimal import Decimal
 from fractions import Fraction
 from functools import cache
-from math import inf
 from typing import NamedTuple
 
-from .chances import chance
+from .chances import NO_GRID, chance
 
 # A grid accounts for a site that matches it, unless this share of all sites would match anyway.
 COMMON_MATCH = Fraction(1, 10)
@@ -28,69 +28,84 @@ class Digits(NamedTuple):
             return self
         return Digits(round(Fraction(self.units, 10 ** (self.places - places))), places)
 
-    def line(self, per_degree):
+    def line(self, grid):
         """Returns the nearest grid line that rounds or truncates to these digits, or None."""
         scale = 10**self.places
-        below, shortfall = divmod(abs(self.units) * per_degree, scale)
+        below, shortfall = divmod(abs(self.units) * grid, scale)
         excess = scale - shortfall
-        if 2 * shortfall <= per_degree and shortfall <= excess:
+        if 2 * shortfall <= grid and shortfall <= excess:
             line = below
-        elif excess < per_degree:
+        elif excess < grid:
             line = below + 1
         else:
             return None
         return -line if self.units < 0 else line
 
 
-class Site(NamedTuple):
-    """Two coordinates, and the grids that could have produced them, each as its lines per degree.
-
-    `coarsest` is the coarsest of those that accounts for them, or infinity.
-    """
+class Form(NamedTuple):
+    """A record's coordinates, cut to one of the lengths that they may have had."""
 
     latitude: Digits
     longitude: Digits
+
+    @property
+    def places(self):
+        return self.latitude.places, self.longitude.places
+
+    def shortened(self, latitude_places, longitude_places):
+        return Form(self.latitude.shortened(latitude_places), self.longitude.shortened(longitude_places))
+
+
+class Site(NamedTuple):
+    """A form that's been matched against the grids.
+
+    `grids` could each have produced it. `coarsest` is the coarsest of those that accounts for it, or NO_GRID.
+    """
+
+    form: Form
     grids: tuple[int, ...]
     coarsest: int | float
 
     @classmethod
-    def of(cls, spacings, pair):
-        latitude, longitude = pair
+    def of(cls, all_grids, form):
+        latitude, longitude = form
         grids = tuple(
-            spacing.per_degree for spacing in spacings
-            if latitude.line(spacing.per_degree) is not None and longitude.line(spacing.per_degree) is not None
+            grid for grid in all_grids if latitude.line(grid) is not None and longitude.line(grid) is not None
         )
-        return cls(latitude, longitude, *with_coarsest(grids, places_of(pair)))
+        return cls(form, *with_coarsest(grids, form.places))
+
+    def point_on(self, grid):
+        """Returns the site's two lines on a grid that it matches."""
+        latitude, longitude = self.form
+        return latitude.line(grid), longitude.line(grid)
 
 
 @cache
 def with_coarsest(grids, places):
     """This is cached, so that a large collection's sites share their answers."""
-    return grids, next((each for each in grids if chance(each, places) < COMMON_MATCH), inf)
+    return grids, next((grid for grid in grids if chance(grid, places) < COMMON_MATCH), NO_GRID)
 
 
-def places_of(site):
-    return site[0].places, site[1].places
-
-
-def matches(sites, spacing):
+def matches(sites, grid):
     """Maps each site that the grid could have produced to its point on the grid."""
-    per_degree = spacing.per_degree
-    return {site: (site[0].line(per_degree), site[1].line(per_degree)) for site in sites if per_degree in site.grids}
+    return {site: site.point_on(grid) for site in sites if grid in site.grids}
 
 
-def own_matches(spacing, matched):
+def count_by_places(sites):
+    return Counter(site.form.places for site in sites)
+
+
+def own_matches(grid, matched):
     """Returns the matches that wouldn't match anyway. There are none if coarser grids account for them all.
 
     A site would match anyway if it's on a coarser grid whose lines are all among this one's.
     """
-    per_degree = spacing.per_degree
-    if all(site.coarsest < per_degree for site in matched):
+    if all(site.coarsest < grid for site in matched):
         return set()
-    return {site for site in matched if site.coarsest >= per_degree or per_degree % site.coarsest}
+    return {site for site in matched if site.coarsest >= grid or grid % site.coarsest}
 
 
-def has_two_points(spacing, matched):
-    points = (matches([site], spacing)[site] for site in matched)
+def has_two_points(grid, matched):
+    points = (site.point_on(grid) for site in matched)
     first = next(points, None)
     return any(point != first for point in points)

@@ -1,10 +1,9 @@
 """Gives each site its grid, once the collection's is known."""
-from collections import Counter, defaultdict
+from collections import defaultdict
 from fractions import Fraction
-from math import inf
 
-from .chances import MIN_ODDS_EXPONENT, chance, discounted, evidence, fresh_lines, log10, miss_rate
-from .sites import has_two_points, matches, own_matches, places_of
+from .chances import MIN_ODDS_EXPONENT, NO_GRID, chance, discounted, evidence, fresh_lines, log10, miss_rate
+from .sites import count_by_places, has_two_points, matches, own_matches
 
 # Of the sites that are given a grid of their own, the share that may be there by coincidence.
 FALSE_STRAY_RATE = Fraction(1, 100)
@@ -18,87 +17,86 @@ def is_rare(coincidence, found, among):
     return coincidence * among <= FALSE_STRAY_RATE * found
 
 
-def strays(spacing, sites, given, test):
+def strays(grid, sites, usual, test):
     """Returns the sites whose matches pass the test among this many, and their weight.
 
     Only the grid's own matches are tested. The others join them, if they're at two points or more.
     """
-    matched = [site for site in sites if site.coarsest <= spacing.per_degree and spacing.per_degree in site.grids]
-    own = own_matches(spacing, matched)
+    matched = [site for site in sites if site.coarsest <= grid and grid in site.grids]
+    own = own_matches(grid, matched)
     among = len(sites) - len(matched) + len(own)
     by_places = defaultdict(set)
     for site in matched:
-        by_places[places_of(site)].add(site)
+        by_places[site.form.places].add(site)
 
     accepted, found = set(), set()
-    for places in sorted(by_places, key=lambda places: (chance(spacing.per_degree, places, given), places)):
+    for places in sorted(by_places, key=lambda places: (chance(grid, places, usual), places)):
         found = found | by_places[places]
-        if test(chance(spacing.per_degree, places, given), len(found & own), among):
+        if test(chance(grid, places, usual), len(found & own), among):
             accepted = found
 
-    if not has_two_points(spacing, accepted & own):
+    if not has_two_points(grid, accepted & own):
         accepted &= own
-    counts = sorted(Counter(map(places_of, accepted)).items())
-    return accepted, -sum(count * log10(chance(spacing.per_degree, places, given)) for places, count in counts)
+    counts = sorted(count_by_places(accepted).items())
+    return accepted, -sum(count * log10(chance(grid, places, usual)) for places, count in counts)
 
 
-def coarser_than(usual, spacings):
-    return [spacing for spacing in spacings if usual is None or spacing.per_degree < usual.per_degree]
+def coarser_than(usual, all_grids):
+    return [grid for grid in all_grids if grid < usual]
 
 
-def share_out(spacings, sites, given, test):
+def share_out(all_grids, sites, usual, test):
     """Maps grids to their strays. The weightiest go first, and the other grids are tested on what's left."""
     needed = {site.coarsest for site in sites}
-    candidates = [(each, *strays(each, sites, given, test)) for each in spacings if each.per_degree in needed]
+    candidates = [(each, *strays(each, sites, usual, test)) for each in all_grids if each in needed]
     best, found, _ = max(candidates, key=lambda candidate: candidate[2], default=(None, None, 0))
     if not found:
         return {}
 
-    others = [spacing for spacing in spacings if spacing is not best]
-    return {best: found} | share_out(others, sites - found, given, test)
+    others = [grid for grid in all_grids if grid != best]
+    return {best: found} | share_out(others, sites - found, usual, test)
 
 
-def shares_together(spacings, sites, given):
+def shares_together(all_grids, sites, usual):
     """Maps grids to the sites that they account for between them, if that's too many for a coincidence."""
-    unaccounted = sum(site.coarsest >= (given or inf) for site in sites)
+    unaccounted = sum(site.coarsest >= usual for site in sites)
 
     def is_beyond_luck(coincidence, found, _among):
         # Each site that they don't account for, and one more, implies so many that match by luck.
         return coincidence * (unaccounted + 1) <= FALSE_SHARE_RATE * found
 
-    shares = share_out(spacings, sites, given, is_beyond_luck)
+    shares = share_out(all_grids, sites, usual, is_beyond_luck)
     if not shares:
         return {}
 
-    points = {spacing: matches(found, spacing) for spacing, found in shares.items()}
+    points = {grid: matches(found, grid) for grid, found in shares.items()}
     misses = discounted(len(sites) - sum(map(len, shares.values())), points.values())
-    exponent = sum(evidence(spacing, fresh_lines(points[spacing]), given) for spacing in shares)
-    return shares if exponent + misses * log10(miss_rate(given)) >= MIN_ODDS_EXPONENT else {}
+    exponent = sum(evidence(grid, fresh_lines(points[grid]), usual) for grid in shares)
+    return shares if exponent + misses * log10(miss_rate(usual)) >= MIN_ODDS_EXPONENT else {}
 
 
-def assign(spacings, sites, usual, fewest_grids=1):
-    """Maps each site to `usual`, which may be None, unless it stands out on a coarser grid, alone or with others.
+def assign(all_grids, sites, usual, fewest_grids=1):
+    """Maps each site to `usual`, unless it stands out on a coarser grid, alone or with others.
 
     They only stand out together if at least `fewest_grids` are found.
     """
-    given = usual.per_degree if usual else None
-    coarser = coarser_than(usual, spacings)
-    alone = share_out(coarser, sites, given, is_rare)
-    together = shares_together(coarser, sites.difference(*alone.values()), given)
+    coarser = coarser_than(usual, all_grids)
+    alone = share_out(coarser, sites, usual, is_rare)
+    together = shares_together(coarser, sites.difference(*alone.values()), usual)
     if len(alone) + len(together) < fewest_grids:
         together = {}
 
-    grids = dict.fromkeys(sites, usual)
-    for spacing, found in [*alone.items(), *together.items()]:
-        grids |= assign(coarser, found, spacing)
-    return grids
+    assigned = dict.fromkeys(sites, usual)
+    for grid, found in [*alone.items(), *together.items()]:
+        assigned |= assign(coarser, found, grid)
+    return assigned
 
 
-def site_grids(spacings, sites, usual):
-    """Maps each site to its grid or to None, in a collection whose grid is `usual`."""
-    if usual is None:
+def site_grids(all_grids, sites, usual):
+    """Maps each site to its grid, in a collection whose grid is `usual`."""
+    if usual == NO_GRID:
         # Sites that are together on just one grid are left to the test for the collection's.
-        return assign(spacings, sites, None, fewest_grids=2)
+        return assign(all_grids, sites, NO_GRID, fewest_grids=2)
 
     on_grid = set(matches(sites, usual))
-    return assign(spacings, on_grid, usual) | assign(spacings, sites - on_grid, None)
+    return assign(all_grids, on_grid, usual) | assign(all_grids, sites - on_grid, NO_GRID)
