@@ -3,7 +3,7 @@ from collections import Counter
 
 from .chances import MIN_ODDS_EXPONENT, NO_GRID, chance, discounted, odds_exponent
 from .sites import Site, has_two_points, matches, own_matches
-from .strays import assign, coarser_than, site_grids
+from .strays import grids_within, site_grids
 
 
 def is_widely_matched(grid, points, sites, usual=NO_GRID):
@@ -39,12 +39,12 @@ def supported_grids(all_grids, sites):
         if not is_widely_matched(grid, points, sites):
             continue
 
-        own_grids = own_grids or site_grids(all_grids, sites, NO_GRID)
+        own_grids = own_grids or site_grids(sites, NO_GRID)
         if odds_exponent(grid, vouching(grid, points, own_grids), misses) < MIN_ODDS_EXPONENT:
             continue
 
         # The sites that would stand apart on coarser grids can't make up its majority.
-        apart = {site for site, its_grid in assign(all_grids, set(points), grid).items() if its_grid != grid}
+        apart = {site for site, its_grid in grids_within(set(points), grid).items() if its_grid != grid}
         if apart and not is_widely_matched(grid, matches(sites - apart, grid), sites - apart):
             continue
 
@@ -102,14 +102,14 @@ def majorities(all_grids, assigned, usual):
 
     They may stand apart on it one by one. If their digits are too short for that, they may do so together.
     """
-    coarser = coarser_than(usual, all_grids)
+    coarser = [grid for grid in all_grids if grid < usual]
     for grid in coarser:
         if has_most_sites(grid, assigned):
             yield grid, {site for site, its_grid in assigned.items() if its_grid == grid}
 
     for grid in coarser:
         if stands_out_together(grid, assigned, usual):
-            if_chosen = site_grids(all_grids, set(assigned), grid)
+            if_chosen = site_grids(set(assigned), grid)
             if has_most_sites(grid, if_chosen):
                 yield grid, {site for site, its_grid in if_chosen.items() if its_grid == grid}
 
@@ -119,7 +119,7 @@ def follow_majority(all_grids, meanings, supported, usual, exponent):
 
     Returns the grid where that ends, its odds' exponent, and each site's grid.
     """
-    assigned = site_grids(all_grids, {site for _, site in meanings}, usual)
+    assigned = site_grids({site for _, site in meanings}, usual)
     for grid, most in majorities(all_grids, assigned, usual):
         # A fine grid explains the sites on a coarser one too, so it can be likeliest with few of its own.
         if usual != NO_GRID and grid in supported:
@@ -147,4 +147,4 @@ def settle(all_grids, meanings):
         # The sites that stand apart can't vouch for the collection's grid.
         if len(points_on(usual, assigned)) >= 2:
             return usual, exponent, assigned
-    return NO_GRID, None, site_grids(all_grids, {site for _, site in meanings}, NO_GRID)
+    return NO_GRID, None, site_grids({site for _, site in meanings}, NO_GRID)
