@@ -1,6 +1,6 @@
 // Recognizes digits that went through a single-precision float, which turns 41°20' into 41.333332.
 import ./numeral { Numeral }
-import ./padding
+import ./padding { Length }
 import ./specimen { Specimen }
 
 // Such a float moves a coordinate by under 0.000008°, so this many places come through it.
@@ -14,7 +14,7 @@ pub fn explain_most(specimens: [Specimen]) -> Bool {
 
 // Whether the record has digits after the safe places, and such floats could have put them there.
 pub fn may_have_blurred(specimen: Specimen) -> Bool {
-  padding.unpadded_places(specimen) > safe_places and explain(specimen)
+  Length.of_record(specimen).without_zeros > safe_places and explain(specimen)
 }
 
 fn explain(specimen: Specimen) -> Bool {

@@ -1,5 +1,12 @@
 // Decides how many of a record's decimal places mean anything. Software adds two kinds that don't:
 // zeros to fill a column, as in 12.333300, and floating-point noise, as in 12.333333333333334.
+//
+// It measures each coordinate as a Length, and gives each record three forms. search/forms.py
+// chooses among them, by the same names.
+//
+//     padded       12.333300 45.117000   without noise, but with all the zeros that were typed
+//     meaningful   12.3333   45.1170     without padding, at the longer coordinate's length
+//     own          12.3333   45.117      with each coordinate as short as it may have been
 import big
 import ./numeral { Numeral, zeros_divide }
 import ./specimen { Specimen }
@@ -17,8 +24,7 @@ const min_places_under_noise = 2
 const min_places_alone = 4
 const min_zeros_alone = 2
 
-// How many of a record's places mean anything. Either coordinate may have had fewer, and been
-// padded to the other's length, so each has the fewest that it may have had.
+// How many places a record has in its meaningful form, and each coordinate in its own form.
 pub data Places { meaningful: Size, latitude: Size, longitude: Size }
 
 pub fn Places.even(places: Size) -> Places {
@@ -52,97 +58,118 @@ pub spec fn may_set_aside(specimen: Specimen, places: Places) -> Bool {
     and may_have_had(specimen.longitude, places.longitude)
 }
 
-// Noise may hide padding, as in 12.333299999999999, so it's rounded away first.
-pub fn without_noise(numeral: Numeral) -> Numeral { numeral.shortened(max_places) }
+// How many places a coordinate has, once any noise is rounded away. 12.333300 has six with its
+// zeros, and four without them.
+pub data Length { with_zeros: Size, without_zeros: Size, has_noise: Bool }
 
-fn has_noise(numeral: Numeral) -> Bool { numeral.places > max_places }
-
-// How far a record's zeros may count toward a grid, if none passes without them. Noise in just one
-// coordinate rounds to zeros that no column was filled with.
-pub fn filled_places(specimen: Specimen, places: Places) -> Size {
-  if has_noise(specimen.latitude) == has_noise(specimen.longitude) { return max_places }
-  max(places.meaningful, min(specimen.latitude.places, specimen.longitude.places))
+fn Length.of(numeral: Numeral) -> Length {
+  Length {
+    with_zeros: min(numeral.places, max_places),
+    without_zeros: last_nonzero_place(without_noise(numeral)),
+    has_noise: has_noise(numeral),
+  }
 }
+
+pub fn Length.of_record(specimen: Specimen) -> Length {
+  longer(Length.of(specimen.latitude), Length.of(specimen.longitude))
+}
+
+// The longer coordinate speaks for both, since the other may have lost its trailing zeros.
+fn longer(a: Length, b: Length) -> Length {
+  Length {
+    with_zeros: max(a.with_zeros, b.with_zeros),
+    without_zeros: max(a.without_zeros, b.without_zeros),
+    has_noise: a.has_noise or b.has_noise,
+  }
+}
+
+fn Length.is_long(self) -> Bool { @without_zeros >= min_places }
 
 // Returns the places of each of a collection's records.
 pub fn places_of(specimens: [Specimen]) -> List<Places> {
   claim result.size == specimens.size
   claim every at, specimen in specimens { may_set_aside(specimen, result[at]) }
 
-  usual = usual_length_if_padded(specimens)
+  usual = usual_padding_start(specimens)
   specimens.map(specimen => Places.of(specimen, usual))
 }
 
-fn Places.of(specimen: Specimen, usual_if_padded: Size?) -> Places {
-  claim if (usual_if_padded else 3) >= 3 { may_set_aside(specimen, result) }
-
-  meaningful = places_to_keep(specimen, usual_if_padded)
-  is_padded = usual_if_padded is not none or meaningful < places_before_noise(specimen)
-  Places {
-    meaningful,
-    latitude: min(meaningful, own_length(specimen.latitude, specimen, is_padded)),
-    longitude: min(meaningful, own_length(specimen.longitude, specimen, is_padded)),
-  }
-}
-
-// The fewest places that one of the record's coordinates may have had.
-fn own_length(numeral: Numeral, specimen: Specimen, is_padded: Bool) -> Size {
-  if has_noise(numeral) and unpadded_places(specimen) >= min_places {
-    return max(length_before_noise(numeral), min_places_under_noise)
-  }
-
-  if not is_padded { return numeral.places }
-  max(last_nonzero_place(without_noise(numeral)), min_places)
-}
-
-// One column may hold numbers of several lengths, so a long record's padding begins where its own
-// digits end. A short one is taken to have had the usual length.
-fn places_to_keep(specimen: Specimen, usual_if_padded: Size?) -> Size {
-  claim if (usual_if_padded else 3) >= 3 { may_set_aside(specimen, Places.even(result)) }
-
-  typed = typed_places(specimen)
-  unpadded = unpadded_places(specimen)
-  shorter = min(min(specimen.latitude.places, specimen.longitude.places), max_places)
-  if unpadded >= min_places_alone and shorter - unpadded >= min_zeros_alone { return unpadded }
-
-  usual = usual_if_padded else return places_before_noise(specimen)
-  min(typed, if unpadded >= min_places { unpadded } else { usual })
-}
-
-// If most of the long sites end in zeros, this is the middle one's length without them.
-fn usual_length_if_padded(specimens: [Specimen]) -> Size? {
+// If most of the long sites end in zeros, this is where the middle one's digits end.
+fn usual_padding_start(specimens: [Specimen]) -> Size? {
   claim if result is some(places) { places >= 3 }
 
-  long = one_per_site(specimens).filter(specimen => unpadded_places(specimen) >= min_places)
-  padded = long.count(specimen => unpadded_places(specimen) < typed_places(specimen))
+  long = one_per_site(specimens).map(it => Length.of_record(it)).filter(it => it.is_long())
+  padded = long.count(it => it.without_zeros < it.with_zeros)
   if 2 * padded <= long.size { return none }
-  long.map(specimen => unpadded_places(specimen)).sorted()[long.size / 2]
+  long.map(it => it.without_zeros).sorted()[long.size / 2]
+}
+
+fn Places.of(specimen: Specimen, usual_start: Size?) -> Places {
+  claim if (usual_start else 3) >= 3 { may_set_aside(specimen, result) }
+
+  (latitude, longitude) = (Length.of(specimen.latitude), Length.of(specimen.longitude))
+  record = longer(latitude, longitude)
+  start = padding_start(latitude, longitude, usual_start)
+  meaningful = start else max(noise_start(latitude, record), noise_start(longitude, record))
+  Places {
+    meaningful,
+    latitude: min(meaningful, own_places(latitude, record, is_padded: start is not none)),
+    longitude: min(meaningful, own_places(longitude, record, is_padded: start is not none)),
+  }
+}
+
+// How many places come before a record's padding, if it counts as padded. One column may hold
+// numbers of several lengths, so only a short record goes by its collection's usual start.
+fn padding_start(latitude: Length, longitude: Length, usual_start: Size?) -> Size? {
+  record = longer(latitude, longitude)
+  zeros = min(latitude.with_zeros, longitude.with_zeros) - record.without_zeros
+  if record.without_zeros >= min_places_alone and zeros >= min_zeros_alone {
+    return record.without_zeros
+  }
+
+  usual = try usual_start
+  min(record.with_zeros, if record.is_long() { record.without_zeros } else { usual })
+}
+
+// How many places come before a coordinate's noise, which is all of them if it has none.
+fn noise_start(coordinate: Length, record: Length) -> Size {
+  if are_zeros_noise(coordinate, record) { coordinate.without_zeros } else { coordinate.with_zeros }
+}
+
+// The zeros that noise rounds to are noise too. A short record keeps them, like any other zeros.
+fn are_zeros_noise(coordinate: Length, record: Length) -> Bool {
+  coordinate.has_noise and record.is_long()
+}
+
+// The fewest places that a coordinate may have had.
+fn own_places(coordinate: Length, record: Length, is_padded: Bool) -> Size {
+  if are_zeros_noise(coordinate, record) {
+    return max(coordinate.without_zeros, min_places_under_noise)
+  }
+
+  if is_padded { max(coordinate.without_zeros, min_places) } else { coordinate.with_zeros }
+}
+
+// Noise in just one coordinate rounds to zeros that no column was filled with, so those are cut.
+pub fn padded_form(specimen: Specimen, places: Places) -> (Numeral, Numeral) {
+  Specimen { latitude, longitude, .. } = specimen
+  kept = if has_noise(latitude) == has_noise(longitude) {
+    max_places
+  } else {
+    max(places.meaningful, min(latitude.places, longitude.places))
+  }
+
+  (latitude.shortened(kept), longitude.shortened(kept))
 }
 
 pub fn one_per_site(specimens: [Specimen]) -> List<Specimen> {
   Map.of(specimens, it => ((without_noise(it.latitude), without_noise(it.longitude)), it)).values()
 }
 
-// The longer coordinate speaks for both, since the other may have lost its trailing zeros.
-fn typed_places(specimen: Specimen) -> Size {
-  min(max(specimen.latitude.places, specimen.longitude.places), max_places)
-}
+// Noise may hide padding, as in 12.333299999999999, so it's rounded away first.
+pub fn without_noise(numeral: Numeral) -> Numeral { numeral.shortened(max_places) }
 
-// The same, without the zeros that noise rounds to. A short record keeps those, like any others.
-fn places_before_noise(specimen: Specimen) -> Size {
-  if unpadded_places(specimen) < min_places { return typed_places(specimen) }
-  max(length_before_noise(specimen.latitude), length_before_noise(specimen.longitude))
-}
-
-fn length_before_noise(numeral: Numeral) -> Size {
-  if has_noise(numeral) { last_nonzero_place(without_noise(numeral)) } else { numeral.places }
-}
-
-pub fn unpadded_places(specimen: Specimen) -> Size {
-  latitude = last_nonzero_place(without_noise(specimen.latitude))
-  longitude = last_nonzero_place(without_noise(specimen.longitude))
-  max(latitude, longitude)
-}
+fn has_noise(numeral: Numeral) -> Bool { numeral.places > max_places }
 
 pub fn last_nonzero_place(numeral: Numeral) -> Size {
   claim every places in result..numeral.places { has_zeros_after(numeral, places) }

@@ -5,7 +5,7 @@ import ./grid { Grid }
 import ./numeral { Numeral }
 import ./original { Original, converts_to }
 import ./padding { Places }
-import ./sieve { Placement, Point, Proposal, Sieve, Site, Spacing, Verdict }
+import ./sieve { Placement, Point, Proposal, Record, Sieve, Spacing, Verdict }
 import ./specimen { Specimen }
 
 const min_odds_exponent = 3
@@ -131,16 +131,16 @@ fn sift(specimens: [Specimen], places: [Places]) -> Proposal {
   claim if succeeds { result.placements.size == specimens.size }
 
   spacings = Grid.all.map(grid => Spacing { grid, per_degree: grid.per_degree })
-  sites = List.filled_by(specimens.size, at => {
-    filled = padding.filled_places(specimens[at], places[at])
-    Site {
-      latitude: specimens[at].latitude.shortened(filled).text(),
-      longitude: specimens[at].longitude.shortened(filled).text(),
+  records = List.filled_by(specimens.size, at => {
+    (latitude, longitude) = padding.padded_form(specimens[at], places[at])
+    Record {
+      padded_latitude: latitude.text(),
+      padded_longitude: longitude.text(),
       places: places[at],
     }
   })
 
-  :ok(proposal) = Sieve.sift(spacings, sites) else fail NoAnswer {}
+  :ok(proposal) = Sieve.sift(spacings, records) else fail NoAnswer {}
   if proposal.placements.size != specimens.size { fail WrongAnswer.wrong_count }
   proposal
 }

@@ -9,30 +9,31 @@ from decimal import Decimal
 from typing import NamedTuple
 
 from .chances import MIN_ODDS_EXPONENT, NO_GRID, discounted, odds_exponent
+from .forms import padded_sites
 from .sites import Site, matches
 from .strays import site_grids
 from .support import beats_coincidence, is_widely_matched, supported_grids
 
 
 class Collection:
-    """A collection's sites. `origins` pairs each form that was typed with the site that it's weighed as."""
+    """A collection's records, as forms.py weighed them, and their separate sites."""
 
-    def __init__(self, all_grids, origins):
+    def __init__(self, all_grids, all_weighed):
         self.all_grids = all_grids
-        self.origins = origins
-        self.sites = {site for _, site in origins}
+        self.all_weighed = all_weighed
+        self.sites = {weighed.site for weighed in all_weighed}
 
     def only(self, sites):
-        return Collection(self.all_grids, {(typed, site) for typed, site in self.origins if site in sites})
+        return Collection(self.all_grids, {weighed for weighed in self.all_weighed if weighed.site in sites})
 
     def supported_grids(self):
         """Maps each grid that passes the test to its odds' exponent."""
-        supported = supported_grids(self.all_grids, self.sites)
-        if supported or all(typed == site.form for typed, site in self.origins):
+        if supported := supported_grids(self.all_grids, self.sites):
             return supported
 
         # The padding may itself mark a grid, as it does for thousandths of a degree.
-        return supported_grids(self.all_grids, {Site.of(self.all_grids, typed) for typed, _ in self.origins})
+        padded = padded_sites(self.all_grids, self.all_weighed)
+        return supported_grids(self.all_grids, padded) if padded else {}
 
 
 class Choice(NamedTuple):

@@ -19,9 +19,9 @@ class Digits(NamedTuple):
 
     @classmethod
     def read(cls, text):
-        typed = Decimal(text)
-        places = -typed.as_tuple().exponent
-        return cls(int(typed.scaleb(places)), places)
+        number = Decimal(text)
+        places = -number.as_tuple().exponent
+        return cls(int(number.scaleb(places)), places)
 
     def shortened(self, places):
         if self.places <= places:
@@ -53,6 +53,8 @@ class Form(NamedTuple):
         return self.latitude.places, self.longitude.places
 
     def shortened(self, latitude_places, longitude_places):
+        if self.latitude.places <= latitude_places and self.longitude.places <= longitude_places:
+            return self
         return Form(self.latitude.shortened(latitude_places), self.longitude.shortened(longitude_places))
 
 
