@@ -87,43 +87,58 @@ pub fn Survey.of(specimens: [Specimen]) -> Survey {
   claim if succeeds { are_findings_on(result.findings, specimens) }
 
   places = padding.places_of(specimens)
-  Proposal { verdict, placements } = sift(specimens, places)
-  var findings = List<Finding>()
-  for at, specimen in specimens {
-    findings.push(Finding.checked(specimen, places[at], placements[at]))
-  }
-
-  check_verdict(verdict, findings)
-  Survey.through_floats(specimens, findings) else Survey { verdict, findings }
+  survey = Survey.checked(specimens, places, sift(specimens, places))
+  Survey.through_floats(specimens, survey.findings) else survey
 }
 
 // Tries again with the records that are on no grid rounded to four places, if floats may have
 // blurred them. Returns none unless the collection then gets whole minutes or a coarser grid.
-fn Survey.through_floats(specimens: [Specimen], as_typed: [Finding]) -> Survey? {
-  proved require are_findings_on(as_typed, specimens)
-  proved require every it in as_typed { padding.may_set_aside(it.specimen, it.places) }
+fn Survey.through_floats(specimens: [Specimen], first_try: [Finding]) -> Survey? {
+  proved require are_findings_on(first_try, specimens)
+  proved require every it in first_try { padding.may_set_aside(it.specimen, it.places) }
 
   claim if succeeds and result is some(survey) { are_findings_on(survey.findings, specimens) }
 
-  blurred = as_typed.map(it => it.placement is none and floats.may_have_blurred(it.specimen))
+  blurred = first_try.map(it => it.placement is none and floats.may_have_blurred(it.specimen))
   if not blurred.has(true) or not floats.explain_most(specimens) { return none }
 
-  places = List.filled_by(specimens.size, at => {
-    if blurred[at] { Places.even(floats.safe_places) } else { as_typed[at].places }
+  rounded = List.filled_by(specimens.size, at => {
+    if blurred[at] { Places.even(floats.safe_places) } else { first_try[at].places }
   })
 
-  Proposal { verdict, placements } = sift(specimens, places)
-  if (try verdict).grid.per_degree > Grid.minute.per_degree { return none }
+  proposal = sift(specimens, rounded)
+  if (try proposal.verdict).grid.per_degree > Grid.minute.per_degree { return none }
+
+  // A record that's still on no grid was measured, for all we know, so it keeps its places.
+  places = List.filled_by(specimens.size, at => {
+    if proposal.placements[at] is none { first_try[at].places } else { rounded[at] }
+  })
+
+  Survey.checked(specimens, places, proposal)
+}
+
+// Fails unless each of Python's points gives back its record's digits, and its verdict stands.
+fn Survey.checked(specimens: [Specimen], places: [Places], proposal: Proposal) -> Survey {
+  proved require places.size == specimens.size and proposal.placements.size == specimens.size
+  proved require every at, specimen in specimens {
+    padding.may_set_aside(specimen, places[at])
+      or (is_unblurred(specimen, places[at], proposal.placements[at])
+        and proposal.verdict is some(verdict)
+        and verdict.grid.per_degree <= 60)
+  }
+
+  claim if succeeds { are_findings_on(result.findings, specimens) }
+  claim if succeeds {
+    every at, it in result.findings { it.places == places[at] }
+  }
 
   var findings = List<Finding>()
   for at, specimen in specimens {
-    // A record that's still on no grid was measured, for all we know, so it keeps its places.
-    kept = if placements[at] is none { as_typed[at].places } else { places[at] }
-    findings.push(Finding.checked(specimen, kept, placements[at]))
+    findings.push(Finding.checked(specimen, places[at], proposal.placements[at]))
   }
 
-  check_verdict(verdict, findings)
-  Survey { verdict, findings }
+  check_verdict(proposal.verdict, findings)
+  Survey { verdict: proposal.verdict, findings }
 }
 
 // Asks Python about the records, each of which has these places.
