@@ -5,15 +5,13 @@ import cli
 import csv
 import io
 import system
-import ./advice { Advice, Allowance }
+import ./advice { Allowance }
+import ./analysis { Unfinished, advise }
 import ./archive { Archive, MissingColumn, RunOnQuote, Skipped }
-import ./dialect { Dialect }
-import ./layout { Layout }
+import ./filling { fill, would_change_again }
+import ./layout
 import ./report
-import ./revision
 import ./sheet
-import ./specimen { Specimen }
-import ./survey { Survey, WrongAnswer }
 
 // Spots coordinates whose long decimals came from coarse degrees and minutes. FILE, or standard
 // input, is CSV with the columns collection, specimen, latitude, longitude and uncertainty_m.
@@ -45,46 +43,6 @@ fn read_archive(table: Str) -> Archive {
         "a quote on line {line} runs on into the next row (write a ditto mark as \"\"\"\")"
     })
   }
-}
-
-spec fn is_advice_on(advice: Advice, specimens: [Specimen]) -> Bool {
-  advice.entries.size == specimens.size
-    and every at, entry in advice.entries { entry.finding.specimen == specimens[at] }
-}
-
-fn advise(archive: Archive, allowance: Allowance?) -> List<(Text, Advice)> {
-  // **None left out.** Each collection's advice is under its own name, and on its own records.
-  spec collections = archive.collections.entry_list()
-  claim if succeeds {
-    result.size == collections.size and every at, it in collections {
-      result[at].0 == it.key and is_advice_on(result[at].1, it.value)
-    }
-  }
-
-  // With an allowance, every collection's advice has it added, and without one, none does.
-  claim if succeeds {
-    every pair in result {
-      pair.1.allowance == allowance
-        and (allowance is none or any Advice.plus(_, _) returned sums { sums == pair.1 })
-    }
-  }
-
-  var all_advice = List<(Text, Advice)>()
-  for collection, specimens in archive.collections {
-    survey = Survey.of(specimens) catch e {
-      fail Failure.unfinished(match e {
-        WrongAnswer(wrong) => "the analysis of {collection} was wrong: {wrong.message}"
-        NoAnswer(_) => "the analysis of {collection} didn't finish"
-      })
-    }
-
-    advice = Advice.of(survey)
-    all_advice.push(
-      (collection, if allowance is some(meters) { advice.plus(meters) } else { advice })
-    )
-  }
-
-  all_advice
 }
 
 fn name_skipped(all_skipped: [Skipped]) {
@@ -131,7 +89,7 @@ fn run_report(options: Options) -> u8 {
 fn run_fill(options: Options) -> u8 {
   // Nothing is printed until the whole table is filled.
   claim before print(output) {
-    any fill(_, _, _) returned filled { filled.0 == output }
+    any fill(_, _, _) returned filled { filled.table == output }
   }
 
   // A run that ends well has printed the table that it read, filled, and named each skipped row
@@ -144,7 +102,7 @@ fn run_fill(options: Options) -> u8 {
           typed == text
             and identical(given, input)
             and added == options.allowance
-            and io.printed() == filled.0.bytes
+            and io.printed() == filled.table.bytes
         }
     }
   }
@@ -157,45 +115,16 @@ fn run_fill(options: Options) -> u8 {
   archive = read_archive(table)
   unreadable = archive.skipped.filter(it => it.has_site)
   name_skipped(unreadable)
-  (filled, changed) = fill(table, archive, options.allowance)
-  if would_change_again(filled, archive.dialect, options.allowance) {
+  filled = fill(table, archive, options.allowance)
+  if would_change_again(filled.table, archive.dialect, options.allowance) {
     fail Failure.bad_input(
       "once this table was filled, the lines of a quoted cell would pass for rows"
     )
   }
 
-  print(filled)
-  io.print_error("false-precision: {changed} of {archive.row_count} rows changed")
+  print(filled.table)
+  io.print_error("false-precision: {filled.changed} of {archive.row_count} rows changed")
   if unreadable.is_empty() { 0 } else { 1 }
-}
-
-// Returns the filled table, and how many of its rows changed.
-fn fill(table: Str, archive: Archive, allowance: Allowance?) -> (Text, Int) {
-  claim if succeeds {
-    any advise(given, added) returned results {
-      identical(given, archive)
-        and added == allowance
-        and result.0 == Layout.of(archive)
-          .fill(table, revision.by_row(results, earlier_remarks(table, archive, allowance)))
-    }
-  }
-
-  revisions =
-    revision.by_row(advise(archive, allowance), earlier_remarks(table, archive, allowance))
-  (Layout.of(archive).fill(table, revisions), revisions.count(it => it is not none))
-}
-
-// They only show which figures have the allowance already, so without one they aren't read.
-fn earlier_remarks(table: Str, archive: Archive, allowance: Allowance?) -> List<Str> {
-  if allowance is none { return List<Str>.filled(archive.row_count, "") }
-  Layout.of(archive).remarks(table)
-}
-
-// With one more column, a quoted cell of several lines may look like a run-on quote. Between tabs,
-// a second fill would then read each of its lines as a row, and could write into it.
-fn would_change_again(filled: Str, dialect: Dialect, allowance: Allowance?) -> Bool {
-  again = Archive.read(filled) catch _ { return false }
-  again.dialect != dialect and fill(filled, again, allowance).0 != filled
 }
 
 fn print(output: Str) {
@@ -212,8 +141,9 @@ fn main() -> u8 {
   options = cli.read<Options>("false-precision") catch e { return cli.report(e) }
   (if options.fill { run_fill(options) } else { run_report(options) }) catch failure {
     match failure {
-      :bad_input(message) => report_error(2, message)
-      :unfinished(message) => report_error(3, message)
+      Failure.bad_input(message) => report_error(2, message)
+      Failure.unfinished(message) => report_error(3, message)
+      Unfinished(analysis) => report_error(3, analysis.message())
     }
   }
 }
