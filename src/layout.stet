@@ -35,14 +35,62 @@ fn is_remarks(heading: Str) -> Bool {
   unicode.trim(heading).lower_ascii() == remarks_heading.lower_ascii()
 }
 
+// One of the table's lines as it was typed, with the CR of its line end if it has one.
+data Line { text: Str, role: Role }
+
+// The rows below the headings are counted from 0, as the archive counts them.
+type Role = blank | headings | record(Size)
+
+fn Line.row(self) -> Str { @text.trim_suffix("\r") }
+
+spec fn rows_in(lines: [Str]) -> Int { lines.count(line => line != "" and line != "\r") }
+
+spec fn role_after(rows_above: Int, line: Str) -> Role {
+  if line == "" or line == "\r" { return :blank }
+  if rows_above == 0 { :headings } else { :record(rows_above - 1) }
+}
+
+// Says which of the lines are rows, and which row each is.
+fn find_rows(lines: [Str]) -> List<Line> {
+  claim result.size == lines.size
+  claim every at, text in lines {
+    result[at].text == text and result[at].role == role_after(rows_in(lines[..at]), text)
+  }
+
+  claim result.count(it => it.role is not :blank) == rows_in(lines)
+
+  var found = List<Line>(), rows_above = 0
+  for done, text in lines {
+    invariant found.size == done and rows_above == rows_in(lines[..done])
+
+    if text.trim_suffix("\r").is_empty() {
+      found.push(Line { text, role: :blank })
+      continue
+    }
+
+    found.push(Line {
+      text,
+      role: if rows_above == 0 { :headings } else { :record(rows_above - 1) },
+    })
+
+    rows_above += 1
+  }
+
+  found
+}
+
+// Returns the table's byte-order mark, if it has one, and the lines after it.
+fn Layout.cut(self, table: Str) -> (Str, List<Str>) {
+  start = if table.starts_with(byte_order_mark) { byte_order_mark } else { "" }
+  (start, @dialect.lines(table[start.size..]))
+}
+
 // Returns each row's remarks, without the quotes around them. `table` is the text that the archive
 // was read from.
 pub fn Layout.remarks(self, table: Str) -> List<Str> {
-  lines = @dialect.lines(table.trim_prefix(byte_order_mark))
-  rows = lines.map(line => line.trim_suffix("\r")).filter(row => not row.is_empty())
-  rows[1..].map(row => {
-    cell = if @adds_remarks { "" } else { @dialect.cells(row)[@remarks_at] }
-    @dialect.between_quotes(cell) else cell
+  (_, lines) = @cut(table)
+  find_rows(lines).filter(line => line.role is :record(_)).map(line => {
+    if @adds_remarks { "" } else { @text_of(@dialect.cells(line.row())[@remarks_at]) }
   })
 }
 
@@ -56,8 +104,8 @@ pub fn Layout.fill(self, table: Str, revisions: [Revision?]) -> Text {
     }
   }
 
-  start = if table.starts_with(byte_order_mark) { byte_order_mark } else { "" }
-  start + @fill_lines(@dialect.lines(table[start.size..]), revisions).join("\n")
+  (start, lines) = @cut(table)
+  start + @fill_lines(lines, revisions).join("\n")
 }
 
 // A blank line is kept, and any other has its own row, filled, before its own line end.
@@ -79,8 +127,6 @@ spec fn Layout.is_filled(
     and filled == @fill_row(row, revision).bytes + ending
 }
 
-spec fn rows_in(lines: [Str]) -> Int { lines.count(line => line != "" and line != "\r") }
-
 fn Layout.fill_lines(self, lines: [Str], revisions: [Revision?]) -> List<Text> {
   // **Every row in its place.**
   claim result.size == lines.size and rows_in(lines) == revisions.size + 1
@@ -88,28 +134,21 @@ fn Layout.fill_lines(self, lines: [Str], revisions: [Revision?]) -> List<Text> {
     @is_filled(line, result[at], rows_in(lines[..at]), revisions)
   }
 
-  var filled = List<Text>(), rows_above = 0
-  for done, line in lines {
-    invariant filled.size == done and rows_above == rows_in(lines[..done])
-
-    row = line.trim_suffix("\r")
-    if row.is_empty() {
-      filled.push(line)
-      continue
-    }
-
-    new_row = if rows_above == 0 {
-      @with_column(row, remarks_heading)
-    } else {
-      @fill_row(row, revisions[rows_above - 1])
-    }
-
-    filled.push(new_row + line[row.size..])
-    rows_above += 1
+  found = find_rows(lines)
+  if found.count(it => it.role is not :blank) != revisions.size + 1 {
+    panic("the table has the rows that were read")
   }
 
-  if rows_above != revisions.size + 1 { panic("the table has the rows that were read") }
-  filled
+  found.map(line => @fill_line(line, revisions))
+}
+
+fn Layout.fill_line(self, line: Line, revisions: [Revision?]) -> Text {
+  row = line.row()
+  match line.role {
+    :blank => line.text
+    :headings => @with_column(row, remarks_heading) + line.text[row.size..]
+    :record(index) => @fill_row(row, revisions[index]) + line.text[row.size..]
+  }
 }
 
 fn Layout.with_column(self, row: Str, cell: Str) -> Text {
@@ -155,9 +194,11 @@ fn Layout.revise(self, cells: [Str], revision: Revision) -> List<Text> {
 }
 
 fn Layout.with_remark(self, cell: Str, remark: Str) -> Text {
-  earlier = @dialect.between_quotes(cell) else cell
+  earlier = @text_of(cell)
   @retyped(cell, if unicode.trim(earlier).is_empty() { remark } else { "{earlier} | {remark}" })
 }
+
+fn Layout.text_of(self, cell: Str) -> Str { @dialect.between_quotes(cell) else cell }
 
 // A cell keeps its quotes. It only needs new ones if the table is separated by bars.
 fn Layout.retyped(self, cell: Str, text: Str) -> Text {
