@@ -21,8 +21,8 @@ const short_factor = 10
 // Meters that the curator adds to every suggestion, as for an unknown datum.
 pub type Allowance = Int where 1 <= it <= 100_000
 
-// `needed` is the meters that the record calls for, with any allowance. `suggested` goes by what
-// was stated, if that's more.
+// `needed` is the meters that the record calls for, before any allowance. `suggested` goes by what
+// was stated, if that's more, and includes the allowance.
 pub type Entry {
   pub readonly finding: Finding,
   pub readonly standing: Standing,
@@ -115,17 +115,18 @@ spec fn is_sum(sum: Numeral, figure: Numeral, meters: Int) -> Bool {
 pub fn Advice.plus(self, meters: Allowance) -> Advice {
   require @allowance is none
 
-  // **Only the figures change.** Each grid, original and standing is as it was.
+  // **Only the suggestions change.** Each grid, original, standing and need is as it was.
   claim result.verdict == @verdict and result.entries.size == @entries.size
   claim every at, entry in @entries {
-    result.entries[at].finding == entry.finding and result.entries[at].standing == entry.standing
+    result.entries[at].finding == entry.finding
+      and result.entries[at].standing == entry.standing
+      and result.entries[at].needed == entry.needed
   }
 
   // **That many meters more.**
   claim result.allowance == meters and is_sum(result.suggested, @suggested, meters)
   claim every at, entry in @entries {
     is_sum(result.entries[at].suggested, entry.suggested, meters)
-      and result.entries[at].needed == entry.needed + meters
   }
 
   Advice {
@@ -137,7 +138,7 @@ pub fn Advice.plus(self, meters: Allowance) -> Advice {
 }
 
 fn Entry.plus(self, meters: Allowance) -> Entry {
-  Entry { ..self, needed: @needed + meters, suggested: whole_sum(@suggested, meters) }
+  Entry { ..self, suggested: whole_sum(@suggested, meters) }
 }
 
 fn whole_sum(figure: Numeral, meters: Allowance) -> Numeral {

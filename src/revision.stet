@@ -19,6 +19,13 @@ pub fn by_row(all_advice: [(Text, Advice)], remarks: [Str]) -> List<Revision?> {
     if it is some(revision) { is_for_row(revision, at, all_advice) }
   }
 
+  // Each entry is judged with its own advice's allowance.
+  claim before Revision.of(judged, added, _) {
+    any pair in all_advice {
+      pair.1.allowance == added and any it in pair.1.entries { it == judged }
+    }
+  }
+
   var revisions = List<Revision?>.filled(remarks.size, none)
   for (_, advice) in all_advice {
     for entry in advice.entries {
@@ -61,8 +68,11 @@ pub fn Revision.of(entry: Entry, allowance: Allowance?, remarks: Str) -> Revisio
   if allowance is some(added) and has_allowance(entry, added, remarks) { return none }
   meters = entry.suggested.text()
   was = stated?.text() else "blank"
-  Revision { meters, remark: "Uncertainty {meters} m (was {was}) for {reason(entry, allowance)}" }
+  Revision { meters, remark: "{opening(meters)}{was}) for {reason(entry, allowance)}" }
 }
+
+// How a remark on this figure begins. The old figure comes next.
+fn opening(meters: Str) -> Text { "Uncertainty {meters} m (was " }
 
 // Whether an earlier fill wrote the stated figure with this allowance, and it's still enough.
 // Adding to such a figure would make it grow with every fill.
@@ -70,22 +80,22 @@ fn has_allowance(entry: Entry, allowance: Allowance, remarks: Str) -> Bool {
   // No remark can keep a figure that's too small.
   claim if result {
     entry.finding.specimen.stated is some(meters)
-      and is_at_least(meters, Numeral.whole(entry.needed))
+      and is_at_least(meters, Numeral.whole(entry.needed + allowance))
   }
 
   stated = entry.finding.specimen.stated else return false
-  if stated.is_below(Numeral.whole(entry.needed)) { return false }
-  opening = "Uncertainty {stated.text()} m (was "
-  remarks.split('|').any(it => it.trim().starts_with(opening) and it.contains(plus(allowance)))
+  if stated.is_below(Numeral.whole(entry.needed + allowance)) { return false }
+  start = opening(stated.text())
+  remarks.split('|').any(it => it.trim().starts_with(start) and it.contains(plus(allowance)))
 }
 
 // The new figure is larger than the old one, and the remark begins with both.
 pub spec fn Revision.raises(self, stated: Numeral?) -> Bool {
   opaque
   new = signed_reading(@meters) else return false
-  opening = "Uncertainty " + @meters.bytes + " m (was "
-  was = stated else return @remark.bytes.starts_with(opening + "blank)")
-  @remark.bytes.starts_with(opening + was.text().bytes + ")")
+  start = "Uncertainty " + @meters.bytes + " m (was "
+  was = stated else return @remark.bytes.starts_with(start + "blank)")
+  @remark.bytes.starts_with(start + was.text().bytes + ")")
     and new.units * big.power(10, was.places) > was.units.value() * big.power(10, new.places)
 }
 
@@ -99,8 +109,8 @@ fn plus(allowance: Allowance?) -> Text {
 }
 
 // Names what the new figure comes from, before any allowance.
-fn source(entry: Entry, allowance: Allowance?) -> Str {
-  called_for = Numeral.whole(entry.needed - (allowance else 0))
+fn source(entry: Entry) -> Str {
+  called_for = Numeral.whole(entry.needed)
   if entry.finding.specimen.stated is some(stated) and called_for.is_below(stated) {
     return "its stated figure"
   }
@@ -110,7 +120,7 @@ fn source(entry: Entry, allowance: Allowance?) -> Str {
 }
 
 fn reason(entry: Entry, allowance: Allowance?) -> Text {
-  cause = "{source(entry, allowance)}{plus(allowance)}"
+  cause = "{source(entry)}{plus(allowance)}"
   pair = entry.finding.originals else return cause
   site = "{pair.latitude.notation(:latitude)} {pair.longitude.notation(:longitude)}"
 
