@@ -2,17 +2,11 @@
 import csv
 import ./coordinate { Axis }
 import ./dialect { Dialect }
+import ./headings { MissingColumn, are_renamed, name_columns, separator_of }
 import ./numeral { Numeral, shows, unsigned_reading }
-import ./row {
-  Column, Row, are_renamed, column_name, has_cells, header_runs_on, plain_headings, runs_on,
-  separator_of,
-}
+import ./row { Row, has_cells }
+import ./run_on { RunOnQuote, runs_on }
 import ./specimen { Specimen }
-
-pub data MissingColumn { column: Column }
-
-// The row on this line has a quoted cell that has taken in another row.
-pub data RunOnQuote { line: Size }
 
 pub table Problem | message: Str {
   no_collection   | "it names no collection"
@@ -115,17 +109,8 @@ fn Archive.parse(text: Str, dialect: Dialect) -> Archive {
   separator = dialect.separator
   spec table = csv.table_of(csv.without_bom(text, true), separator)
   var rows = csv.named_reader(text, separator)
-  if header_runs_on(rows.names, separator) { fail RunOnQuote { line: rows.line } }
   var archive = Archive { dialect, headings: rows.names }
-  rows.rename_columns(heading => column_name(heading))
-  for column in Column.all {
-    if rows.names.has(column.name) { continue }
-
-    // A stray quote in the headings may have taken this one in, on its way to a later line.
-    is_typed = plain_headings(text, separator).any(it => column_name(it) == column.name)
-    if is_typed and archive.headings.any(it => it.has('\n')) { fail RunOnQuote { line: rows.line } }
-    fail MissingColumn { column }
-  }
+  name_columns(edit rows, text, separator)
 
   loop {
     invariant rows.separator_byte() == separator and not rows.is_exact()

@@ -1,3 +1,5 @@
+import ./headings { Column }
+
 const header = "collection,specimen,latitude,longitude,uncertainty_m\n"
 
 fn summary(text: Str) -> List<Text> {

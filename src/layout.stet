@@ -2,10 +2,9 @@
 import unicode
 import ./archive { Archive }
 import ./dialect { Dialect }
+import ./headings { Column, column_name, is_remarks, remarks_heading }
 import ./revision { Revision }
-import ./row { Column, column_name, headings_of, plain_headings, separator_of }
 
-pub const remarks_heading = "georeferenceRemarks"
 const byte_order_mark = "\u{feff}"
 
 // Where a table's two columns are, counted from 0. A remarks column that's added comes last.
@@ -22,17 +21,6 @@ pub fn Layout.of(archive: Archive) -> Layout {
     remarks_at: remarks_at else headings.size,
     adds_remarks: remarks_at is none,
   }
-}
-
-// The reader refuses a heading that's repeated exactly, and doesn't name it. So this is asked
-// before the table is read, of its headings both with their quoting and without.
-pub fn has_two_remarks(table: Str) -> Bool {
-  plain_headings(table, '\t').count(it => is_remarks(it)) > 1
-    or headings_of(table, separator_of(table)).count(it => is_remarks(it)) > 1
-}
-
-fn is_remarks(heading: Str) -> Bool {
-  unicode.trim(heading).lower_ascii() == remarks_heading.lower_ascii()
 }
 
 // One of the table's lines as it was typed, with the CR of its line end if it has one.

@@ -40,20 +40,6 @@ test "between bars, a second remark is quoted so that it stays one cell" {
     == "{headings}A|x|1|2|2400|\"Map | Why\"\nA|y|1|2|2400|Why\n"
 }
 
-test "two remarks columns are noticed, however they're spelled or quoted" {
-  (start, separator) = (each("", "\u{feff}", "\r\n"), each(",", ";", "\t"))
-  name = "georeferenceRemarks"
-  (first, second) = (each(name, "\"{name}\""), each(name, "\"{name}\"", " GEOREFERENCEREMARKS"))
-  expect has_two_remarks("{start}{first},{header},{second}\r\n".replace(",", separator))
-  expect not has_two_remarks("{start}{first},{header}\n{second},{name},,,,".replace(",", separator))
-  expect has_two_remarks("{start}{name},3\",{header},{name}\r\n".replace(",", "\t"))
-}
-
-test "a note's commas don't hide two remarks columns between semicolons" {
-  headings = "{header},georeferenceRemarks,GEOREFERENCEREMARKS".replace(",", ";")
-  expect has_two_remarks("{headings}\nA;x;1,5;2,5;;;\"a, b\nc, d\ne, f\"\nA;y;1,5;2,5;;;\n")
-}
-
 fn remarks_in(table: Str) -> List<Str> { Layout.of(Archive.read(table)).remarks(table) }
 
 test "each row has its own remarks, and blank lines have none" {

@@ -7,10 +7,11 @@ import io
 import system
 import ./advice { Allowance }
 import ./analysis { Unfinished, advise }
-import ./archive { Archive, MissingColumn, RunOnQuote, Skipped }
+import ./archive { Archive, Skipped }
 import ./filling { fill, would_change_again }
-import ./layout
+import ./headings { MissingColumn, has_two_remarks, remarks_heading }
 import ./report
+import ./run_on { RunOnQuote }
 import ./sheet
 
 // Spots coordinates whose long decimals came from coarse degrees and minutes. FILE, or standard
@@ -108,8 +109,8 @@ fn run_fill(options: Options) -> u8 {
   }
 
   table = read_table(options.file)
-  if layout.has_two_remarks(table) {
-    fail Failure.bad_input("more than one column is named {layout.remarks_heading}")
+  if has_two_remarks(table) {
+    fail Failure.bad_input("more than one column is named {remarks_heading}")
   }
 
   archive = read_archive(table)
