@@ -1,6 +1,7 @@
 import random
 import ./samples {
-  Noise, gridded, measured, padded, regional, specimens, stripped, uneven, with_noise, zero_filled,
+  Cut, Noise, drawn, gridded, measured, padded, regional, specimens, stripped, uneven, with_noise,
+  zero_filled,
 }
 
 fn advice(sites: [Text]) -> Advice { Advice.of(Survey.of(specimens(sites))) }
@@ -126,12 +127,11 @@ test "a regional collection that's mostly in minutes gets that grid at three pla
   expect advice(sites).verdict?.grid == :minute
 }
 
-type AnyCut = Int where 3 <= it <= 8
 type Others = Int where 0 <= it <= 200
 
 test "a grid that three sites in five came from is found, however they were typed" (
   grid: Grid,
-  cut: AnyCut,
+  cut: Cut,
   loses_zeros: Bool,
   others: Others,
   other: Grid?,
@@ -146,7 +146,7 @@ test "a grid that three sites in five came from is found, however they were type
   count = if loses_zeros and grid is :half_degree { others / 2 } else { others }
   var rng = random.new(seed)
   sites = regional(edit rng, 300, grid.per_degree, places, side: 40)
-    + gridded(edit rng, count, other?.per_degree else 10_000_000, places)
+    + drawn(edit rng, count, other, places)
   found = advice(if loses_zeros and not is_decimal { stripped(sites) } else { sites })
   if grid is :thousandth and found.verdict is none {
     // Their zeros were set aside as padding, and the three places that are left give the same
@@ -172,18 +172,18 @@ test "sites that are round by chance don't give a coarse minority the collection
 }
 
 type Side = Int where 2 <= it <= 6
-type Places = Int where 4 <= it <= 7
+type RegionalCut = Int where 4 <= it <= 7
 
 test "other sites never outvote a majority that has a grid by itself" (
   grid: Grid,
   side: Side,
-  places: Places,
+  places: RegionalCut,
   other: Grid?,
   seed: u8,
 ) {
   var rng = random.new(seed)
   most = regional(edit rng, side * side, grid.per_degree, places, side)
-  rest = gridded(edit rng, most.size - 1, other?.per_degree else 10_000_000, places)
+  rest = drawn(edit rng, most.size - 1, other, places)
   sites = Set.of(most + rest).keys()  // A site that's drawn twice is one site.
   found = advice(sites)
   for apart_on in Grid.all {
@@ -195,17 +195,17 @@ test "other sites never outvote a majority that has a grid by itself" (
 }
 
 // Some sites in one notation, or measured ones, each of which has `visits` records.
-data Part { grid: Grid?, count: Count, places: AnyPlaces, visits: Count }
-type AnyPlaces = Int where 0 <= it <= 9
-type Parts = List<Part> where 1 <= it.size <= 4
+data Visited { grid: Grid?, count: Count, places: VisitedCut, visits: Count }
+type VisitedCut = Int where 0 <= it <= 9
+type AllVisited = List<Visited> where 1 <= it.size <= 4
 
 test "a collection's uncertainty is never below what most of its sites need" (
-  parts: Parts,
+  parts: AllVisited,
   seed: u8,
 ) {
   var rng = random.new(seed), records = List<Text>()
   for part in parts {
-    for site in gridded(edit rng, part.count, part.grid?.per_degree else 1_000_003, part.places) {
+    for site in drawn(edit rng, part.count, part.grid, part.places) {
       records.grow_by(part.visits, "{site} 0")  // A record that states 0 m gets its own figure.
     }
   }
@@ -216,12 +216,12 @@ test "a collection's uncertainty is never below what most of its sites need" (
 }
 
 test "more specimens from one site change no figure, and no record's standing" (
-  parts: Parts,
+  parts: AllVisited,
   seed: u8,
 ) {
   var rng = random.new(seed), sites = List<Text>()
   for part in parts {
-    sites.append(gridded(edit rng, part.count, part.grid?.per_degree else 1_000_003, part.places))
+    sites.append(drawn(edit rng, part.count, part.grid, part.places))
   }
 
   visited = rng.choice(sites) else panic("there's a site")
@@ -308,8 +308,8 @@ type Several = Int where 10 <= it <= 40
 
 test "whatever length each coordinate had, padding changes no grid and no figure" (
   grid: Grid?,
-  latitude: AnyCut,
-  longitude: AnyCut,
+  latitude: Cut,
+  longitude: Cut,
   count: Several,
   is_minority: Bool,
   seed: u8,
@@ -320,7 +320,7 @@ test "whatever length each coordinate had, padding changes no grid and no figure
 
   // Nobody can tell a coordinate's own last zero from padding.
   var rng = random.new(seed)
-  sites = uneven(edit rng, 20 * count, grid?.per_degree else 1_000_000_007, [latitude, longitude])
+  sites = uneven(edit rng, 20 * count, grid, [latitude, longitude])
     .filter(site => not site.words().any(it => it.ends_with("0")))
     .first_items(count)
   readings = measured(edit rng, if is_minority { 2 * count } else { 0 }, 10)
@@ -353,7 +353,7 @@ type Noises = List<[Noise; 2]> where 1 <= it.size <= 5
 
 test "noise in either coordinate costs a record no grid, and doesn't lower its figure" (
   grid: Grid?,
-  cuts: (AnyCut, ShortCut),
+  cuts: (Cut, ShortCut),
   is_swapped: Bool,
   noises: Noises,
   count: Several,
@@ -363,9 +363,9 @@ test "noise in either coordinate costs a record no grid, and doesn't lower its f
   // Noise hides whether a coordinate had a last zero.
   var rng = random.new(seed)
   places: [Int; 2] = if is_swapped { [cuts.1, cuts.0] } else { [cuts.0, cuts.1] }
-  drawn = uneven(edit rng, 20 * count, grid?.per_degree else 1_000_000_007, places)
+  candidates = uneven(edit rng, 20 * count, grid, places)
     .filter(site => not site.words().any(it => it.ends_with("0")))
-  sites = copy drawn.first_items(count)
+  sites = copy candidates.first_items(count)
   neighbors = measured(edit rng, readings, 6)
   noisy = List.filled_by(sites.size, at => with_noise(sites[at], noises[at % noises.size]))
   (before, after) = (advice(sites + neighbors).entries, advice(noisy + neighbors).entries)

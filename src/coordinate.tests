@@ -20,7 +20,7 @@ test "a coordinate has to be on the globe" {
 
 test "a letter gives the sign on its own axis, and is refused on the other" (
   units: u16,
-  places: Few,
+  places: MorePlaces,
 ) {
   digits = Numeral { units: big.Integer.from_int(Int(units)), places: places + 3 }
   (axis, letter, degrees) = each(
@@ -35,4 +35,4 @@ test "a letter gives the sign on its own axis, and is refused on the other" (
     == Axis.all.map(it => if it == axis { some(degrees) } else { none })
 }
 
-type Few = Int where 0 <= it <= 20
+type MorePlaces = Int where 0 <= it <= 20

@@ -1,7 +1,7 @@
 import random
 import ./advice { Advice }
 import ./grid { Grid }
-import ./samples { gridded, specimens }
+import ./samples { drawn, gridded, specimens }
 import ./survey { Survey }
 
 const in_minutes: List<Text> = ["41.333333 -72.116667", "41.416667 -72.283333", "41.05 -72.433333"]
@@ -108,17 +108,17 @@ test "a figure that has its allowance is raised if its record has come to need m
 }
 
 data Stated { meters: u16, has_half: Bool }
-type Cut = Int where 0 <= it <= 7
+type TypedPlaces = Int where 0 <= it <= 7
 
 test "a remark's reason, with its allowance, gives the remark's own figure" (
   grid: Grid?,
-  places: Cut,
+  places: TypedPlaces,
   stated: Stated,
   allowance: Allowance,
   seed: u8,
 ) {
   var rng = random.new(seed)
-  sites = gridded(edit rng, 4, grid?.per_degree else 1_000_003, places)
+  sites = drawn(edit rng, 4, grid, places)
 
   // A record that states 0 m gets just what its grid or digits call for.
   unstated = Advice.of(Survey.of(specimens(sites.map(site => "{site} 0")))).entries[0]

@@ -1,6 +1,7 @@
 // Makes collections for the other tests.
 import random
 import ./coordinate { Axis }
+import ./grid { Grid }
 import ./numeral { Numeral }
 import ./specimen { Specimen }
 
@@ -17,6 +18,9 @@ pub fn specimen(site: Str) -> Specimen {
 }
 
 pub fn specimens(sites: [Text]) -> List<Specimen> { sites.map(site => specimen(site)) }
+
+// The places that a coordinate was cut to, where that's enough to tell padding from its own digits.
+pub type Cut = Int where 3 <= it <= 8
 
 pub type Conversion = rounded | truncated
 
@@ -39,19 +43,25 @@ pub fn gridded(
   sites
 }
 
+// Random sites whose every digit was measured.
+pub fn measured(edit rng: random.Rng, count: Int, places: Int) -> List<Text> {
+  gridded(edit rng, count, Int(10).pow(places), places)
+}
+
+// Random sites on a grid, or measured ones if there's none.
+pub fn drawn(edit rng: random.Rng, count: Int, grid: Grid?, places: Int) -> List<Text> {
+  on = grid else return measured(edit rng, count, places)
+  gridded(edit rng, count, on.per_degree, places)
+}
+
 // The same, with latitudes and longitudes that were cut to different lengths.
-pub fn uneven(edit rng: random.Rng, count: Int, per_degree: Int, places: [Int; 2]) -> List<Text> {
-  north = gridded(edit rng, count, per_degree, places[0])
-  east = gridded(edit rng, count, per_degree, places[1])
+pub fn uneven(edit rng: random.Rng, count: Int, grid: Grid?, places: [Int; 2]) -> List<Text> {
+  north = drawn(edit rng, count, grid, places[0])
+  east = drawn(edit rng, count, grid, places[1])
   List.filled_by(
     count,
     at => "{north[at].cut(' ').0} {east[at].cut(' ').1 else panic("it has two")}",
   )
-}
-
-// Random sites whose every digit was measured.
-pub fn measured(edit rng: random.Rng, count: Int, places: Int) -> List<Text> {
-  gridded(edit rng, count, Int(10).pow(places), places)
 }
 
 // Separate sites on a grid, in a square that begins at 42°N 72°W and is `side` lines across.
@@ -98,6 +108,13 @@ pub fn with_noise(site: Str, noises: [Noise; 2]) -> Text {
       ((numbers[at].to_float() else panic("it's a number")) + error).to_fixed(14)
     })
     .join(" ")
+}
+
+// The same sites, after they were stored as double-precision floats and printed to 15 places.
+pub fn through_doubles(sites: [Text]) -> List<Text> {
+  sites.map(site => {
+    site.words().map(it => (it.to_float() else panic("it's a number")).to_fixed(15)).join(" ")
+  })
 }
 
 // How a database may print a single-precision float.

@@ -1,6 +1,7 @@
 import random
 import ./samples {
-  Conversion, Printing, gridded, measured, padded, regional, specimens, through_floats,
+  Conversion, Cut, Printing, drawn, gridded, measured, padded, regional, specimens, through_doubles,
+  through_floats, zero_filled,
 }
 
 fn survey(sites: [Text]) -> Survey { Survey.of(specimens(sites)) }
@@ -357,18 +358,15 @@ test "a padded column may hold numbers of several lengths" {
 }
 
 // How software may have written a column out.
-type Export = zero_filled(Width) | as_floats
+type Export = zero_filled(Width) | as_doubles
 type Width = Int where 9 <= it <= 20
-type Cut = Int where 3 <= it <= 8
 type Cuts = List<Cut> where 1 <= it.size <= 4
 
-fn Export.of(self, site: Str) -> Text {
-  both = site.words().map(number => match self {
-    :zero_filled(width) => "{number}".pad_end(number.find_or_end('.') + 1 + width, '0')
-    :as_floats => (number.to_float() else panic("it's a number")).to_fixed(15)
-  })
-
-  both.join(" ")
+fn Export.of(self, sites: [Text]) -> List<Text> {
+  match self {
+    :zero_filled(width) => zero_filled(sites, width)
+    :as_doubles => through_doubles(sites)
+  }
 }
 
 test "however minutes were cut and exported, each record is on a grid" (
@@ -378,7 +376,7 @@ test "however minutes were cut and exported, each record is on a grid" (
 ) {
   var rng = random.new(seed), sites = List<Text>()
   for cut in cuts { sites.append(gridded(edit rng, 20, 60, cut)) }
-  found = survey(sites.map(site => export.of(site)))
+  found = survey(export.of(sites))
   expect found.verdict?.grid == :minute
   expect found.findings.all(it => it.grid() is some(grid) and grid.per_degree <= 60)
 }
@@ -455,8 +453,7 @@ test "two more zeros change no record's grid or meaningful places, whatever its 
 ) {
   var rng = random.new(seed)
   neighbors = measured(edit rng, readings, 7).filter(site => not site.ends_with("0"))
-  sites = gridded(edit rng, count, grid?.per_degree else 1_000_003, cut)
-    .filter(site => not site.ends_with("0"))
+  sites = drawn(edit rng, count, grid, cut).filter(site => not site.ends_with("0"))
   plain = survey(sites + neighbors)
   found = survey(padded(sites) + neighbors)
   for at, finding in plain.findings {
