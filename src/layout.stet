@@ -24,12 +24,12 @@ pub fn Layout.of(archive: Archive) -> Layout {
 }
 
 // One of the table's lines as it was typed, with the CR of its line end if it has one.
-data Line { text: Str, role: Role }
+data TableLine { text: Str, role: Role }
 
 // The rows below the headings are counted from 0, as the archive counts them.
 type Role = blank | headings | record(Size)
 
-fn Line.row(self) -> Str { @text.trim_suffix("\r") }
+fn TableLine.row(self) -> Str { @text.trim_suffix("\r") }
 
 spec fn rows_in(lines: [Str]) -> Int { lines.count(line => line != "" and line != "\r") }
 
@@ -39,7 +39,7 @@ spec fn role_after(rows_above: Int, line: Str) -> Role {
 }
 
 // Says which of the lines are rows, and which row each is.
-fn find_rows(lines: [Str]) -> List<Line> {
+fn find_rows(lines: [Str]) -> List<TableLine> {
   claim result.size == lines.size
   claim every at, text in lines {
     result[at].text == text and result[at].role == role_after(rows_in(lines[..at]), text)
@@ -47,16 +47,16 @@ fn find_rows(lines: [Str]) -> List<Line> {
 
   claim result.count(it => it.role is not :blank) == rows_in(lines)
 
-  var found = List<Line>(), rows_above = 0
+  var found = List<TableLine>(), rows_above = 0
   for done, text in lines {
     invariant found.size == done and rows_above == rows_in(lines[..done])
 
     if text.trim_suffix("\r").is_empty() {
-      found.push(Line { text, role: :blank })
+      found.push(TableLine { text, role: :blank })
       continue
     }
 
-    found.push(Line {
+    found.push(TableLine {
       text,
       role: if rows_above == 0 { :headings } else { :record(rows_above - 1) },
     })
@@ -130,7 +130,7 @@ fn Layout.fill_lines(self, lines: [Str], revisions: [Revision?]) -> List<Text> {
   found.map(line => @fill_line(line, revisions))
 }
 
-fn Layout.fill_line(self, line: Line, revisions: [Revision?]) -> Text {
+fn Layout.fill_line(self, line: TableLine, revisions: [Revision?]) -> Text {
   row = line.row()
   match line.role {
     :blank => line.text
