@@ -1,3 +1,5 @@
+type MorePlaces = Int where 0 <= it <= 20
+
 test "a coordinate may have a sign, a letter, a degree sign or a decimal comma" {
   north = each("12.50", "+12.50", " 12.50N ", "n 12.50", "12.50° N", "12,50")
   south = each("-12.50", "−12.50", "12.50 S", "S12.50°")
@@ -34,5 +36,3 @@ test "a letter gives the sign on its own axis, and is refused on the other" (
   expect Axis.all.map(it => it.read(cell))
     == Axis.all.map(it => if it == axis { some(degrees) } else { none })
 }
-
-type MorePlaces = Int where 0 <= it <= 20

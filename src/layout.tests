@@ -6,6 +6,8 @@ fn filled(table: Str, marks: [Bool]) -> Text {
   Layout.of(Archive.read(table)).fill(table, marks.map(it => if it { revision } else { none }))
 }
 
+fn remarks_in(table: Str) -> List<Str> { Layout.of(Archive.read(table)).remarks(table) }
+
 test "a missing remarks column is added, and blank lines get no cell" {
   (start, end, last_end) = (each("", "\u{feff}", "\u{feff}\n"), each("\n", "\r\n"), each("", "\n"))
   expect filled("{start}{header}{end}A,=x,1,2, 5 m{end}{end}A,y,1,2,5{last_end}", [true, false])
@@ -39,8 +41,6 @@ test "between bars, a second remark is quoted so that it stays one cell" {
   expect filled("{headings}A|x|1|2||Map\nA|y|1|2||\n", [true, true])
     == "{headings}A|x|1|2|2400|\"Map | Why\"\nA|y|1|2|2400|Why\n"
 }
-
-fn remarks_in(table: Str) -> List<Str> { Layout.of(Archive.read(table)).remarks(table) }
 
 test "each row has its own remarks, and blank lines have none" {
   (start, end) = (each("", "\u{feff}", "\u{feff}\n"), each("\n", "\r\n", "\r\n\n"))

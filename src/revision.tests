@@ -17,6 +17,15 @@ fn remark_on(site: Str, neighbors: [Text] = []) -> Text? {
   revisions(sites)[neighbors.size]?.remark
 }
 
+// What a fill with 79 m added makes of a record that needs 2400 m without them.
+fn with_79(stated: Str, remarks: Str = "") -> Revision? {
+  advice = Advice.of(Survey.of(specimens(["41.716667 -72.866667 {stated}"]))).plus(79)
+  Revision.of(advice.entries[0], advice.allowance, remarks)
+}
+
+data Stated { meters: u16, has_half: Bool }
+type TypedPlaces = Int where 0 <= it <= 7
+
 test "a stated figure is replaced just if it's below the suggestion" {
   stated = each("0.001", "12.5", "2399.99")
   expect revisions(["41.716667 -72.866667 {stated}"]) == [
@@ -63,12 +72,6 @@ test "on every grid, a figure is whole and a remark has nothing that needs quote
   }
 }
 
-// What a fill with 79 m added makes of a record that needs 2400 m without them.
-fn with_79(stated: Str, remarks: Str = "") -> Revision? {
-  advice = Advice.of(Survey.of(specimens(["41.716667 -72.866667 {stated}"]))).plus(79)
-  Revision.of(advice.entries[0], advice.allowance, remarks)
-}
-
 test "an allowance goes on top of a stated figure that's large enough" {
   (stated, sum, why) = each(
     ("30", "2479", "whole minutes"),
@@ -106,9 +109,6 @@ test "a figure that has its allowance is raised if its record has come to need m
   (stated, sum) = each(("80", "2479"), ("2478", "2557"))
   expect with_79(stated, "Uncertainty {stated} m (was 1) for its digits plus 79 m")?.meters == sum
 }
-
-data Stated { meters: u16, has_half: Bool }
-type TypedPlaces = Int where 0 <= it <= 7
 
 test "a remark's reason, with its allowance, gives the remark's own figure" (
   grid: Grid?,

@@ -4,11 +4,101 @@ import ./samples {
   through_floats, zero_filled,
 }
 
-fn survey(sites: [Text]) -> Survey { Survey.of(specimens(sites)) }
-fn grid_of(sites: [Text]) -> Grid? { survey(sites).verdict?.grid }
-
 const beetle = "12.333333 45.116667"
 const weevil = "-12.716667 -45.883333"
+
+const in_minutes: List<Text> = [beetle, weevil, "-2.983333 37.433333"]
+const in_seconds: List<Text> = ["-3.271944 37.190278", "-3.128611 36.853056"]
+const in_degrees: List<Text> = ["17.000000 -99.000000"]
+
+const reserve: List<Text> = [
+  "42.5167 -72.1833",
+  "42.5333 -72.1833",
+  "42.5167 -72.1667",
+  "42.5333 -72.1667",
+  "42.5167 -72.2167",
+]
+
+const near_reserve: List<Text> = [
+  "42.5291 -72.1904",
+  "42.5238 -72.1751",
+  "42.5312 -72.2046",
+  "42.5204 -72.1979",
+]
+
+// How many sites a test draws.
+type Handful = Int where 0 <= it <= 3
+type Strays = Int where 0 <= it <= 10
+type Minority = Int where 1 <= it <= 20
+type Readings = Int where 0 <= it <= 100
+
+// How many places they have.
+type MeasuredPlaces = Int where 0 <= it <= 6
+type ReadingPlaces = Int where 4 <= it <= 9
+type LongCut = Int where 4 <= it <= 10
+type FloatCut = Int where 4 <= it <= 15
+
+data Notation { grid: Grid, count: Minority }
+type Notations = List<Notation> where 2 <= it.size <= 4
+
+// How software may have written a column out.
+type Export = zero_filled(Width) | as_doubles
+type Width = Int where 9 <= it <= 20
+type Cuts = List<Cut> where 1 <= it.size <= 4
+
+fn Export.of(self, sites: [Text]) -> List<Text> {
+  match self {
+    :zero_filled(width) => zero_filled(sites, width)
+    :as_doubles => through_doubles(sites)
+  }
+}
+
+// Some sites that were written in one notation, and converted in one way.
+data Part { grid: Grid, count: Few, places: AnyPlaces, conversion: Conversion, mishap: Mishap? }
+type Few = Int where 1 <= it <= 3
+type AnyPlaces = Int where 0 <= it <= 15
+type Parts = List<Part> where it.size <= 4
+type Mishap = padded | repeated | retyped | stored(Printing)
+
+fn Part.sites(self, edit rng: random.Rng) -> List<Text> {
+  var again = copy rng
+  sites = gridded(edit rng, @count, @grid.per_degree, @places, @conversion)
+  match @mishap {
+    none => sites
+    some(:padded) => if @places == 0 { sites } else { padded(sites) }
+    some(:stored(printing)) => through_floats(sites, printing)
+    some(:repeated) => sites + sites
+    some(:retyped) => sites + gridded(edit again, @count, @grid.per_degree, 6)
+  }
+}
+
+fn survey(sites: [Text]) -> Survey { Survey.of(specimens(sites)) }
+fn grid_of(sites: [Text]) -> Grid? { survey(sites).verdict?.grid }
+fn record_grids(sites: [Text]) -> List<Grid?> { survey(sites).findings.map(it => it.grid()) }
+
+fn as_floats(sites: [Text]) -> List<Text> { through_floats(sites, :fixed(6)) }
+
+// The coarser grids that have this point too.
+fn coarser_grids(placement: Placement) -> List<Grid> {
+  Placement { grid, point } = placement
+  Grid.all.filter(coarser => {
+    coarser.per_degree < grid.per_degree
+      and point.latitude * coarser.per_degree % grid.per_degree == 0
+      and point.longitude * coarser.per_degree % grid.per_degree == 0
+  })
+}
+
+// `answer_next` stands in for Python, to give the answers that it never should.
+fn answer_in_minutes(points: [(Int, Int)], odds_exponent: Int = 9) {
+  placements = points.map(((latitude, longitude)) => {
+    some(Placement { grid: :minute, point: Point { latitude, longitude } })
+  })
+
+  verdict = Verdict { grid: :minute, odds_exponent }
+  Sieve.sift.answer_next(:ok(Proposal { verdict, placements }))
+}
+
+// Finding a collection's grid
 
 test "two sites in whole minutes give a collection its grid" {
   found = survey([beetle, weevil])
@@ -32,6 +122,50 @@ test "weak matches add up across a collection" {
   expect grid_of(sites[..4]) is none and grid_of(sites) == :second
 }
 
+test "a grid needs most of the sites" {
+  var rng = random.new(4)
+  minutes = gridded(edit rng, 10, 60, 6)
+  expect grid_of(minutes + measured(edit rng, 9, 6)) == :minute
+  expect grid_of(minutes + measured(edit rng, 10, 6)) is none
+}
+
+test "of several lines that give the same digits, the nearest is proposed" {
+  found = survey([beetle, weevil, "12.5 45.1"])
+  expect found.findings[2].originals is some(pair)
+    and (pair.latitude.line, pair.longitude.line) == (750, 2_706)
+}
+
+test "a collection that's really on a grid keeps it, with the sites that are round by chance" {
+  var rng = random.new(16)
+  grid = each(Grid.all)
+  found = survey(gridded(edit rng, 200, grid.per_degree, 6))
+  expect found.verdict?.grid == grid and found.findings.all(it => it.grid() == grid)
+}
+
+test "round values that turn up by chance stay on their collection's grid" {
+  var rng = random.new(8)
+  expect record_grids(gridded(edit rng, 2_000, 60, 6)).all(grid => grid == :minute)
+}
+
+test "a site that's round by chance, and would get no grid for it, is still evidence" {
+  // The last matches tenths of a minute, as one in 16 of such digits would.
+  expect grid_of([
+    "42.0292 -72.9431",
+    "42.7289 -72.9178",
+    "42.2961 -72.9106",
+    "42.4236 -72.0986",
+    "42.3839 -72.7642",
+    "42.4411 -72.5756",
+    "42.3294 -72.713",
+    "42.2817 -72.203",
+  ]) == :second
+
+  // The second matches whole minutes, as one in 156 would.
+  expect grid_of(["2.875 30.425", "2.867 30.450", "2.892 30.417", "2.858 30.408"]) == :half_minute
+}
+
+// Coincidence
+
 test "one record is never enough, however it's repeated or padded out" {
   expect grid_of([]) is none and grid_of([beetle]) is none
   expect grid_of(List.filled(50, "{beetle}")) is none
@@ -49,13 +183,6 @@ test "measured coordinates get no grid" {
   places = each(0..=7)
   count = each(2, 3, 5, 10, 100)
   for _ in 0..20 { expect grid_of(measured(edit rng, count, places)) is none }
-}
-
-test "a grid needs most of the sites" {
-  var rng = random.new(4)
-  minutes = gridded(edit rng, 10, 60, 6)
-  expect grid_of(minutes + measured(edit rng, 9, 6)) == :minute
-  expect grid_of(minutes + measured(edit rng, 10, 6)) is none
 }
 
 test "two long records don't give a grid to measured sites that match it by coincidence" {
@@ -78,9 +205,6 @@ test "coincidences don't turn two fifths of the sites into a majority" {
   expect grid_of(sites) is none
 }
 
-type Minority = Int where 1 <= it <= 20
-type MeasuredPlaces = Int where 0 <= it <= 6
-
 test "a minority on a grid never gives measured sites a finer one, or one that any digits match" (
   grid: Grid,
   count: Minority,
@@ -96,13 +220,7 @@ test "a minority on a grid never gives measured sites a finer one, or one that a
   expect chosen == digits or (chosen else 0) <= min(grid.per_degree, digits * 2 / 3)
 }
 
-test "of several lines that give the same digits, the nearest is proposed" {
-  found = survey([beetle, weevil, "12.5 45.1"])
-  expect found.findings[2].originals is some(pair)
-    and (pair.latitude.line, pair.longitude.line) == (750, 2_706)
-}
-
-fn record_grids(sites: [Text]) -> List<Grid?> { survey(sites).findings.map(it => it.grid()) }
+// A record's own grid
 
 test "a lone match gets an original, and its collection gets no grid" {
   var rng = random.new(5)
@@ -132,44 +250,6 @@ test "each part of a mixed collection gets its own grid" {
   if sites.find("17.9200000 39.9125000") is some(at) { expected[at] = none }
   expect record_grids(sites) == expected
 }
-
-// The coarser grids that have this point too.
-fn coarser_grids(placement: Placement) -> List<Grid> {
-  Placement { grid, point } = placement
-  Grid.all.filter(coarser => {
-    coarser.per_degree < grid.per_degree
-      and point.latitude * coarser.per_degree % grid.per_degree == 0
-      and point.longitude * coarser.per_degree % grid.per_degree == 0
-  })
-}
-
-data Notation { grid: Grid, count: Minority }
-type Notations = List<Notation> where 2 <= it.size <= 4
-
-test "a grid is only given if some site needs it, and to a collection if two are evidence for it" (
-  notations: Notations,
-  places: LongCut,
-  readings: Strays,
-  seed: u8,
-) {
-  var rng = random.new(seed), sites = measured(edit rng, readings, places)
-  for it in notations {
-    sites.append(gridded(edit rng, it.count, it.grid.per_degree, places))
-  }
-
-  found = survey(sites)
-  placements = found.findings.filter_map(it => it.placement)
-  needed = placements.filter(it => coarser_grids(it).is_empty()).map(it => it.grid)
-  expect placements.all(it => needed.has(it.grid))
-
-  // A site on a coarser grid matches anyway if the collection's has all of that one's lines.
-  grid = found.verdict?.grid else return
-  expect placements.count(it => {
-    it.grid == grid and coarser_grids(it).all(coarser => grid.per_degree % coarser.per_degree != 0)
-  }) >= 2
-}
-
-type Handful = Int where 0 <= it <= 3
 
 test "each of two coarse notations gets its own grid, beside a few readings and finer sites" (
   cut: Cut,
@@ -203,6 +283,31 @@ test "each of two coarse notations gets its own grid, beside a few readings and 
   expect found[..80].all(it => it is some(grid) and grid.per_degree <= b.per_degree)
 }
 
+// Sites on coarser grids, which are no evidence for a finer one
+
+test "a grid is only given if some site needs it, and to a collection if two are evidence for it" (
+  notations: Notations,
+  places: LongCut,
+  readings: Strays,
+  seed: u8,
+) {
+  var rng = random.new(seed), sites = measured(edit rng, readings, places)
+  for it in notations {
+    sites.append(gridded(edit rng, it.count, it.grid.per_degree, places))
+  }
+
+  found = survey(sites)
+  placements = found.findings.filter_map(it => it.placement)
+  needed = placements.filter(it => coarser_grids(it).is_empty()).map(it => it.grid)
+  expect placements.all(it => needed.has(it.grid))
+
+  // A site on a coarser grid matches anyway if the collection's has all of that one's lines.
+  grid = found.verdict?.grid else return
+  expect placements.count(it => {
+    it.grid == grid and coarser_grids(it).all(coarser => grid.per_degree % coarser.per_degree != 0)
+  }) >= 2
+}
+
 test "sites on coarser grids don't make up a finer grid's majority" {
   var rng = random.new(15)
   seconds = gridded(edit rng, 10, 3_600, 6)
@@ -211,33 +316,7 @@ test "sites on coarser grids don't make up a finer grid's majority" {
   expect grid_of(seconds + coarse + measured(edit rng, 10, 6)) is none
 }
 
-test "a collection that's really on a grid keeps it, with the sites that are round by chance" {
-  var rng = random.new(16)
-  grid = each(Grid.all)
-  found = survey(gridded(edit rng, 200, grid.per_degree, 6))
-  expect found.verdict?.grid == grid and found.findings.all(it => it.grid() == grid)
-}
-
-test "a site that's round by chance, and would get no grid for it, is still evidence" {
-  // The last matches tenths of a minute, as one in 16 of such digits would.
-  expect grid_of([
-    "42.0292 -72.9431",
-    "42.7289 -72.9178",
-    "42.2961 -72.9106",
-    "42.4236 -72.0986",
-    "42.3839 -72.7642",
-    "42.4411 -72.5756",
-    "42.3294 -72.713",
-    "42.2817 -72.203",
-  ]) == :second
-
-  // The second matches whole minutes, as one in 156 would.
-  expect grid_of(["2.875 30.425", "2.867 30.450", "2.892 30.417", "2.858 30.408"]) == :half_minute
-}
-
-const in_minutes: List<Text> = [beetle, weevil, "-2.983333 37.433333"]
-const in_seconds: List<Text> = ["-3.271944 37.190278", "-3.128611 36.853056"]
-const in_degrees: List<Text> = ["17.000000 -99.000000"]
+// A majority on a coarser grid
 
 test "a coarser grid that most sites are on has its own odds" {
   // Two sites count, at a little over 10⁸ to 1 each, and the two misses cost ten to one each.
@@ -266,29 +345,10 @@ test "a coarser grid still has to beat coincidence" {
   expect found.verdict?.grid == :second and found.findings.count(it => it.grid() == :minute) == 3
 }
 
-const reserve: List<Text> = [
-  "42.5167 -72.1833",
-  "42.5333 -72.1833",
-  "42.5167 -72.1667",
-  "42.5333 -72.1667",
-  "42.5167 -72.2167",
-]
-
-const near_reserve: List<Text> = [
-  "42.5291 -72.1904",
-  "42.5238 -72.1751",
-  "42.5312 -72.2046",
-  "42.5204 -72.1979",
-]
-
 test "a majority has its own odds only where its grid fails the test on all of the sites" {
   // Three lines count, at a little over 100 to 1 each, and each miss costs ten to one.
   expect [0, 1, 2, 3, 4].map(misses => survey(reserve + near_reserve[..misses]).verdict)
     == [6, 5, 4, 3, 6].map(odds_exponent => some(Verdict { grid: :minute, odds_exponent }))
-}
-
-test "padding doesn't hide a majority that's weighed by itself" {
-  expect survey(padded(reserve + near_reserve)).verdict == survey(reserve).verdict
 }
 
 test "retyping a site doesn't make half of the sites a majority" {
@@ -296,22 +356,7 @@ test "retyping a site doesn't make half of the sites a majority" {
   expect grid_of(reserve[..4] + again + near_reserve) is none
 }
 
-test "padding doesn't hide the grid that most sites are on" {
-  expect grid_of(padded(in_minutes + in_seconds)) == :minute
-  expect grid_of(["12.500000 45.100000", "13.700000 46.300000", "14.331000 47.117000"]) == :tenth
-}
-
-test "round values that turn up by chance stay on their collection's grid" {
-  var rng = random.new(8)
-  expect record_grids(gridded(edit rng, 2_000, 60, 6)).all(grid => grid == :minute)
-}
-
-test "the order of the records doesn't matter" (seed: u8) {
-  var rng = random.new(seed)
-  sites = gridded(edit rng, 4, 60, 3) + gridded(edit rng, 3, 12, 5) + measured(edit rng, 2, 4)
-  expect survey(sites.reversed()).verdict == survey(sites).verdict
-  expect record_grids(sites.reversed()) == record_grids(sites).reversed()
-}
+// Padding and noise
 
 test "padding doesn't hide a grid, or make one up" {
   var rng = random.new(9)
@@ -319,6 +364,51 @@ test "padding doesn't hide a grid, or make one up" {
   expect grid_of(padded(gridded(edit rng, 60, 60, places))) == :minute
   expected: Grid? = if places == 3 { :thousandth } else { none }
   expect record_grids(padded(measured(edit rng, 2_000, places))).all(grid => grid == expected)
+}
+
+test "padding doesn't hide the grid that most sites are on" {
+  expect grid_of(padded(in_minutes + in_seconds)) == :minute
+  expect grid_of(["12.500000 45.100000", "13.700000 46.300000", "14.331000 47.117000"]) == :tenth
+}
+
+test "padding doesn't hide a majority that's weighed by itself" {
+  expect survey(padded(reserve + near_reserve)).verdict == survey(reserve).verdict
+}
+
+test "one much-visited site doesn't hide the padding of the others" {
+  sites: List<Text> = ["42.333300 -72.116700", "42.716700 -72.883300", "42.183300 -72.433300"]
+  expect grid_of(sites + List<Text>.filled(each(1, 3, 50), "42.529148 -72.190437")) == :minute
+}
+
+test "a padded column may hold numbers of several lengths" {
+  minutes: List<Text> = ["42.33330000 -72.11670000", "42.71670000 -72.88330000"]
+  others: List<Text> = [
+    "42.52914800 -72.19043700",
+    "42.52381200 -72.17519600",
+    "42.53127700 -72.20463100",
+  ]
+
+  expect record_grids(minutes + others) == [some(Grid.minute), some(Grid.minute), none, none, none]
+}
+
+test "two more zeros change no record's grid or meaningful places, whatever its neighbors have" (
+  grid: Grid?,
+  cut: LongCut,
+  count: Minority,
+  readings: Readings,
+  seed: u8,
+) {
+  var rng = random.new(seed)
+  neighbors = measured(edit rng, readings, 7).filter(site => not site.ends_with("0"))
+  sites = drawn(edit rng, count, grid, cut).filter(site => not site.ends_with("0"))
+  plain = survey(sites + neighbors)
+  found = survey(padded(sites) + neighbors)
+  for at, finding in plain.findings {
+    expect found.findings[at].places.meaningful == finding.places.meaningful
+
+    // A majority's zeros may count toward a grid.
+    expect found.findings[at].placement == finding.placement or sites.size > neighbors.size
+  }
 }
 
 test "digits that padding or noise has changed get a grid, but no original" {
@@ -341,34 +431,6 @@ test "floating-point noise doesn't hide minutes that were cut to four places" {
   expect grid_of(sites) == :minute
 }
 
-test "one much-visited site doesn't hide the padding of the others" {
-  sites: List<Text> = ["42.333300 -72.116700", "42.716700 -72.883300", "42.183300 -72.433300"]
-  expect grid_of(sites + List<Text>.filled(each(1, 3, 50), "42.529148 -72.190437")) == :minute
-}
-
-test "a padded column may hold numbers of several lengths" {
-  minutes: List<Text> = ["42.33330000 -72.11670000", "42.71670000 -72.88330000"]
-  others: List<Text> = [
-    "42.52914800 -72.19043700",
-    "42.52381200 -72.17519600",
-    "42.53127700 -72.20463100",
-  ]
-
-  expect record_grids(minutes + others) == [some(Grid.minute), some(Grid.minute), none, none, none]
-}
-
-// How software may have written a column out.
-type Export = zero_filled(Width) | as_doubles
-type Width = Int where 9 <= it <= 20
-type Cuts = List<Cut> where 1 <= it.size <= 4
-
-fn Export.of(self, sites: [Text]) -> List<Text> {
-  match self {
-    :zero_filled(width) => zero_filled(sites, width)
-    :as_doubles => through_doubles(sites)
-  }
-}
-
 test "however minutes were cut and exported, each record is on a grid" (
   cuts: Cuts,
   export: Export,
@@ -381,8 +443,7 @@ test "however minutes were cut and exported, each record is on a grid" (
   expect found.findings.all(it => it.grid() is some(grid) and grid.per_degree <= 60)
 }
 
-type FloatCut = Int where 4 <= it <= 15
-type Strays = Int where 0 <= it <= 10
+// Single-precision floats
 
 test "however its floats were printed, a collection on minutes or a coarser grid gets that grid" (
   cut: FloatCut,
@@ -409,8 +470,6 @@ test "however its floats were printed, a collection on minutes or a coarser grid
   expect found.findings[60..].map(it => it.places) == padding.places_of(specimens(stored))[60..]
 }
 
-fn as_floats(sites: [Text]) -> List<Text> { through_floats(sites, :fixed(6)) }
-
 test "floats face the usual test against coincidence, as four places" {
   expect survey(as_floats([beetle, weevil])).verdict == Verdict { grid: :minute, odds_exponent: 4 }
   expect grid_of(as_floats(List.filled(50, "{beetle}"))) is none
@@ -426,8 +485,6 @@ test "floats aren't seen through for a finer grid" {
   expect survey(sites).findings.map(it => it.places) == padding.places_of(specimens(sites))
 }
 
-type ReadingPlaces = Int where 4 <= it <= 9
-
 test "measured readings that went through floats get no grid, and keep all of their places" (
   count: Minority,
   places: ReadingPlaces,
@@ -441,52 +498,28 @@ test "measured readings that went through floats get no grid, and keep all of th
   expect found.findings.map(it => it.places) == padding.places_of(specimens(readings))
 }
 
-type LongCut = Int where 4 <= it <= 10
-type Readings = Int where 0 <= it <= 100
-
-test "two more zeros change no record's grid or meaningful places, whatever its neighbors have" (
-  grid: Grid?,
-  cut: LongCut,
-  count: Minority,
-  readings: Readings,
-  seed: u8,
-) {
-  var rng = random.new(seed)
-  neighbors = measured(edit rng, readings, 7).filter(site => not site.ends_with("0"))
-  sites = drawn(edit rng, count, grid, cut).filter(site => not site.ends_with("0"))
-  plain = survey(sites + neighbors)
-  found = survey(padded(sites) + neighbors)
-  for at, finding in plain.findings {
-    expect found.findings[at].places.meaningful == finding.places.meaningful
-
-    // A majority's zeros may count toward a grid.
-    expect found.findings[at].placement == finding.placement or sites.size > neighbors.size
-  }
-}
-
-// Some sites that were written in one notation, and converted in one way.
-data Part { grid: Grid, count: Few, places: AnyPlaces, conversion: Conversion, mishap: Mishap? }
-type Few = Int where 1 <= it <= 3
-type AnyPlaces = Int where 0 <= it <= 15
-type Parts = List<Part> where it.size <= 4
-type Mishap = padded | repeated | retyped | stored(Printing)
-
-fn Part.sites(self, edit rng: random.Rng) -> List<Text> {
-  var again = copy rng
-  sites = gridded(edit rng, @count, @grid.per_degree, @places, @conversion)
-  match @mishap {
-    none => sites
-    some(:padded) => if @places == 0 { sites } else { padded(sites) }
-    some(:stored(printing)) => through_floats(sites, printing)
-    some(:repeated) => sites + sites
-    some(:retyped) => sites + gridded(edit again, @count, @grid.per_degree, 6)
-  }
-}
+// Any collection, in any order
 
 test "any mix of notations gets an answer" (parts: Parts, seed: u8) {
   var rng = random.new(seed), sites = List<Text>()
   for part in parts { sites.append(part.sites(edit rng)) }
   expect survey(sites).findings.size == sites.size
+}
+
+test "a site in any notation, beside one or two in any other, gets an answer" {
+  var rng = random.new(10)
+  first = gridded(edit rng, each(1, 2), each(Grid.all).per_degree, 6)
+  for grid in Grid.all {
+    sites = first + gridded(edit rng, 1, grid.per_degree, 6)
+    expect survey(sites).findings.size == sites.size
+  }
+}
+
+test "the order of the records doesn't matter" (seed: u8) {
+  var rng = random.new(seed)
+  sites = gridded(edit rng, 4, 60, 3) + gridded(edit rng, 3, 12, 5) + measured(edit rng, 2, 4)
+  expect survey(sites.reversed()).verdict == survey(sites).verdict
+  expect record_grids(sites.reversed()) == record_grids(sites).reversed()
 }
 
 test "more specimens from one site change no grid, and no record's meaningful places" (
@@ -505,24 +538,7 @@ test "more specimens from one site change no grid, and no record's meaningful pl
   }
 }
 
-test "a site in any notation, beside one or two in any other, gets an answer" {
-  var rng = random.new(10)
-  first = gridded(edit rng, each(1, 2), each(Grid.all).per_degree, 6)
-  for grid in Grid.all {
-    sites = first + gridded(edit rng, 1, grid.per_degree, 6)
-    expect survey(sites).findings.size == sites.size
-  }
-}
-
-// `answer_next` stands in for Python, to give the answers that it never should.
-fn answer_in_minutes(points: [(Int, Int)], odds_exponent: Int = 9) {
-  placements = points.map(((latitude, longitude)) => {
-    some(Placement { grid: :minute, point: Point { latitude, longitude } })
-  })
-
-  verdict = Verdict { grid: :minute, odds_exponent }
-  Sieve.sift.answer_next(:ok(Proposal { verdict, placements }))
-}
+// Wrong answers from Python
 
 test "an original that doesn't give back the digits is refused" {
   answer_in_minutes([(740, 2_707), each((-763, -2_754), (763, -2_753))])
