@@ -3,25 +3,17 @@
 
 It shares no code with the program. An argument sets the size of the largest collections.
 """
-import csv
-import io
 import math
-import os
 import random
-import re
-import subprocess
 import sys
 from collections import defaultdict
 from decimal import ROUND_DOWN, ROUND_HALF_UP, Decimal, getcontext
+from pathlib import Path
+
+from plumbing import GRIDS, MEASURED, output_of, read_notation, read_report, read_sheet, table_of
 
 getcontext().prec = 80
 LARGE = int(sys.argv[1]) if len(sys.argv) > 1 else 10_000
-GRIDS = {
-    1: "whole degrees", 2: "half degrees", 4: "quarter degrees", 6: "tens of minutes",
-    10: "tenths of a degree", 12: "fives of minutes", 60: "whole minutes",
-    100: "hundredths of a degree", 120: "half minutes", 360: "tens of seconds",
-    600: "tenths of a minute", 1000: "thousandths of a degree", 3600: "whole seconds",
-}
 rng = random.Random(1)
 records, expected_grid = {}, {}
 
@@ -41,32 +33,26 @@ def add(collection, count, per_degree, convert, grid):
         records[f"s{len(records)}"] = (collection, *site, stated)
 
 
-for per_degree, title in GRIDS.items():
+for title, per_degree in GRIDS.items():
     for places in (5, 6, 10, 30):
         add(f"{title} to {places}", 40, per_degree, converter(places), title)
     add(f"{title} as floats", 40, per_degree, lambda degrees: f"{float(degrees):.15f}", title)
     add(f"{title} alone", 1, per_degree, converter(6), "")
 for number in range(1_000):
-    add(f"measured {number}", rng.randint(2, 20), 10**9, converter(rng.randint(2, 7)), "")
-add("large measured", LARGE, 10**9, converter(6), "")
+    add(f"measured {number}", rng.randint(2, 20), MEASURED, converter(rng.randint(2, 7)), "")
+add("large measured", LARGE, MEASURED, converter(6), "")
 add("large minutes", LARGE, 60, converter(6), "whole minutes")
-add("large minutes", LARGE // 10, 10**9, converter(6), "whole minutes")
+add("large minutes", LARGE // 10, MEASURED, converter(6), "whole minutes")
 
-with open("archive.csv", "w", newline="") as file:
-    writer = csv.writer(file)
-    writer.writerow(["specimen", "collection", "latitude", "longitude", "uncertainty_m"])
-    writer.writerows((name, *record) for name, record in records.items())
-
-output = subprocess.run([os.environ["PROGRAM"], "--csv", "archive.csv"], check=True, capture_output=True)
-rows = list(csv.DictReader(io.StringIO(output.stdout.decode("utf-8-sig"))))
+table = table_of((collection, name, *cells) for name, (collection, *cells) in records.items())
+Path("archive.csv").write_bytes(table.encode())
+rows = read_sheet(output_of("--csv archive.csv"))
 assert sorted(row["specimen"] for row in rows) == sorted(records)
 
 
 def gives_back(notation, typed):
-    parts = re.fullmatch(r"""([\d.]+)°(?:([\d.]+)')?(?:(\d+)")?([NSEW])""", notation)
-    degrees, minutes, seconds = (Decimal(part or 0) for part in parts.groups()[:3])
-    assert minutes < 60 and seconds < 60, notation
-    value = (degrees * 3600 + minutes * 60 + seconds) / (-3600 if parts[4] in "SW" else 3600)
+    degrees = read_notation(notation)
+    value = Decimal(degrees.numerator) / degrees.denominator
     return any(value.quantize(Decimal(typed), rounding) == Decimal(typed) for rounding in (ROUND_DOWN, ROUND_HALF_UP))
 
 
@@ -91,20 +77,14 @@ for row in rows:
 assert all(len(sites[collection, grid]) >= 2 for collection, grid in expected_grid.items() if grid)
 
 # The report lists each record once, under the same headings and with the same values as the CSV.
-report = subprocess.run([os.environ["PROGRAM"], "archive.csv"], check=True, capture_output=True)
-listed = []
-for line in report.stdout.decode().splitlines():
-    if heading := re.fullmatch(r"(\S.*): [\d,]+ records?", line):
-        collection = heading[1]
-    elif heading := re.match(r"  Grid: (?:none|(.*?),)", line):
-        grid = heading[1] or ""
-    elif heading := re.match(r"  Suggested uncertainty, from precision alone: (\d+) m", line):
-        meters = heading[1]
-    elif line.startswith("  Records that"):
-        follows = "follow" in line
-    elif re.match(r"    s\d", line):
-        listed.append((collection, grid, meters, follows, *re.split(" {2,}", line.strip())[:5]))
-
+listed = [
+    (
+        section.collection, section.grid or "", section.suggested, record.follows,
+        record.specimen, record.typed, record.original, record.stated, record.suggested,
+    )
+    for section in read_report(output_of("archive.csv"))
+    for record in section.records
+]
 assert sorted(listed) == sorted(
     (
         row["collection"], row["collection_grid"], row["collection_suggested_m"], row["standing"] == "follows",
@@ -116,8 +96,7 @@ assert sorted(listed) == sorted(
 )
 
 # An allowance raises the two suggestions, and changes no other cell.
-output = subprocess.run([os.environ["PROGRAM"], "--csv", "--add", "79", "archive.csv"], check=True, capture_output=True)
-assert list(csv.DictReader(io.StringIO(output.stdout.decode("utf-8-sig")))) == [
+assert read_sheet(output_of("--csv --add 79 archive.csv")) == [
     row | {column: str(math.ceil(Decimal(row[column]) + 79)) for column in ("suggested_m", "collection_suggested_m")}
     for row in rows
 ]

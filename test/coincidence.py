@@ -5,46 +5,24 @@ The measured ones have to get no grid. The odds of gridded ones have to be those
 which shares no code with the program.
 """
 import math
-import os
 import random
-import re
 import struct
-import subprocess
 from collections import Counter
 from fractions import Fraction
 from functools import cache
-from typing import NamedTuple
 
-GRIDS = {
-    "whole degrees": 1, "half degrees": 2, "quarter degrees": 4, "tens of minutes": 6,
-    "tenths of a degree": 10, "fives of minutes": 12, "whole minutes": 60,
-    "hundredths of a degree": 100, "half minutes": 120, "tens of seconds": 360,
-    "tenths of a minute": 600, "thousandths of a degree": 1000, "whole seconds": 3600,
-}
+from plumbing import GRIDS, output_of, read_report, table_of
+
 DEGREES_PER_KM = 1 / 111
 rng = random.Random(1)
 
 
-class Result(NamedTuple):
-    grid: str | None
-    odds: int | None
-    has_own_grids: bool
-
-
-def run(collections):
-    """Each collection is a list of sites, and each site a pair of texts."""
-    table = "collection,specimen,latitude,longitude,uncertainty_m\n" + "".join(
-        f"c{number},s,{latitude},{longitude},\n"
-        for number, sites in enumerate(collections)
-        for latitude, longitude in sites
-    )
-    report = subprocess.run([os.environ["PROGRAM"]], input=table.encode(), check=True, stdout=subprocess.PIPE)
-    results = []
-    for section in re.split(r"^c\d+: ", report.stdout.decode(), flags=re.MULTILINE)[1:]:
-        verdict = re.search(r"Grid: (?:none|(.*), at odds of over ([\d,]+) to 1)", section)
-        results.append(Result(verdict[1], verdict[2] and int(verdict[2].replace(",", "")), "  on " in section))
-    assert len(results) == len(collections)
-    return results
+def report_on(collections):
+    """Returns each collection's section. A collection is a list of sites, and a site is a pair of texts."""
+    records = ((f"c{number}", "s", *site, "") for number, sites in enumerate(collections) for site in sites)
+    sections = read_report(output_of("", table_of(records)))
+    assert len(sections) == len(collections)
+    return sections
 
 
 def measured(count, km):
@@ -122,7 +100,7 @@ def check_measured(write, lengths):
         for _ in range(times)
         if (sites := write(measured(count, km), places))
     ]
-    gridded = [(sites, result) for sites, result in zip(collections, run(collections)) if result.grid]
+    gridded = [(sites, result) for sites, result in zip(collections, report_on(collections)) if result.grid]
     assert not gridded, gridded
     print(f"none of {len(collections)} crowded, measured collections was given a grid")
 
@@ -197,7 +175,7 @@ def partly_gridded(places):
 
 def check_odds():
     cases = [(sites, places) for places in (3, 4) for _ in range(1_500) if (sites := partly_gridded(places))]
-    results = run([
+    results = report_on([
         [[f"{units / 10**places:.{places}f}" for units in site] for site in sites] for sites, places in cases
     ])
     seen = Counter()
@@ -207,7 +185,8 @@ def check_odds():
         ]
         if not result.grid:
             # A grid that passes is only withheld if its sites stand apart on others.
-            assert result.has_own_grids or not passing, (sites, places, passing)
+            has_own_grids = any(record.remark.startswith("on ") for record in result.records)
+            assert has_own_grids or not passing, (sites, places, passing)
             seen["none"] += 1
             continue
 

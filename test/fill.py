@@ -5,14 +5,12 @@ The model follows the rules in README.md, and takes its suggestions from --csv, 
 itself. It never has to read a table, since it knows each cell as it was typed. An argument sets the
 size of the largest table.
 """
-import csv
-import io
 import math
-import os
 import random
-import subprocess
 import sys
 from decimal import Decimal
+
+from plumbing import MEASURED, output_of, read_sheet, run, table_of
 
 LARGE = int(sys.argv[1]) if len(sys.argv) > 1 else 19_303
 HEADINGS = {
@@ -29,15 +27,10 @@ NOTES = ["", "", " ", "Mill pond ", "=1+1", "Añasco, by the mill; wet | shaded"
 rng = random.Random(1)
 
 
-def run(options, table):
-    done = subprocess.run([os.environ["PROGRAM"], *options.split()], input=table.encode(), capture_output=True)
-    return done.returncode, done.stdout.decode(), done.stderr.decode().splitlines()
-
-
 def site(per_degree):
     if rng.random() < 0.33:
         return rng.choice([("", ""), ("", ""), (" ", ""), ("", "12.5"), ("NA", "NA")])
-    padded, measured = (per_degree, 4, "00"), (10**9, rng.randint(1, 6), "")
+    padded, measured = (per_degree, 4, "00"), (MEASURED, rng.randint(1, 6), "")
     per_degree, places, zeros = rng.choice([(per_degree, 6, "")] * 6 + [padded, measured])
     return [f"{rng.randint(-n * per_degree, n * per_degree) / per_degree:.{places}f}{zeros}" for n in (80, 170)]
 
@@ -79,10 +72,8 @@ def revision(result, own, allowance):
 
 def own_figures(results):
     """Asks about the same records with 0 m stated, so that each gets what its grid or digits call for."""
-    table = "collection,specimen,latitude,longitude,uncertainty_m\n" + "".join(
-        f"{row['collection']},{row['specimen']},{row['latitude']},{row['longitude']},0\n" for row in results
-    )
-    return {row["specimen"]: int(row["suggested_m"]) for row in csv.DictReader(io.StringIO(run("--csv", table)[1][1:]))}
+    table = table_of((row["collection"], row["specimen"], row["latitude"], row["longitude"], 0) for row in results)
+    return {row["specimen"]: int(row["suggested_m"]) for row in read_sheet(output_of("--csv", table))}
 
 
 def check(count, separator, has_quoting, has_remarks, allowance=None):
@@ -113,7 +104,7 @@ def check(count, separator, has_quoting, has_remarks, allowance=None):
     before = table()
     code, sheet, complaints = run("--csv", before)
     assert code in (0, 1), (before, complaints)
-    results = {row["specimen"]: row for row in csv.DictReader(io.StringIO(sheet[1:]))}
+    results = {row["specimen"]: row for row in read_sheet(sheet)}
     own = own_figures(results.values())
 
     if not has_remarks:

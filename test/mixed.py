@@ -4,17 +4,13 @@
 Each has to get a result, whatever the order of its rows, a grid only if two of its sites are on it,
 and an uncertainty that's enough for at least half of its sites.
 """
-import csv
-import io
-import os
 import random
-import re
-import subprocess
 from collections import defaultdict
 from decimal import ROUND_DOWN, ROUND_HALF_UP, Decimal
-from fractions import Fraction
 
-PER_DEGREE = [1, 2, 4, 6, 10, 12, 60, 100, 120, 360, 600, 1000, 3600, 10**9]
+from plumbing import GRIDS, MEASURED, output_of, read_notation, read_sheet, table_of
+
+PER_DEGREE = [*GRIDS.values(), MEASURED]
 rng = random.Random(1)
 
 
@@ -38,36 +34,24 @@ def part(side):
     return sites + sites[:1] * rng.choice([0, 0, 0, 3])
 
 
-def run(records):
+def sheet_for(records):
     """Every record states 0 m, so that it gets its own figure and never its collection's."""
-    with open("mixed.csv", "w", newline="") as file:
-        writer = csv.writer(file)
-        writer.writerow(["specimen", "collection", "latitude", "longitude", "uncertainty_m"])
-        writer.writerows((*record, "0") for record in records)
-
-    output = subprocess.run([os.environ["PROGRAM"], "--csv", "mixed.csv"], check=True, stdout=subprocess.PIPE)
-    return list(csv.DictReader(io.StringIO(output.stdout.decode("utf-8-sig"))))
-
-
-def angle(notation):
-    parts = re.fullmatch(r"""([\d.]+)°(?:([\d.]+)')?(?:(\d+)")?([NSEW])""", notation)
-    degrees, minutes, seconds = (Fraction(part or 0) for part in parts.groups()[:3])
-    return (degrees + minutes / 60 + seconds / 3600) * (-1 if parts[4] in "SW" else 1)
+    return read_sheet(output_of("--csv", table_of((*record, 0) for record in records)))
 
 
 def site_of(row):
     if row["original_latitude"]:
-        return angle(row["original_latitude"]), angle(row["original_longitude"])
+        return read_notation(row["original_latitude"]), read_notation(row["original_longitude"])
     return Decimal(row["latitude"]), Decimal(row["longitude"]), row["grid"]
 
 
 sites = [(f"c{number}", *site) for number in range(5_000) for _ in range(rng.randint(2, 3)) for site in part(None)]
 sites += [(f"r{number}", *site) for number in range(1_000) for _ in range(2) for site in part(rng.choice([3, 9]))]
-records = [(f"s{number}", *site) for number, site in enumerate(sites)]
-rows = run(records)
+records = [(collection, f"s{number}", *site) for number, (collection, *site) in enumerate(sites)]
+rows = sheet_for(records)
 assert [row["collection"] for row in rows] == [site[0] for site in sites]
 
-shuffled = run(rng.sample(records, len(records)))
+shuffled = sheet_for(rng.sample(records, len(records)))
 assert {row["specimen"]: row for row in shuffled} == {row["specimen"]: row for row in rows}
 
 collections = defaultdict(list)
