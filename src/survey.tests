@@ -463,11 +463,25 @@ test "however its floats were printed, a collection on minutes or a coarser grid
   sites = gridded(edit rng, 60, grid.per_degree, cut, conversion)
   stored = through_floats(sites + measured(edit rng, strays, 7), printing)
   found = survey(stored)
-  expect found.verdict?.grid == grid
-  expect found.findings[..60].all(it => it.grid() is some(own) and own.per_degree <= 60)
+  if stored[..60].count(site => site.has('.')) > 30 {
+    expect found.verdict?.grid == grid
+    expect found.findings[..60].all(it => it.grid() is some(own) and own.per_degree <= 60)
+  } else {
+    // The matches have to outnumber the sites that are too short to miss the grid.
+    expect found.verdict is none
+  }
 
   // The readings among them keep their places.
   expect found.findings[60..].map(it => it.places) == padding.places_of(specimens(stored))[60..]
+}
+
+test "half degrees in their shortest form get no grid, if half of the sites have no decimals" {
+  var rng = random.new(213)
+  stored = through_floats(gridded(edit rng, 60, 2, 4), :shortest_double)
+  (long, short) = (stored.filter(site => site.has('.')), stored.filter(site => not site.has('.')))
+  expect grid_of(stored) is none
+  expect grid_of(long + short[..long.size]) is none
+  expect grid_of(long + short[..long.size - 1]) == :half_degree
 }
 
 test "floats face the usual test against coincidence, as four places" {
