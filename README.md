@@ -116,7 +116,8 @@ Any other run with `--add` adds to the filled figures. To change an allowance, f
 - A tenth to a third of other sites can cost very short digits their grid. Minutes at two places then get 1400 m
   for 2400 m, and half degrees without their zeros get 14 km for 70 km.
 - Padding is missed if it's all on one axis, or if a minority has just one zero, or zeros after only three places.
-  Minutes that were padded from two places pass for hundredths.
+  Minutes that were padded from two places pass for hundredths. Rarely, a padded site in seconds loses its grid because
+  one coordinate ended in zeros of its own.
 - Floats are seen through only to whole minutes or a coarser grid, where most sites have them, and if they were typed
   to four places or more. Two sites may not be enough. Floats that were cut off aren't seen through, and in their
   shortest form, tenths and halves are just short digits.

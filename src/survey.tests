@@ -88,6 +88,23 @@ fn coarser_grids(placement: Placement) -> List<Grid> {
   })
 }
 
+// Whether one coordinate ends in zeros, without which the record matches a grid that's at most half
+// as fine as this one. Those zeros are then no evidence.
+fn is_coarser_without_zeros(finding: Finding, grid: Grid) -> Bool {
+  (specimen, places) = (finding.specimen, finding.places)
+  places.latitude != places.longitude and Grid.all.any(coarser => {
+    2 * coarser.per_degree <= grid.per_degree
+      and is_on(coarser, specimen.latitude.shortened(places.latitude))
+      and is_on(coarser, specimen.longitude.shortened(places.longitude))
+  })
+}
+
+fn is_on(grid: Grid, digits: Numeral) -> Bool {
+  below =
+    (digits.to_float() * F64(grid.per_degree)).floor().to_int() else panic("it's on the globe")
+  [below, below + 1].any(line => Original.checked(digits, grid, line) is not none)
+}
+
 // `answer_next` stands in for Python, to give the answers that it never should.
 fn answer_in_minutes(points: [(Int, Int)], odds_exponent: Int = 9) {
   placements = points.map(((latitude, longitude)) => {
@@ -407,8 +424,21 @@ test "two more zeros change no record's grid or meaningful places, whatever its 
     expect found.findings[at].places.meaningful == finding.places.meaningful
 
     // A majority's zeros may count toward a grid.
-    expect found.findings[at].placement == finding.placement or sites.size > neighbors.size
+    expect found.findings[at].placement == finding.placement
+      or sites.size > neighbors.size
+      or (finding.grid() is some(had) and is_coarser_without_zeros(found.findings[at], had))
   }
+}
+
+test "a padded site's own zeros are no evidence, if it matches a far coarser grid without them" {
+  var rng = random.new(148)
+  neighbors = measured(edit rng, 18, 7).filter(site => not site.ends_with("0"))
+  sites = gridded(edit rng, 17, 3_600, 5).filter(site => not site.ends_with("0"))
+
+  // As 3.580 75.95556, it matches tens of seconds by chance.
+  at = sites.find("3.58000 75.95556") else panic("it's drawn")
+  expect record_grids(sites + neighbors)[at] == :second
+  expect record_grids(padded(sites) + neighbors)[at] is none
 }
 
 test "digits that padding or noise has changed get a grid, but no original" {
