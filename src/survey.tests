@@ -493,13 +493,12 @@ test "however its floats were printed, a collection on minutes or a coarser grid
   sites = gridded(edit rng, 60, grid.per_degree, cut, conversion)
   stored = through_floats(sites + measured(edit rng, strays, 7), printing)
   found = survey(stored)
-  if stored[..60].count(site => site.has('.')) > 30 {
-    expect found.verdict?.grid == grid
-    expect found.findings[..60].all(it => it.grid() is some(own) and own.per_degree <= 60)
-  } else {
-    // The matches have to outnumber the sites that are too short to miss the grid.
-    expect found.verdict is none
-  }
+
+  // The matches have to outnumber the sites that are too short to miss the grid.
+  is_telling = stored[..60].count(site => site.has('.')) > 30
+  expect found.verdict?.grid == if is_telling { some(grid) } else { none }
+  expect not is_telling
+    or found.findings[..60].all(it => it.grid() is some(own) and own.per_degree <= 60)
 
   // The readings among them keep their places.
   expect found.findings[60..].map(it => it.places) == padding.places_of(specimens(stored))[60..]
