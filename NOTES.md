@@ -85,6 +85,8 @@ These use README.md's words. A grid's *lines* are its latitudes and longitudes, 
 - A collection's figure is the diagonal of its grid's cell, at its record nearest the equator. Without a grid,
   it goes by the digits of its middle site on no grid. It's raised to the largest figure that more than half of
   its sites need (rule 7), which changes no grid and no standing.
+- A record that's off the grid and states nothing gets at least that raised figure, unless it has far fewer digits
+  than its neighbors. A stated zero counts as a figure here, so such a record goes by its own digits.
 - A site needs the smallest of its records' own figures, whatever was stated. On no grid, that's the figure of
   its longest form, once padding is set aside.
 

@@ -155,13 +155,13 @@ proved about that search. Its answer is checked on every run, and it's proved th
 The rules below are proved too. They take the grids as found, so if one is missed, a figure can still be far too small.
 
 - No suggestion is below the uncertainty that was stated.
-- A number that's read keeps its digits and its sign, and no other unit is taken for meters. A plain decimal that's on
+- A number that's read keeps its digits, a coordinate keeps its sign, and no other unit is taken for meters. A plain decimal that's on
   the globe always reads as a coordinate.
 - Once the table is split into rows, each gets one result under its own name and collection, or is named as skipped,
   except that `--fill` doesn't name one with no coordinates. A record is printed with its own values.
-- The only digits that are set aside are places after the twelfth, and trailing zeros after the third, or the second
-  under noise. A float may also be rounded to four places, if it's then on a grid, in a collection on whole minutes or
-  a coarser one.
+- The only digits that are set aside are places after the twelfth, and trailing zeros after the third. A coordinate with
+  noise may lose a zero in the third place too. A float may be rounded to four places, but only if it's then on a grid,
+  in a collection on whole minutes or a coarser one.
 - Each suggestion is the diagonal or the stated figure that this page and NOTES.md describe, and a collection's is never
   below what most of its sites need. A diagonal is at least its cell's height, and at most 11% and 2 m over its length
   at the equator.
@@ -176,7 +176,7 @@ The rules below are proved too. They take the grids as found, so if one is misse
 - Tests alone show that a good table or row is accepted, and that every collection gets a result in any order of its rows.
 - Finding the separator, a missing column, a line number or a stray quote is only tested. So are reading a table without
   quoting, and which marks may stand beside a number.
-- That a diagonal reaches across its cell at each latitude is tested against the WGS 84 ellipsoid.
+- That a diagonal reaches across its cell at each latitude is only tested, against the WGS 84 ellipsoid.
 - The layout of the report and `--csv` is only tested, as are the grids, standings and headings that they print.
 - Tests alone show that a fill picks the right rows and cells, misses none, and quotes and counts them rightly. The same
   goes for the rest of a remark's wording, recognizing an earlier remark, and that a second fill changes nothing.
