@@ -295,6 +295,12 @@ test "a grid that three sites in five came from is found, however they were type
   }
 }
 
+test "thousandths that pass for padding among many readings still set the uncertainty" {
+  var rng = random.new(12)
+  found = advice(regional(edit rng, 300, 1_000, 5, side: 40) + measured(edit rng, 200, 5))
+  expect found.verdict is none and 140.0 <= found.suggested.to_float() <= 160.0
+}
+
 test "a regional collection gets the grid that most of its sites are in" {
   (most, rest, places) = each((2_700, 300, 4), (1_500, 500, 6), (301, 300, 6))
   other = each(3_600, 1_000_000)
